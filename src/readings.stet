@@ -1,0 +1,86 @@
+// Checks the arrays that the caller supplies, and turns them into samples.
+
+// One chiller's log. The arrays have one item for each sample, oldest first. A reading that's
+// missing can be NaN.
+pub data Readings {
+  // Seconds since 1970, in UTC.
+  times: [Int],
+  tank_celsius: [F64],
+  air_celsius: [F64],
+  milk_liters: [F64],
+  compressor_watts: [F64],
+}
+
+// Why a log was refused. The number is the index of a sample at fault.
+pub type BadLog = unequal_sizes | time_out_of_range(Size) | time_out_of_order(Size)
+
+// The last second of the year 9999. A log that counts milliseconds by mistake is past this.
+const last_time = 253_402_300_799
+
+pub type Time = Int where 0 <= it <= last_time
+
+pub data Sample { time: Time, tank: F64, air: F64, liters: F64, watts: F64 }
+
+pub fn Readings.has_equal_sizes(self) -> Bool {
+  [@tank_celsius.size, @air_celsius.size, @milk_liters.size, @compressor_watts.size].all(
+    size => size == @times.size
+  )
+}
+
+// Whether these are readings that the library accepts.
+pub spec fn Readings.is_well_formed(self) -> Bool {
+  @tank_celsius.size == @times.size
+    and @air_celsius.size == @times.size
+    and @milk_liters.size == @times.size
+    and @compressor_watts.size == @times.size
+    and (every time in @times { 0 <= time <= 253_402_300_799 })
+    and (every i in 1..@times.size { @times[i - 1] < @times[i] })
+}
+
+pub spec fn is_in_order(samples: [Sample]) -> Bool {
+  every i in 0..samples.size {
+    every j in i + 1..samples.size { samples[i].time < samples[j].time }
+  }
+}
+
+pub fn Readings.samples(self) -> List<Sample> fails BadLog {
+  claim succeeds == @is_well_formed()
+  claim if succeeds { result.size == @times.size and is_in_order(result) }
+  claim if succeeds {
+    every i, sample in result {
+      sample.time == @times[i]
+        and identical(sample.tank, @tank_celsius[i])
+        and identical(sample.air, @air_celsius[i])
+        and identical(sample.liters, @milk_liters[i])
+        and identical(sample.watts, @compressor_watts[i])
+    }
+  }
+
+  if not @has_equal_sizes() { fail :unequal_sizes }
+
+  var samples = List<Sample>()
+  samples.reserve(@times.size)
+  for i, seconds in @times {
+    time = Time.of(seconds) else fail :time_out_of_range(i)
+    if i > 0 and time <= @times[i - 1] { fail :time_out_of_order(i) }
+    samples.push(Sample {
+      time,
+      tank: @tank_celsius[i],
+      air: @air_celsius[i],
+      liters: @milk_liters[i],
+      watts: @compressor_watts[i],
+    })
+  }
+
+  samples
+}
+
+// Whether working sensors could have given this sample. The temperatures leave out -127 and 85,
+// which common probes report when they're unplugged or reset. An empty tank's gauge and an idle
+// power meter may read a little below zero.
+pub fn Sample.is_readable(self) -> Bool {
+  -40.0 <= @tank <= 80.0
+    and -40.0 <= @air <= 80.0
+    and -50.0 <= @liters <= 1e6
+    and -50.0 <= @watts <= 1e6
+}
