@@ -1,0 +1,20 @@
+// What the caller knows about one chiller and its sensors.
+
+pub type Positive = F64 where it > 0.0 and it.is_finite(), "must be finite and above zero"
+pub type Seconds = Int where it > 0, "must be at least 1 second"
+
+pub data Settings {
+  // The heat that leaks in while the insulation is sound, in watts for each degree by which the air
+  // is warmer than the tank.
+  healthy_leak: Positive,
+  // The heat that it takes to warm the empty tank by one degree, in joules.
+  tank_heat_capacity: Positive = 30_000.0,
+  // With less milk than this, the tank's probe may be out of the milk.
+  min_liters: Positive = 30.0,
+  // How far apart two level readings can be when no milk has moved.
+  level_tolerance: Positive = 5.0,
+  // How far apart two tank readings can be when the temperature hasn't changed, in degrees.
+  temperature_tolerance: Positive = 0.3,
+  // How long before and after a pouring or an emptying the tank counts as disturbed.
+  settle_seconds: Seconds = 900,
+}
