@@ -2,6 +2,7 @@
 
 pub type Positive = F64 where it > 0.0 and it.is_finite(), "must be finite and above zero"
 pub type Seconds = Int where it > 0, "must be at least 1 second"
+pub type UtcOffset = Int where -86_400 < it < 86_400, "must be less than a day"
 
 pub data Settings {
   // The heat that leaks in while the insulation is sound, in watts for each degree by which the air
@@ -17,4 +18,8 @@ pub data Settings {
   temperature_tolerance: Positive = 0.3,
   // How long before and after a pouring or an emptying the tank counts as disturbed.
   settle_seconds: Seconds = 900,
+  // Two samples that are further apart than this have a gap between them.
+  max_step_seconds: Seconds = 900,
+  // How far local time is ahead of UTC. Days begin at local midnight. The default is India's.
+  utc_offset_seconds: UtcOffset = 19_800,
 }

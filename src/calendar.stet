@@ -1,0 +1,19 @@
+// Local days, which are numbered from 1 January 1970.
+
+import ./readings { Time }
+import ./settings { Settings }
+
+const seconds_per_day = 86_400
+
+pub fn day_of(time: Time, settings: Settings) -> Int {
+  // The time is within that day, on the local clock.
+  claim result * 86_400 <= time + settings.utc_offset_seconds < (result + 1) * 86_400
+
+  (time + settings.utc_offset_seconds).floor_div(seconds_per_day)
+}
+
+test "an Indian day begins at 18:30 UTC" {
+  india = Settings { healthy_leak: 3.0 }
+  expect day_of(66_599, india) == 0 and day_of(66_600, india) == 1
+  expect day_of(0, Settings { ..india, utc_offset_seconds: -1 }) == -1
+}

@@ -1,0 +1,87 @@
+// Cuts a log into stretches.
+
+import ./activity { Activity, is_undisturbed }
+import ./calendar { day_of }
+import ./readings { Sample }
+import ./settings { Settings }
+
+// The samples from `first` up to `end`, which isn't included. They have the same activity and the
+// same day, and no gap between them.
+pub data Stretch { first: Size, end: Size, activity: Activity }
+
+// Whether the stretches, none of them empty, follow one another from sample `from` up to `to`.
+pub spec fn tile(stretches: [Stretch], from: Int, to: Int) -> Bool {
+  if stretches.is_empty() { return from == to }
+
+  stretches[0].first == from
+    and stretches[stretches.size - 1].end == to
+    and (every stretch in stretches { from <= stretch.first < stretch.end <= to })
+    and (every i in 1..stretches.size { stretches[i - 1].end == stretches[i].first })
+}
+
+// Whether the stretch crosses no gap and no midnight.
+pub spec fn Stretch.is_unbroken(self, samples: [Sample], settings: Settings) -> Bool {
+  @first < @end <= samples.size and every i in @first + 1..@end {
+    samples[i].time - samples[i - 1].time <= settings.max_step_seconds
+      and day_of(samples[i].time, settings) == day_of(samples[@first].time, settings)
+  }
+}
+
+// Whether the stretch is unbroken, and is only called quiet if the sensors agree.
+pub spec fn Stretch.is_sound(self, samples: [Sample], settings: Settings) -> Bool {
+  @is_unbroken(samples, settings)
+    and (@activity != :quiet or is_undisturbed(samples, @first, @end, settings))
+}
+
+pub fn cut(samples: [Sample], settings: Settings) -> List<Stretch> {
+  claim tile(result, 0, samples.size)
+  claim every i in 0..samples.size {
+    result.count(stretch => stretch.first <= i < stretch.end) == 1
+  }
+
+  claim every stretch in result { stretch.is_sound(samples, settings) }
+
+  activities = activity.classify(samples, settings)
+  var stretches = List<Stretch>(), first = 0
+  while first < samples.size {
+    invariant 0 <= first <= samples.size and tile(stretches, 0, first)
+    invariant every i in 0..samples.size {
+      stretches.count(stretch => stretch.first <= i < stretch.end) == if i < first { 1 } else { 0 }
+    }
+
+    invariant every stretch in stretches { stretch.is_sound(samples, settings) }
+
+    stretch = stretch_from(first, samples, activities, settings)
+    stretches.push(stretch)
+    first = stretch.end
+  }
+
+  stretches
+}
+
+// Returns the longest stretch that begins at `first`.
+fn stretch_from(
+  first: Size,
+  samples: [Sample],
+  activities: [Activity],
+  settings: Settings,
+) -> Stretch {
+  proved require first < samples.size == activities.size
+
+  claim result.first == first and result.is_unbroken(samples, settings)
+  claim every i in first..result.end { activities[i] == result.activity }
+
+  var end = first + 1
+  while end < samples.size
+      and activities[end] == activities[first]
+      and not is_break(samples[end - 1], samples[end], settings) {
+    end += 1
+  }
+
+  Stretch { first, end, activity: activities[first] }
+}
+
+fn is_break(before: Sample, after: Sample, settings: Settings) -> Bool {
+  after.time - before.time > settings.max_step_seconds
+    or day_of(after.time, settings) != day_of(before.time, settings)
+}
