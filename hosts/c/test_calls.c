@@ -1,0 +1,87 @@
+// Tests what crosses between C and the library: reports, refusals, and who frees what.
+#include <math.h>
+#include <stdio.h>
+#include <stdlib.h>
+#include <string.h>
+#include "chiller.h"
+
+#define EXPECT(condition) \
+  do { \
+    if (!(condition)) { \
+      fprintf(stderr, "%s:%d: failed: %s\n", __FILE__, __LINE__, #condition); \
+      exit(1); \
+    } \
+  } while (0)
+
+enum { COUNT = 5 };
+
+static const int64_t times[COUNT] = {0, 60, 120, 180, 5000};
+static const double tank[COUNT] = {4, NAN, 4, 4, 12};
+static const double air[COUNT] = {30, 30, 30, 30, 30};
+static const double liters[COUNT] = {100, 100, 100, 100, 150};
+static const double watts[COUNT] = {0};
+static const chiller_Readings short_log = {
+  .times = {times, COUNT},
+  .tank_celsius = {tank, COUNT},
+  .air_celsius = {air, COUNT},
+  .milk_liters = {liters, COUNT},
+  .compressor_watts = {watts, COUNT},
+};
+
+static chiller_Settings usual_settings(void) { return chiller_default_settings(3.0); }
+
+static bool is_stretch(chiller_Stretch stretch, int64_t first, int64_t end, chiller_Activity activity) {
+  return stretch.first == first && stretch.end == end && stretch.activity == activity;
+}
+
+static void test_report(void) {
+  chiller_Settings settings = usual_settings();
+  chiller_ReportOrBadLog answer = chiller_diagnose(&short_log, &settings);
+  EXPECT(answer.kind == chiller_ReportOrBadLog_ok);
+
+  chiller_StretchList stretches = answer.ok.stretches;
+  EXPECT(stretches.size == 4);
+  EXPECT(is_stretch(stretches.data[0], 0, 1, chiller_Activity_quiet));
+  EXPECT(is_stretch(stretches.data[1], 1, 2, chiller_Activity_unreadable));
+  EXPECT(is_stretch(stretches.data[2], 2, 4, chiller_Activity_quiet));
+  EXPECT(is_stretch(stretches.data[3], 4, 5, chiller_Activity_pouring));
+  chiller_drop_Report(&answer.ok);
+}
+
+static void test_empty_log(void) {
+  chiller_Settings settings = usual_settings();
+  chiller_ReportOrBadLog answer = chiller_diagnose(&(chiller_Readings){0}, &settings);
+  EXPECT(answer.kind == chiller_ReportOrBadLog_ok && answer.ok.stretches.size == 0);
+  chiller_drop_Report(&answer.ok);
+}
+
+static void test_bad_logs(void) {
+  chiller_Settings settings = usual_settings();
+  chiller_Readings log = short_log;
+  log.air_celsius.size = COUNT - 1;
+  chiller_ReportOrBadLog answer = chiller_diagnose(&log, &settings);
+  EXPECT(answer.kind == chiller_ReportOrBadLog_failed);
+  EXPECT(answer.failed.kind == chiller_BadLog_unequal_sizes);
+
+  log = short_log;
+  log.times.data = (int64_t[COUNT]){0, 60, 120, 119, 180};
+  answer = chiller_diagnose(&log, &settings);
+  EXPECT(answer.kind == chiller_ReportOrBadLog_failed);
+  EXPECT(answer.failed.kind == chiller_BadLog_time_out_of_order);
+  EXPECT(answer.failed.time_out_of_order == 3);
+}
+
+static void test_bad_setting(void) {
+  chiller_Settings settings = usual_settings();
+  settings.level_tolerance = NAN;
+  chiller_ReportOrBadLog answer;
+  EXPECT(chiller_try_diagnose(NULL, &short_log, &settings, &answer) != chiller_RETURNED);
+  EXPECT(strstr(chiller_stopped(), "Positive"));
+}
+
+int main(void) {
+  test_report();
+  test_empty_log();
+  test_bad_logs();
+  test_bad_setting();
+}
