@@ -2,6 +2,7 @@
 
 pub type Positive = F64 where it > 0.0 and it.is_finite(), "must be finite and above zero"
 pub type Seconds = Int where it > 0, "must be at least 1 second"
+pub type Fraction = F64 where 0.0 <= it <= 1.0, "must be from 0 to 1"
 pub type UtcOffset = Int where -86_400 < it < 86_400, "must be less than a day"
 
 pub data Settings {
@@ -10,6 +11,12 @@ pub data Settings {
   healthy_leak: Positive,
   // The heat that it takes to warm the empty tank by one degree, in joules.
   tank_heat_capacity: Positive = 30_000.0,
+  // The part of its cooling strength that a healthy compressor loses for each degree of warmer air.
+  cooling_loss_per_degree: Fraction = 0.02,
+  // The compressor is on when it draws at least this much. Less is standby power.
+  running_watts: Positive = 50.0,
+  // How long the tank's probe takes to catch up after the compressor starts or stops.
+  lag_seconds: Seconds = 300,
   // With less milk than this, the tank's probe may be out of the milk.
   min_liters: Positive = 30.0,
   // How far apart two level readings can be when no milk has moved.

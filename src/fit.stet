@@ -1,0 +1,155 @@
+// Fits the heat leak and the cooling strength to quiet stretches, by linear least squares.
+//
+// The model is integrated over time, and not differenced, so a sensor's noise isn't amplified. Each
+// *spell*, in which the compressor stays on or stays off, has a starting temperature of its own.
+// So it doesn't matter just when, between two samples, the compressor switched.
+
+import ./model
+import ./readings { Sample }
+import ./settings { Settings }
+import ./stretches { Stretch }
+
+// The true value is very likely within `margin` of `value`, which is three standard errors.
+pub data Measurement { value: F64, margin: F64 }
+
+pub data Estimate {
+  // The heat that leaks in, in watts for each degree by which the air is warmer than the tank.
+  leak: Measurement,
+  // The watts of heat that are removed for each watt that the compressor draws, in air at 32 C.
+  cooling: Measurement,
+  // How far the tank's readings are from the fitted curves, as a root mean square, in degrees.
+  misfit: F64,
+}
+
+// One sample of a spell. The model says that `tank = leak * warming + cooling * chilling`, where
+// the last two are what a unit of each would have done to the temperature so far. Each is measured
+// from its mean over the spell, which takes out the starting temperature.
+type Point { tank: F64, warming: F64, chilling: F64 }
+
+// Fits the quiet ones among `stretches`. Returns none if they can't tell a leak from cooling.
+pub fn estimate(samples: [Sample], stretches: [Stretch], settings: Settings) -> Estimate? {
+  // Nothing is fitted across a pouring or a gap.
+  proved require every stretch in stretches { stretch.is_sound(samples, settings) }
+
+  var spells = List<List<Point>>()
+  for stretch in stretches {
+    if stretch.activity != :quiet { continue }
+
+    for spell in spells_of(samples[stretch.first..stretch.end], settings) {
+      settled = without_lag(spell, settings)
+      if settled.size >= 2 { spells.push(points_of(settled, settings)) }
+    }
+  }
+
+  solve(spells, settings)
+}
+
+fn spells_of(quiet: [Sample], settings: Settings) -> List<[Sample]> {
+  var spells = List<[Sample]>(), first = 0, warmest = -F64.infinity()
+  for i, sample in quiet {
+    is_on = model.is_running(sample, settings)
+
+    // A short run can fall wholly between two samples, and show only as a drop in temperature.
+    has_missed_run = not is_on and warmest - sample.tank > settings.temperature_tolerance
+    if is_on != model.is_running(quiet[first], settings) or has_missed_run {
+      spells.push(quiet[first..i])
+      (first, warmest) = (i, sample.tank)
+    }
+
+    warmest = max(warmest, sample.tank)
+  }
+
+  spells.push(quiet[first..])
+  spells
+}
+
+// Leaves out the start of a spell, when the probe is still following the spell before.
+fn without_lag(spell: [Sample], settings: Settings) -> [Sample] {
+  start = spell.first() else return spell
+  spell[spell.partition_point(sample => sample.time - start.time < settings.lag_seconds)..]
+}
+
+fn points_of(spell: [Sample], settings: Settings) -> List<Point> {
+  capacity = model.mean_heat_capacity(spell, settings)
+  var points = List<Point>(), warming = 0.0, chilling = 0.0
+  for i, sample in spell {
+    if i > 0 {
+      // This is the trapezoid rule.
+      before = spell[i - 1]
+      weight = F64(sample.time - before.time) / (2.0 * capacity)
+      warming += weight * (before.air - before.tank + sample.air - sample.tank)
+      chilling -= weight
+        * (model.rated_watts(before, settings) + model.rated_watts(sample, settings))
+    }
+
+    points.push(Point { tank: sample.tank, warming, chilling })
+  }
+
+  centered(points)
+}
+
+fn centered(points: [Point]) -> List<Point> {
+  count = F64(points.size)
+  tank = points.sum(point => point.tank) / count
+  warming = points.sum(point => point.warming) / count
+  chilling = points.sum(point => point.chilling) / count
+  points.map(point => Point {
+    tank: point.tank - tank,
+    warming: point.warming - warming,
+    chilling: point.chilling - chilling,
+  })
+}
+
+// Adds up a function of every point.
+inline fn total(spells: [List<Point>], term: fn(Point) -> F64) -> F64 {
+  spells.sum(points => points.sum(point => term(point)))
+}
+
+// If the determinant is a smaller part than this of its first term, it may be only rounding.
+const min_independence = 1e-9
+
+const standard_errors_in_margin = 3.0
+
+fn solve(spells: [List<Point>], settings: Settings) -> Estimate? {
+  // Each spell spends one point on its starting temperature, and two go to the unknowns.
+  freedom = spells.sum(points => F64(points.size - 1)) - 2.0
+  if freedom < 1.0 { return none }
+
+  // These are the normal equations, which Cramer's rule solves.
+  warming_squares = total(spells, point => point.warming * point.warming)
+  chilling_squares = total(spells, point => point.chilling * point.chilling)
+  overlap = total(spells, point => point.warming * point.chilling)
+  determinant = warming_squares * chilling_squares - overlap * overlap
+  if not determinant > min_independence * warming_squares * chilling_squares { return none }
+
+  with_warming = total(spells, point => point.tank * point.warming)
+  with_chilling = total(spells, point => point.tank * point.chilling)
+  leak = (with_warming * chilling_squares - with_chilling * overlap) / determinant
+  cooling = (with_chilling * warming_squares - with_warming * overlap) / determinant
+
+  residuals = spells.flat_map(points => {
+    points.map(point => point.tank - leak * point.warming - cooling * point.chilling)
+  })
+
+  misfit = (residuals.sum(residual => residual * residual) / freedom).sqrt()
+
+  // A probe's rounding can hide a slow drift and leave no residuals, so some noise is assumed.
+  noise = max(misfit, settings.temperature_tolerance / 10.0)
+  spread = standard_errors_in_margin * noise * (redundancy(residuals) / determinant).sqrt()
+  Estimate {
+    leak: Measurement { value: leak, margin: spread * chilling_squares.sqrt() },
+    cooling: Measurement { value: cooling, margin: spread * warming_squares.sqrt() },
+    misfit,
+  }
+}
+
+// How many of these residuals are worth one independent residual. What the model misses changes
+// slowly, and logging it more often mustn't narrow the margins.
+fn redundancy(residuals: [F64]) -> F64 {
+  var lagged = 0.0
+  for i in 1..residuals.size { lagged += residuals[i - 1] * residuals[i] }
+  if lagged <= 0.0 { return 1.0 }
+
+  correlation = lagged / residuals.sum(residual => residual * residual)
+  min((1.0 + correlation) / (1.0 - correlation), F64(residuals.size))
+}
