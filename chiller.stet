@@ -5,7 +5,7 @@
 must not panic
 
 import ./src/readings { BadLog, Readings }
-import ./src/settings { Settings }
+import ./src/settings { Positive, Settings }
 import ./src/stretches { Stretch }
 
 pub data Report {
@@ -14,8 +14,8 @@ pub data Report {
 }
 
 // Returns settings that suit a village chiller of a few hundred liters, to use or to adjust.
-export fn default_settings(healthy_leak: settings.Positive) -> Settings {
-  Settings { healthy_leak }
+export fn default_settings(healthy_leak: Positive, healthy_cooling: Positive) -> Settings {
+  Settings { healthy_leak, healthy_cooling }
 }
 
 export fn diagnose(log: Readings, chiller: Settings) -> Report fails BadLog {

@@ -1,5 +1,5 @@
 // The samples are a minute apart, so a movement spreads to one sample on each side.
-const brisk = Settings { healthy_leak: 3.0, settle_seconds: 60 }
+const brisk = Settings { healthy_leak: 3.0, healthy_cooling: 2.2, settle_seconds: 60 }
 
 fn at_levels(levels: [F64]) -> List<Sample> {
   List.filled_by(levels.size, i => {

@@ -13,7 +13,7 @@ pub fn day_of(time: Time, settings: Settings) -> Int {
 }
 
 test "an Indian day begins at 18:30 UTC" {
-  india = Settings { healthy_leak: 3.0 }
+  india = Settings { healthy_leak: 3.0, healthy_cooling: 2.2 }
   expect day_of(66_599, india) == 0 and day_of(66_600, india) == 1
   expect day_of(0, Settings { ..india, utc_offset_seconds: -1 }) == -1
 }

@@ -1,4 +1,4 @@
-const usual = Settings { healthy_leak: 3.0 }
+const usual = Settings { healthy_leak: 3.0, healthy_cooling: 2.2 }
 
 fn at_powers(powers: [F64]) -> List<Sample> {
   List.filled_by(powers.size, i => {

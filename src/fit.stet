@@ -12,6 +12,9 @@ import ./stretches { Stretch }
 // The true value is very likely within `margin` of `value`, which is three standard errors.
 pub data Measurement { value: F64, margin: F64 }
 
+pub fn Measurement.low(self) -> F64 { @value - @margin }
+pub fn Measurement.high(self) -> F64 { @value + @margin }
+
 pub data Estimate {
   // The heat that leaks in, in watts for each degree by which the air is warmer than the tank.
   leak: Measurement,

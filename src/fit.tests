@@ -1,6 +1,6 @@
 import ./village { Village }
 
-const usual = Settings { healthy_leak: 3.0 }
+const usual = Settings { healthy_leak: 3.0, healthy_cooling: 2.2 }
 
 fn fit_all(samples: [Sample], settings: Settings = usual) -> Estimate? {
   estimate(samples, stretches.cut(samples, settings), settings)

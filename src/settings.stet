@@ -3,12 +3,24 @@
 pub type Positive = F64 where it > 0.0 and it.is_finite(), "must be finite and above zero"
 pub type Seconds = Int where it > 0, "must be at least 1 second"
 pub type Fraction = F64 where 0.0 <= it <= 1.0, "must be from 0 to 1"
+pub type LeakRatio = F64 where it >= 1.0 and it.is_finite(), "must be finite and at least 1"
 pub type UtcOffset = Int where -86_400 < it < 86_400, "must be less than a day"
 
 pub data Settings {
   // The heat that leaks in while the insulation is sound, in watts for each degree by which the air
   // is warmer than the tank.
   healthy_leak: Positive,
+  // The watts of heat that a healthy compressor removes for each watt that it draws, in air at 32
+  // C.
+  healthy_cooling: Positive,
+  // A leak of more than this many times the healthy one is a fault.
+  max_leak_ratio: LeakRatio = 1.5,
+  // A cooling strength of less than this part of the healthy one is a fault.
+  min_cooling_ratio: Fraction = 0.7,
+  // A day is undetermined unless its quiet stretches have this much time with the compressor on.
+  min_on_seconds: Seconds = 3600,
+  // And this much with it off.
+  min_off_seconds: Seconds = 7200,
   // The heat that it takes to warm the empty tank by one degree, in joules.
   tank_heat_capacity: Positive = 30_000.0,
   // The part of its cooling strength that a healthy compressor loses for each degree of warmer air.

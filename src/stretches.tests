@@ -1,4 +1,9 @@
-const brisk = Settings { healthy_leak: 3.0, settle_seconds: 60, utc_offset_seconds: 0 }
+const brisk = Settings {
+  healthy_leak: 3.0,
+  healthy_cooling: 2.2,
+  settle_seconds: 60,
+  utc_offset_seconds: 0,
+}
 
 // Cuts a log that has a time and a level for each sample.
 fn cut_levels(levels: [(Int, F64)]) -> List<(Int, Int, Activity)> {

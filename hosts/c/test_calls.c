@@ -28,7 +28,7 @@ static const chiller_Readings short_log = {
   .compressor_watts = {watts, COUNT},
 };
 
-static chiller_Settings usual_settings(void) { return chiller_default_settings(3.0); }
+static chiller_Settings usual_settings(void) { return chiller_default_settings(3.0, 2.2); }
 
 static bool is_stretch(chiller_Stretch stretch, int64_t first, int64_t end, chiller_Activity activity) {
   return stretch.first == first && stretch.end == end && stretch.activity == activity;

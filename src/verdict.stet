@@ -1,0 +1,81 @@
+// Decides whether a day shows a fault. A visit takes a day, so any doubt leaves it undetermined.
+
+import ./duty { Duty }
+import ./fit { Estimate, Measurement }
+import ./settings { Settings }
+
+// Why a day is undetermined. If several apply, it's the first.
+pub type Doubt =
+  | too_little_on_time
+  | too_little_off_time
+  // The readings don't follow the model, or can't tell a leak from cooling.
+  | poor_fit
+  // No chiller behaves like this, so suspect a sensor or the settings.
+  | implausible
+  // A margin reaches both sides of its limit, and there's no clear fault.
+  | too_close_to_call
+
+pub type Verdict = undetermined(Doubt) | healthy | leaking | weak_cooling | leaking_and_weak
+
+pub fn Verdict.blames_insulation(self) -> Bool { self is :leaking | :leaking_and_weak }
+pub fn Verdict.blames_refrigeration(self) -> Bool { self is :weak_cooling | :leaking_and_weak }
+
+pub fn lack_of_time(duty: Duty, settings: Settings) -> Doubt? {
+  if duty.on_seconds < settings.min_on_seconds { return :too_little_on_time }
+  if duty.off_seconds < settings.min_off_seconds { :too_little_off_time } else { none }
+}
+
+// Whether a verdict says no more than the estimate shows, wherever in its margins the truth lies.
+pub spec fn Verdict.is_backed_by(self, estimate: Estimate?, settings: Settings) -> Bool {
+  Estimate { leak, cooling, .. } = estimate else return self is :undetermined(_)
+
+  max_leak = settings.healthy_leak * settings.max_leak_ratio
+  min_cooling = settings.healthy_cooling * settings.min_cooling_ratio
+  (not @blames_insulation() or leak.value - leak.margin > max_leak)
+    and (not @blames_refrigeration() or cooling.value + cooling.margin < min_cooling)
+    and (self != :healthy
+      or (leak.value + leak.margin <= max_leak and cooling.value - cooling.margin >= min_cooling))
+}
+
+pub fn judge(duty: Duty, estimate: Estimate?, settings: Settings) -> Verdict {
+  claim (result is :undetermined(:too_little_on_time | :too_little_off_time))
+    == (duty.on_seconds < settings.min_on_seconds or duty.off_seconds < settings.min_off_seconds)
+  claim result.is_backed_by(estimate, settings)
+
+  if lack_of_time(duty, settings) is some(doubt) { return :undetermined(doubt) }
+  found = estimate else return :undetermined(:poor_fit)
+  if not found.misfit <= settings.temperature_tolerance { return :undetermined(:poor_fit) }
+  if is_implausible(found, settings) { return :undetermined(:implausible) }
+
+  combine(
+    insulation(found.leak, settings.healthy_leak * settings.max_leak_ratio),
+    refrigeration(found.cooling, settings.healthy_cooling * settings.min_cooling_ratio),
+  )
+}
+
+// No chiller does this many times better than a healthy one.
+const implausible_ratio = 3.0
+
+// A probe that's stuck shows no leak and no cooling, and that mustn't pass for a weak compressor.
+fn is_implausible(estimate: Estimate, settings: Settings) -> Bool {
+  estimate.leak.high() < settings.healthy_leak / implausible_ratio
+    or estimate.cooling.low() > settings.healthy_cooling * implausible_ratio
+}
+
+type Condition = sound | faulty | unclear
+
+fn insulation(leak: Measurement, limit: F64) -> Condition {
+  if leak.low() > limit { :faulty } else if leak.high() <= limit { :sound } else { :unclear }
+}
+
+fn refrigeration(cooling: Measurement, limit: F64) -> Condition {
+  if cooling.high() < limit { :faulty } else if cooling.low() >= limit { :sound } else { :unclear }
+}
+
+table combine(walls: Condition, compressor: Condition) -> Verdict {
+  :faulty | :faulty => :leaking_and_weak
+  :faulty | _       => :leaking
+  _       | :faulty => :weak_cooling
+  :sound  | :sound  => :healthy
+  _       | _       => :undetermined(:too_close_to_call)
+}

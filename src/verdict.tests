@@ -1,0 +1,48 @@
+// The limits are a leak of 6 and a cooling strength of 1.5.
+const usual = Settings { healthy_leak: 4.0, healthy_cooling: 2.0, min_cooling_ratio: 0.75 }
+const just_enough = Duty { on_seconds: 3600, off_seconds: 7200 }
+
+fn roughly(leak: F64, cooling: F64) -> Estimate {
+  Estimate {
+    leak: Measurement { value: leak, margin: 0.5 },
+    cooling: Measurement { value: cooling, margin: 0.25 },
+    misfit: 0.05,
+  }
+}
+
+fn verdict_for(leak: F64, cooling: F64) -> Verdict {
+  judge(just_enough, roughly(leak, cooling), usual)
+}
+
+test verdict_for {
+  4.0, 2.0             => :healthy
+  5.5, 1.75            => :healthy
+  6.6, 2.0             => :leaking
+  6.6, 1.5             => :leaking
+  4.0, 1.2             => :weak_cooling
+  6.0, 0.0             => :weak_cooling
+  6.6, 1.2             => :leaking_and_weak
+  6.5, 2.0             => :undetermined(:too_close_to_call)
+  5.6, 2.0             => :undetermined(:too_close_to_call)
+  4.0, 1.25            => :undetermined(:too_close_to_call)
+  4.0, 1.7             => :undetermined(:too_close_to_call)
+  F64.nan(), F64.nan() => :undetermined(:too_close_to_call)
+  0.0, 0.0             => :undetermined(:implausible)
+  20.0, 10.0           => :undetermined(:implausible)
+}
+
+test "a second too little leaves even a glaring fault undetermined" {
+  broken = roughly(30.0, 0.1)
+  expect judge(just_enough, broken, usual) == :leaking_and_weak
+  expect judge(Duty { ..just_enough, on_seconds: 3599 }, broken, usual)
+    == :undetermined(:too_little_on_time)
+  expect judge(Duty { ..just_enough, off_seconds: 7199 }, broken, usual)
+    == :undetermined(:too_little_off_time)
+}
+
+test "a fit that's missing or poor blames nothing" {
+  expect judge(just_enough, none, usual) == :undetermined(:poor_fit)
+
+  poor = Estimate { ..roughly(30.0, 0.1), misfit: each(0.31, F64.nan()) }
+  expect judge(just_enough, poor, usual) == :undetermined(:poor_fit)
+}
