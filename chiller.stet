@@ -4,6 +4,7 @@
 // A panic would end the caller's whole batch.
 must not panic
 
+import ./src/days { Day }
 import ./src/readings { BadLog, Readings }
 import ./src/settings { Positive, Settings }
 import ./src/stretches { Stretch }
@@ -11,6 +12,8 @@ import ./src/stretches { Stretch }
 pub data Report {
   // In the log's order. Each sample is in exactly one.
   stretches: List<Stretch>,
+  // Every local day from the first sample's to the last's, including any that has no samples.
+  days: List<Day>,
 }
 
 // Returns settings that suit a village chiller of a few hundred liters, to use or to adjust.
@@ -33,5 +36,23 @@ export fn diagnose(log: Readings, chiller: Settings) -> Report fails BadLog {
     every stretch in result.stretches { stretch.is_sound(log.samples(), chiller) }
   }
 
-  Report { stretches: stretches.cut(log.samples(), chiller) }
+  // No day is left out, and each is judged on its own stretches.
+  claim if succeeds { days.cover(result.days, log.samples(), chiller) }
+  claim if succeeds {
+    every day in result.days { day.is_sound(log.samples(), result.stretches, chiller) }
+  }
+
+  // A day without enough time on and off is undetermined, and so is never blamed on a fault.
+  claim if succeeds {
+    every day in result.days {
+      if day.on_seconds < chiller.min_on_seconds or day.off_seconds < chiller.min_off_seconds {
+        day.verdict is :undetermined(_) and day.estimate is none
+      }
+    }
+  }
+
+  samples = log.samples()
+  all_stretches = stretches.cut(samples, chiller)
+  all_days = days.assess_all(samples, all_stretches, chiller)
+  Report { stretches: all_stretches, days: all_days }
 }

@@ -45,6 +45,13 @@ static void test_report(void) {
   EXPECT(is_stretch(stretches.data[1], 1, 2, chiller_Activity_unreadable));
   EXPECT(is_stretch(stretches.data[2], 2, 4, chiller_Activity_quiet));
   EXPECT(is_stretch(stretches.data[3], 4, 5, chiller_Activity_pouring));
+
+  EXPECT(answer.ok.days.size == 1);
+  chiller_Day day = answer.ok.days.data[0];
+  EXPECT(day.start == -19800 && day.first_stretch == 0 && day.end_stretch == 4);
+  EXPECT(day.on_seconds == 0 && day.off_seconds == 60 && !day.estimate.is_some);
+  EXPECT(day.verdict.kind == chiller_Verdict_undetermined);
+  EXPECT(day.verdict.undetermined == chiller_Doubt_too_little_on_time);
   chiller_drop_Report(&answer.ok);
 }
 
@@ -52,6 +59,7 @@ static void test_empty_log(void) {
   chiller_Settings settings = usual_settings();
   chiller_ReportOrBadLog answer = chiller_diagnose(&(chiller_Readings){0}, &settings);
   EXPECT(answer.kind == chiller_ReportOrBadLog_ok && answer.ok.stretches.size == 0);
+  EXPECT(answer.ok.days.size == 0);
   chiller_drop_Report(&answer.ok);
 }
 

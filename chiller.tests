@@ -1,0 +1,54 @@
+import ./src/readings { Sample }
+import ./src/verdict { Verdict }
+import ./src/village { Village, new_year }
+
+const usual = default_settings(3.0, 2.2)
+
+fn report_on(samples: [Sample], chiller: Settings = usual) -> Report {
+  log = Readings {
+    times: samples.map(sample => Int(sample.time)),
+    tank_celsius: samples.map(sample => sample.tank),
+    air_celsius: samples.map(sample => sample.air),
+    milk_liters: samples.map(sample => sample.liters),
+    compressor_watts: samples.map(sample => sample.watts),
+  }
+
+  diagnose(log, chiller)
+}
+
+fn verdicts(samples: [Sample]) -> List<Verdict> { report_on(samples).days.map(day => day.verdict) }
+
+test "each fault is called by its own name" {
+  expect verdicts(Village {}.samples()) == [:healthy]
+  expect verdicts(Village { leak: 6.0 }.samples()) == [:leaking]
+  expect verdicts(Village { cooling: 1.3 }.samples()) == [:weak_cooling]
+  expect verdicts(Village { leak: 6.0, cooling: 1.3 }.samples()) == [:leaking_and_weak]
+}
+
+test "a heat wave isn't a fault" {
+  expect verdicts(Village { mean_air: 46.0 }.samples()) == [:healthy]
+}
+
+test "a day without sun is undetermined, however badly the tank leaks" {
+  dark = Village { leak: 9.0, powered: (12.0, 12.5) }
+  expect verdicts(dark.samples()) == [:undetermined(:too_little_on_time)]
+}
+
+test "a compressor that never rests leaves the day undetermined" {
+  failing = Village { leak: 9.0, cooling: 0.2, powered: (0.0, 24.0) }
+  expect verdicts(failing.samples()) == [:undetermined(:too_little_off_time)]
+}
+
+test "a stuck probe isn't taken for weak cooling" {
+  samples = Village {}.samples().map(sample => Sample { ..sample, tank: 4.0 })
+  expect verdicts(samples) == [:undetermined(:implausible)]
+}
+
+test "a day that's missing from the log is still reported, and the others are judged apart" {
+  later = Village { leak: 6.0 }.samples()
+    .map(sample => Sample { ..sample, time: sample.time + 2 * 86_400 })
+  days = report_on(Village {}.samples() + later).days
+  expect days.map(day => day.start - new_year) == [0, 86_400, 2 * 86_400]
+  expect days.map(day => day.verdict) == [:healthy, :undetermined(:too_little_on_time), :leaking]
+  expect days[1].first_stretch == days[1].end_stretch
+}

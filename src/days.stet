@@ -1,0 +1,127 @@
+// Gives each local day an estimate and a verdict.
+
+import ./calendar { day_of, start_of }
+import ./duty { quiet_seconds }
+import ./fit { Estimate }
+import ./readings { Sample, is_in_order }
+import ./settings { Settings }
+import ./stretches { Stretch, tile }
+import ./verdict { Verdict }
+
+pub data Day {
+  // Its local midnight, in seconds since 1970 in UTC.
+  start: Int,
+  // The day's stretches are the report's from `first_stretch` up to `end_stretch`, which isn't
+  // included.
+  first_stretch: Size,
+  end_stretch: Size,
+  // The time in its quiet stretches for which the compressor was on, and off.
+  on_seconds: Int,
+  off_seconds: Int,
+  // There's none if either of those times is too short, or if no fit was possible.
+  estimate: Estimate?,
+  verdict: Verdict,
+}
+
+spec fn Day.has(self, sample: Sample) -> Bool { @start <= sample.time < @start + 86_400 }
+
+// Whether these are the local days from the first sample's to the last's, in order.
+pub spec fn cover(days: [Day], samples: [Sample], settings: Settings) -> Bool {
+  if samples.is_empty() { return days.is_empty() }
+
+  not days.is_empty()
+    and days[0].has(samples[0])
+    and days[days.size - 1].has(samples[samples.size - 1])
+    and (days[0].start + settings.utc_offset_seconds) % 86_400 == 0
+    and every i in 1..days.size { days[i].start == days[i - 1].start + 86_400 }
+}
+
+// Whether the day has just the stretches that begin in it, takes its times on and off from those,
+// and has a verdict that those times and its estimate allow.
+pub spec fn Day.is_sound(
+  self,
+  samples: [Sample],
+  stretches: [Stretch],
+  settings: Settings,
+) -> Bool {
+  if not @first_stretch <= @end_stretch <= stretches.size { return false }
+
+  own = stretches[@first_stretch..@end_stretch]
+  is_short = @on_seconds < settings.min_on_seconds or @off_seconds < settings.min_off_seconds
+  (every i, stretch in stretches {
+    stretch.first < samples.size
+      and (@first_stretch <= i < @end_stretch) == @has(samples[stretch.first])
+  })
+    and @on_seconds == quiet_seconds(samples, own, true, settings)
+    and @off_seconds == quiet_seconds(samples, own, false, settings)
+    and (@verdict is :undetermined(:too_little_on_time | :too_little_off_time)) == is_short
+    and (not is_short or @estimate is none)
+    and @verdict.is_backed_by(@estimate, settings)
+}
+
+pub fn assess_all(samples: [Sample], stretches: [Stretch], settings: Settings) -> List<Day> {
+  proved require is_in_order(samples) and tile(stretches, 0, samples.size)
+  proved require every stretch in stretches { stretch.is_sound(samples, settings) }
+
+  claim cover(result, samples, settings)
+  claim every day in result { day.is_sound(samples, stretches, settings) }
+
+  if samples.is_empty() { return [] }
+
+  first_day = day_of(samples[0].time, settings)
+  last_day = day_of(samples[samples.size - 1].time, settings)
+  var days = List<Day>()
+  for number in first_day..last_day + 1 {
+    invariant days.size == number - first_day
+    invariant every i, day in days {
+      day.start == (first_day + i) * 86_400 - settings.utc_offset_seconds
+    }
+
+    invariant every day in days { day.is_sound(samples, stretches, settings) }
+
+    days.push(assess(number, samples, stretches, settings))
+  }
+
+  days
+}
+
+fn assess(
+  number: calendar.DayNumber,
+  samples: [Sample],
+  stretches: [Stretch],
+  settings: Settings,
+) -> Day {
+  proved require is_in_order(samples) and tile(stretches, 0, samples.size)
+  proved require every stretch in stretches { stretch.is_sound(samples, settings) }
+
+  claim result.start == number * 86_400 - settings.utc_offset_seconds
+  claim result.is_sound(samples, stretches, settings)
+
+  start = start_of(number, settings)
+  first_stretch = count_before(start, samples, stretches)
+  end_stretch = count_before(start + calendar.seconds_per_day, samples, stretches)
+  own = stretches[first_stretch..end_stretch]
+
+  spent = duty.measure(samples, own, settings)
+  has_enough_time = verdict.lack_of_time(spent, settings) is none
+  estimate = if has_enough_time { fit.estimate(samples, own, settings) } else { none }
+  Day {
+    start,
+    first_stretch,
+    end_stretch,
+    on_seconds: spent.on_seconds,
+    off_seconds: spent.off_seconds,
+    estimate,
+    verdict: verdict.judge(spent, estimate, settings),
+  }
+}
+
+// How many of the stretches begin before `time`.
+fn count_before(time: Int, samples: [Sample], stretches: [Stretch]) -> Size {
+  proved require is_in_order(samples) and tile(stretches, 0, samples.size)
+
+  claim result <= stretches.size
+  claim every i, stretch in stretches { (i < result) == (samples[stretch.first].time < time) }
+
+  stretches.partition_point(stretch => samples[stretch.first].time < time)
+}
