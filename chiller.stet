@@ -5,6 +5,7 @@
 must not panic
 
 import ./src/days { Day }
+import ./src/prediction
 import ./src/readings { BadLog, Readings }
 import ./src/settings { Positive, Settings }
 import ./src/stretches { Stretch }
@@ -14,6 +15,9 @@ pub data Report {
   stretches: List<Stretch>,
   // Every local day from the first sample's to the last's, including any that has no samples.
   days: List<Day>,
+  // The model's tank temperature at each sample of a fitted stretch, which is a quiet one in a day
+  // that has an estimate. It's NaN at the other samples.
+  predicted_celsius: List<F64>,
 }
 
 // Returns settings that suit a village chiller of a few hundred liters, to use or to adjust.
@@ -23,6 +27,7 @@ export fn default_settings(healthy_leak: Positive, healthy_cooling: Positive) ->
 
 export fn diagnose(log: Readings, chiller: Settings) -> Report fails BadLog {
   claim succeeds == log.is_well_formed()
+  claim if succeeds { result.predicted_celsius.size == log.times.size }
 
   // Each sample is in exactly one stretch.
   claim if succeeds {
@@ -54,5 +59,6 @@ export fn diagnose(log: Readings, chiller: Settings) -> Report fails BadLog {
   samples = log.samples()
   all_stretches = stretches.cut(samples, chiller)
   all_days = days.assess_all(samples, all_stretches, chiller)
-  Report { stretches: all_stretches, days: all_days }
+  predicted_celsius = prediction.predict(samples, all_stretches, all_days, chiller)
+  Report { stretches: all_stretches, days: all_days, predicted_celsius }
 }

@@ -52,3 +52,26 @@ test "a day that's missing from the log is still reported, and the others are ju
   expect days.map(day => day.verdict) == [:healthy, :undetermined(:too_little_on_time), :leaking]
   expect days[1].first_stretch == days[1].end_stretch
 }
+
+test "predictions follow the tank through each fitted stretch, and there are no others" {
+  dark = Village { powered: (0.0, 0.0) }.samples()
+    .map(sample => Sample { ..sample, time: sample.time + 86_400 })
+  samples = Village { leak: 6.0, step_seconds: 60 }.samples() + dark
+  report = report_on(samples)
+  expect report.days.map(day => day.estimate is not none) == [true, false]
+
+  var errors = List<F64>()
+  for index, stretch in report.stretches {
+    is_fitted = stretch.activity == :quiet and index < report.days[0].end_stretch
+    for i in stretch.first..stretch.end {
+      expect report.predicted_celsius[i].is_nan() == not is_fitted
+      if is_fitted {
+        errors.push((report.predicted_celsius[i] - samples[i].tank).abs())
+      }
+    }
+  }
+
+  // The largest errors come while the probe lags behind a small load that's cooling fast.
+  expect errors.size > 1000 and errors.all(error => error < 1.0)
+  expect errors.sum() / F64(errors.size) < 0.2
+}

@@ -52,6 +52,8 @@ static void test_report(void) {
   EXPECT(day.on_seconds == 0 && day.off_seconds == 60 && !day.estimate.is_some);
   EXPECT(day.verdict.kind == chiller_Verdict_undetermined);
   EXPECT(day.verdict.undetermined == chiller_Doubt_too_little_on_time);
+
+  EXPECT(answer.ok.predicted_celsius.size == COUNT && isnan(answer.ok.predicted_celsius.data[0]));
   chiller_drop_Report(&answer.ok);
 }
 

@@ -1,0 +1,25 @@
+import ./fit { Measurement }
+
+const usual = Settings { healthy_leak: 3.0, healthy_cooling: 2.2 }
+
+// The tank's temperature after an hour from 10 C, in air at 32 C, if a degree takes 360 kJ.
+fn after_an_hour(leak: F64, watts: F64) -> F64 {
+  estimate = Estimate {
+    leak: Measurement { value: leak, margin: 0.0 },
+    cooling: Measurement { value: 2.0, margin: 0.0 },
+    misfit: 0.0,
+  }
+
+  before = Sample { time: 0, tank: 99.0, air: 32.0, liters: 100.0, watts }
+  step(10.0, before, Sample { ..before, time: 3600 }, 360_000.0, estimate, usual)
+}
+
+test "without a leak, cooling is a straight line" {
+  expect after_an_hour(0.0, 0.0) == 10.0
+  expect after_an_hour(0.0, 300.0).is_near(4.0, 1e-12)
+}
+
+test "a leak draws the tank toward the air, and never past it" {
+  expect after_an_hour(100.0, 0.0).is_near(32.0 - 22.0 * (-1.0).exp(), 1e-12)
+  expect after_an_hour(1e6, 0.0).is_near(32.0, 1e-12)
+}
