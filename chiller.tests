@@ -75,3 +75,12 @@ test "predictions follow the tank through each fitted stretch, and there are no 
   expect errors.size > 1000 and errors.all(error => error < 1.0)
   expect errors.sum() / F64(errors.size) < 0.2
 }
+
+test "warm milk that trickles in all day isn't taken for a leak" {
+  village = Village { trickle: each(1.5, 2.5), step_seconds: each(60, 300) }
+  expect verdicts(village.samples()) == [:undetermined(:too_close_to_call)]
+}
+
+test "a bad leak still shows through a trickle" {
+  expect verdicts(Village { trickle: 1.5, leak: 7.0 }.samples()) == [:leaking]
+}

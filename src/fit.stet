@@ -9,7 +9,8 @@ import ./readings { Sample }
 import ./settings { Settings }
 import ./stretches { Stretch }
 
-// The true value is very likely within `margin` of `value`, which is three standard errors.
+// The true value is very likely within `margin` of `value`, which is three standard errors plus
+// whatever unnoticed milk could explain.
 pub data Measurement { value: F64, margin: F64 }
 
 pub fn Measurement.low(self) -> F64 { @value - @margin }
@@ -27,7 +28,10 @@ pub data Estimate {
 // One sample of a spell. The model says that `tank = leak * warming + cooling * chilling`, where
 // the last two are what a unit of each would have done to the temperature so far. Each is measured
 // from its mean over the spell, which takes out the starting temperature.
-type Point { tank: F64, warming: F64, chilling: F64 }
+//
+// `trickle` is the part of `tank` that's due to warm milk, if each small change in the level is
+// real.
+type Point { tank: F64, warming: F64, chilling: F64, trickle: F64 }
 
 // Fits the quiet ones among `stretches`. Returns none if they can't tell a leak from cooling.
 pub fn estimate(samples: [Sample], stretches: [Stretch], settings: Settings) -> Estimate? {
@@ -74,6 +78,7 @@ fn without_lag(spell: [Sample], settings: Settings) -> [Sample] {
 
 fn points_of(spell: [Sample], settings: Settings) -> List<Point> {
   capacity = model.mean_heat_capacity(spell, settings)
+  mean_tank = spell.sum(sample => sample.tank) / F64(spell.size)
   var points = List<Point>(), warming = 0.0, chilling = 0.0
   for i, sample in spell {
     if i > 0 {
@@ -85,7 +90,8 @@ fn points_of(spell: [Sample], settings: Settings) -> List<Point> {
         * (model.rated_watts(before, settings) + model.rated_watts(sample, settings))
     }
 
-    points.push(Point { tank: sample.tank, warming, chilling })
+    trickle = model.heat_of_pouring(sample.liters, mean_tank) / capacity
+    points.push(Point { tank: sample.tank, warming, chilling, trickle })
   }
 
   centered(points)
@@ -96,10 +102,12 @@ fn centered(points: [Point]) -> List<Point> {
   tank = points.sum(point => point.tank) / count
   warming = points.sum(point => point.warming) / count
   chilling = points.sum(point => point.chilling) / count
+  trickle = points.sum(point => point.trickle) / count
   points.map(point => Point {
     tank: point.tank - tank,
     warming: point.warming - warming,
     chilling: point.chilling - chilling,
+    trickle: point.trickle - trickle,
   })
 }
 
@@ -108,8 +116,30 @@ inline fn total(spells: [List<Point>], term: fn(Point) -> F64) -> F64 {
   spells.sum(points => points.sum(point => term(point)))
 }
 
+// The matrix of the normal equations.
+type Normal { warming_squares: F64, chilling_squares: F64, overlap: F64, determinant: F64 }
+
 // If the determinant is a smaller part than this of its first term, it may be only rounding.
 const min_independence = 1e-9
+
+fn Normal.of(spells: [List<Point>]) -> Normal? {
+  warming_squares = total(spells, point => point.warming * point.warming)
+  chilling_squares = total(spells, point => point.chilling * point.chilling)
+  overlap = total(spells, point => point.warming * point.chilling)
+  determinant = warming_squares * chilling_squares - overlap * overlap
+  if not determinant > min_independence * warming_squares * chilling_squares { return none }
+
+  Normal { warming_squares, chilling_squares, overlap, determinant }
+}
+
+// Returns the leak and the cooling strength that best explain a temperature, by Cramer's rule.
+fn Normal.explain(self, spells: [List<Point>], temperature: fn(Point) -> F64) -> (F64, F64) {
+  with_warming = total(spells, point => temperature(point) * point.warming)
+  with_chilling = total(spells, point => temperature(point) * point.chilling)
+  leak = (with_warming * @chilling_squares - with_chilling * @overlap) / @determinant
+  cooling = (with_chilling * @warming_squares - with_warming * @overlap) / @determinant
+  (leak, cooling)
+}
 
 const standard_errors_in_margin = 3.0
 
@@ -118,18 +148,8 @@ fn solve(spells: [List<Point>], settings: Settings) -> Estimate? {
   freedom = spells.sum(points => F64(points.size - 1)) - 2.0
   if freedom < 1.0 { return none }
 
-  // These are the normal equations, which Cramer's rule solves.
-  warming_squares = total(spells, point => point.warming * point.warming)
-  chilling_squares = total(spells, point => point.chilling * point.chilling)
-  overlap = total(spells, point => point.warming * point.chilling)
-  determinant = warming_squares * chilling_squares - overlap * overlap
-  if not determinant > min_independence * warming_squares * chilling_squares { return none }
-
-  with_warming = total(spells, point => point.tank * point.warming)
-  with_chilling = total(spells, point => point.tank * point.chilling)
-  leak = (with_warming * chilling_squares - with_chilling * overlap) / determinant
-  cooling = (with_chilling * warming_squares - with_warming * overlap) / determinant
-
+  normal = try Normal.of(spells)
+  (leak, cooling) = normal.explain(spells, point => point.tank)
   residuals = spells.flat_map(points => {
     points.map(point => point.tank - leak * point.warming - cooling * point.chilling)
   })
@@ -138,10 +158,17 @@ fn solve(spells: [List<Point>], settings: Settings) -> Estimate? {
 
   // A probe's rounding can hide a slow drift and leave no residuals, so some noise is assumed.
   noise = max(misfit, settings.temperature_tolerance / 10.0)
-  spread = standard_errors_in_margin * noise * (redundancy(residuals) / determinant).sqrt()
+  spread = standard_errors_in_margin * noise * (redundancy(residuals) / normal.determinant).sqrt()
+
+  // A liter or two an hour brings as much heat as a bad leak, and leaves no residuals either. It
+  // can't be told from a gauge that drifts, so it widens the margins and leaves the values alone.
+  (trickle_leak, trickle_cooling) = normal.explain(spells, point => point.trickle)
+
+  leak_margin = spread * normal.chilling_squares.sqrt() + trickle_leak.abs()
+  cooling_margin = spread * normal.warming_squares.sqrt() + trickle_cooling.abs()
   Estimate {
-    leak: Measurement { value: leak, margin: spread * chilling_squares.sqrt() },
-    cooling: Measurement { value: cooling, margin: spread * warming_squares.sqrt() },
+    leak: Measurement { value: leak, margin: leak_margin },
+    cooling: Measurement { value: cooling, margin: cooling_margin },
     misfit,
   }
 }
