@@ -84,3 +84,13 @@ test "warm milk that trickles in all day isn't taken for a leak" {
 test "a bad leak still shows through a trickle" {
   expect verdicts(Village { trickle: 1.5, leak: 7.0 }.samples()) == [:leaking]
 }
+
+test "clouds that stop the compressor between samples aren't taken for weak cooling" {
+  village = Village { cloudiness: 0.5, liters: 500.0, step_seconds: each(600, 900), days: 10 }
+  expect verdicts(village.samples()).all(verdict => verdict is :healthy | :undetermined(_))
+}
+
+test "weak cooling still shows on a cloudy day, if it's logged often enough" {
+  village = Village { cloudiness: 0.3, cooling: 1.1, step_seconds: 60 }
+  expect verdicts(village.samples()) == [:weak_cooling]
+}

@@ -9,12 +9,9 @@ import ./readings { Sample }
 import ./settings { Settings }
 import ./stretches { Stretch }
 
-// The true value is very likely within `margin` of `value`, which is three standard errors plus
-// whatever unnoticed milk could explain.
-pub data Measurement { value: F64, margin: F64 }
-
-pub fn Measurement.low(self) -> F64 { @value - @margin }
-pub fn Measurement.high(self) -> F64 { @value + @margin }
+// The true value is very likely from `low` to `high`. That range is three standard errors each way,
+// plus whatever unnoticed milk, or pauses of the compressor between samples, could explain.
+pub data Measurement { value: F64, low: F64, high: F64 }
 
 pub data Estimate {
   // The heat that leaks in, in watts for each degree by which the air is warmer than the tank.
@@ -161,20 +158,43 @@ fn solve(spells: [List<Point>], settings: Settings) -> Estimate? {
   spread = standard_errors_in_margin * noise * (redundancy(residuals) / normal.determinant).sqrt()
 
   // A liter or two an hour brings as much heat as a bad leak, and leaves no residuals either. It
-  // can't be told from a gauge that drifts, so it widens the margins and leaves the values alone.
+  // can't be told from a gauge that drifts, so it widens the ranges and leaves the values alone.
   (trickle_leak, trickle_cooling) = normal.explain(spells, point => point.trickle)
 
-  leak_margin = spread * normal.chilling_squares.sqrt() + trickle_leak.abs()
-  cooling_margin = spread * normal.warming_squares.sqrt() + trickle_cooling.abs()
+  var strength = measurement(cooling, spread * normal.warming_squares.sqrt(), trickle_cooling)
+  strength.high += strength.high.abs() * unseen_pauses(spells)
   Estimate {
-    leak: Measurement { value: leak, margin: leak_margin },
-    cooling: Measurement { value: cooling, margin: cooling_margin },
+    leak: measurement(leak, spread * normal.chilling_squares.sqrt(), trickle_leak),
+    cooling: strength,
     misfit,
   }
 }
 
+// `suspect` is a part of `value` that may have another cause.
+fn measurement(value: F64, margin: F64, suspect: F64) -> Measurement {
+  Measurement {
+    value,
+    low: min(value, value - suspect) - margin,
+    high: max(value, value - suspect) + margin,
+  }
+}
+
+// This comes from simulated half-cloudy days, logged every 15 minutes. With 1, about one day in 80
+// was wrongly blamed, and with 2, about one in 400. More would hide real faults in such logs.
+const unseen_pauses_per_stop = 2.0
+
+// The part of the time that the compressor may have been paused, as by a cloud, between samples
+// that both show it on. One that's seen to stop after a few samples may as often stop unseen. Each
+// spell counts as much as it does in the fit.
+fn unseen_pauses(spells: [List<Point>]) -> F64 {
+  paused = spells.sum(
+    points => points.sum(point => point.chilling * point.chilling) / F64(points.size - 1)
+  )
+  unseen_pauses_per_stop * paused / total(spells, point => point.chilling * point.chilling)
+}
+
 // How many of these residuals are worth one independent residual. What the model misses changes
-// slowly, and logging it more often mustn't narrow the margins.
+// slowly, and logging it more often mustn't narrow the ranges.
 fn redundancy(residuals: [F64]) -> F64 {
   var lagged = 0.0
   for i in 1..residuals.size { lagged += residuals[i - 1] * residuals[i] }

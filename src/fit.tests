@@ -27,7 +27,7 @@ fn exact_curve() -> List<Sample> {
 test "the exact solution gives back its own leak and cooling strength" {
   found = fit_all(exact_curve()) else panic("no estimate")
   expect found.leak.value.is_near(4.0, 1e-5) and found.cooling.value.is_near(2.0, 1e-5)
-  expect found.misfit < 1e-6 and found.leak.margin > 0.01
+  expect found.misfit < 1e-6 and found.leak.low < 3.99 and found.leak.high > 4.01
 }
 
 test "nothing that happens in a gap is fitted" {

@@ -5,8 +5,8 @@ const usual = Settings { healthy_leak: 3.0, healthy_cooling: 2.2 }
 // The tank's temperature after an hour from 10 C, in air at 32 C, if a degree takes 360 kJ.
 fn after_an_hour(leak: F64, watts: F64) -> F64 {
   estimate = Estimate {
-    leak: Measurement { value: leak, margin: 0.0 },
-    cooling: Measurement { value: 2.0, margin: 0.0 },
+    leak: Measurement { value: leak, low: leak, high: leak },
+    cooling: Measurement { value: 2.0, low: 2.0, high: 2.0 },
     misfit: 0.0,
   }
 

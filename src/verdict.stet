@@ -12,7 +12,7 @@ pub type Doubt =
   | poor_fit
   // No chiller behaves like this, so suspect a sensor or the settings.
   | implausible
-  // A margin reaches both sides of its limit, and there's no clear fault.
+  // A measurement's range reaches both sides of its limit, and there's no clear fault.
   | too_close_to_call
 
 pub type Verdict = undetermined(Doubt) | healthy | leaking | weak_cooling | leaking_and_weak
@@ -25,16 +25,15 @@ pub fn lack_of_time(duty: Duty, settings: Settings) -> Doubt? {
   if duty.off_seconds < settings.min_off_seconds { :too_little_off_time } else { none }
 }
 
-// Whether a verdict says no more than the estimate shows, wherever in its margins the truth lies.
+// Whether a verdict says no more than the estimate shows, wherever in its ranges the truth lies.
 pub spec fn Verdict.is_backed_by(self, estimate: Estimate?, settings: Settings) -> Bool {
   Estimate { leak, cooling, .. } = estimate else return self is :undetermined(_)
 
   max_leak = settings.healthy_leak * settings.max_leak_ratio
   min_cooling = settings.healthy_cooling * settings.min_cooling_ratio
-  (not @blames_insulation() or leak.value - leak.margin > max_leak)
-    and (not @blames_refrigeration() or cooling.value + cooling.margin < min_cooling)
-    and (self != :healthy
-      or (leak.value + leak.margin <= max_leak and cooling.value - cooling.margin >= min_cooling))
+  (not @blames_insulation() or leak.low > max_leak)
+    and (not @blames_refrigeration() or cooling.high < min_cooling)
+    and (self != :healthy or (leak.high <= max_leak and cooling.low >= min_cooling))
 }
 
 pub fn judge(duty: Duty, estimate: Estimate?, settings: Settings) -> Verdict {
@@ -58,18 +57,18 @@ const implausible_ratio = 3.0
 
 // A probe that's stuck shows no leak and no cooling, and that mustn't pass for a weak compressor.
 fn is_implausible(estimate: Estimate, settings: Settings) -> Bool {
-  estimate.leak.high() < settings.healthy_leak / implausible_ratio
-    or estimate.cooling.low() > settings.healthy_cooling * implausible_ratio
+  estimate.leak.high < settings.healthy_leak / implausible_ratio
+    or estimate.cooling.low > settings.healthy_cooling * implausible_ratio
 }
 
 type Condition = sound | faulty | unclear
 
 fn insulation(leak: Measurement, limit: F64) -> Condition {
-  if leak.low() > limit { :faulty } else if leak.high() <= limit { :sound } else { :unclear }
+  if leak.low > limit { :faulty } else if leak.high <= limit { :sound } else { :unclear }
 }
 
 fn refrigeration(cooling: Measurement, limit: F64) -> Condition {
-  if cooling.high() < limit { :faulty } else if cooling.low() >= limit { :sound } else { :unclear }
+  if cooling.high < limit { :faulty } else if cooling.low >= limit { :sound } else { :unclear }
 }
 
 table combine(walls: Condition, compressor: Condition) -> Verdict {

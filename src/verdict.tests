@@ -4,8 +4,8 @@ const just_enough = Duty { on_seconds: 3600, off_seconds: 7200 }
 
 fn roughly(leak: F64, cooling: F64) -> Estimate {
   Estimate {
-    leak: Measurement { value: leak, margin: 0.5 },
-    cooling: Measurement { value: cooling, margin: 0.25 },
+    leak: Measurement { value: leak, low: leak - 0.5, high: leak + 0.5 },
+    cooling: Measurement { value: cooling, low: cooling - 0.25, high: cooling + 0.25 },
     misfit: 0.05,
   }
 }

@@ -20,6 +20,8 @@ pub data Village {
   has_visitors: Bool = true,
   // The compressor has power from the first of these hours to the second.
   powered: (F64, F64) = (6.0, 21.0),
+  // The chance that a cloud stops the compressor, in each five minutes.
+  cloudiness: F64 = 0.0,
   step_seconds: Int = 120,
   days: Int = 1,
   seed: Int = 1,
@@ -30,11 +32,13 @@ const tick = 20
 pub fn Village.samples(self) -> List<Sample> {
   var rng = random.new(@seed), samples = List<Sample>()
   var tank = 4.0, probe = 4.0, liters = @liters, is_wanted = false
+  var weather = random.stream(@seed, 1), is_cloudy = false
   for second in 0..@days * 86_400 by tick {
     hour = F64(second % 86_400) / 3600.0
     air = @mean_air + 6.0 * (tau * (hour - 9.0) / 24.0).sin()
     is_wanted = probe > 5.0 or (is_wanted and probe > 3.0)
-    is_on = is_wanted and @powered.0 <= hour < @powered.1 and liters > 20.0
+    if second % 300 == 140 { is_cloudy = weather.chance(@cloudiness) }
+    is_on = is_wanted and not is_cloudy and @powered.0 <= hour < @powered.1 and liters > 20.0
     watts = if is_on { 700.0 + 100.0 * (hour * 5.0).sin() } else { 0.0 }
     if second % @step_seconds == 0 {
       samples.push(Sample {
