@@ -94,3 +94,23 @@ test "weak cooling still shows on a cloudy day, if it's logged often enough" {
   village = Village { cloudiness: 0.3, cooling: 1.1, step_seconds: 60 }
   expect verdicts(village.samples()) == [:weak_cooling]
 }
+
+test "a stuck level gauge isn't taken for a fault" {
+  liters = each(60.0, 300.0, 900.0)
+  samples = Village { step_seconds: each(60, 600) }.samples()
+  expect verdicts(samples.map(sample => Sample { ..sample, liters }))
+    == [:undetermined(:stuck_gauge)]
+}
+
+test "a can that's too small for the gauge doesn't put it in doubt" {
+  var samples = Village {}.samples()
+  for edit sample in samples[100..] { sample.tank += 0.7 }
+  report = report_on(samples)
+  expect report.stretches[1].activity == :pouring and report.stretches[1].first < 100
+  expect report.days[0].verdict == :healthy
+}
+
+test "an air probe that's stuck low isn't taken for a leak" {
+  samples = Village {}.samples().map(sample => Sample { ..sample, air: 15.0 })
+  expect verdicts(samples) == [:undetermined(:stuck_air_probe)]
+}

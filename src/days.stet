@@ -4,6 +4,7 @@ import ./calendar { day_of, start_of }
 import ./duty { quiet_seconds }
 import ./fit { Estimate }
 import ./readings { Sample, is_in_order }
+import ./sensors
 import ./settings { Settings }
 import ./stretches { Stretch, tile }
 import ./verdict { Verdict }
@@ -112,7 +113,7 @@ fn assess(
     on_seconds: spent.on_seconds,
     off_seconds: spent.off_seconds,
     estimate,
-    verdict: verdict.judge(spent, estimate, settings),
+    verdict: verdict.judge(spent, sensors.find_stuck(samples, own, settings), estimate, settings),
   }
 }
 

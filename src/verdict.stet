@@ -2,12 +2,17 @@
 
 import ./duty { Duty }
 import ./fit { Estimate, Measurement }
+import ./sensors { Sensor }
 import ./settings { Settings }
 
 // Why a day is undetermined. If several apply, it's the first.
 pub type Doubt =
   | too_little_on_time
   | too_little_off_time
+  // The tank warmed as it does in a large pouring, and the level didn't move.
+  | stuck_gauge
+  // The air's temperature read exactly the same all day.
+  | stuck_air_probe
   // The readings don't follow the model, or can't tell a leak from cooling.
   | poor_fit
   // No chiller behaves like this, so suspect a sensor or the settings.
@@ -36,12 +41,18 @@ pub spec fn Verdict.is_backed_by(self, estimate: Estimate?, settings: Settings) 
     and (self != :healthy or (leak.high <= max_leak and cooling.low >= min_cooling))
 }
 
-pub fn judge(duty: Duty, estimate: Estimate?, settings: Settings) -> Verdict {
+pub fn judge(duty: Duty, stuck: Sensor?, estimate: Estimate?, settings: Settings) -> Verdict {
   claim (result is :undetermined(:too_little_on_time | :too_little_off_time))
     == (duty.on_seconds < settings.min_on_seconds or duty.off_seconds < settings.min_off_seconds)
   claim result.is_backed_by(estimate, settings)
 
   if lack_of_time(duty, settings) is some(doubt) { return :undetermined(doubt) }
+  match stuck {
+    some(:level_gauge) => return :undetermined(:stuck_gauge)
+    some(:air_probe) => return :undetermined(:stuck_air_probe)
+    none => {}
+  }
+
   found = estimate else return :undetermined(:poor_fit)
   if not found.misfit <= settings.temperature_tolerance { return :undetermined(:poor_fit) }
   if is_implausible(found, settings) { return :undetermined(:implausible) }

@@ -11,7 +11,7 @@ fn roughly(leak: F64, cooling: F64) -> Estimate {
 }
 
 fn verdict_for(leak: F64, cooling: F64) -> Verdict {
-  judge(just_enough, roughly(leak, cooling), usual)
+  judge(just_enough, none, roughly(leak, cooling), usual)
 }
 
 test verdict_for {
@@ -33,16 +33,16 @@ test verdict_for {
 
 test "a second too little leaves even a glaring fault undetermined" {
   broken = roughly(30.0, 0.1)
-  expect judge(just_enough, broken, usual) == :leaking_and_weak
-  expect judge(Duty { ..just_enough, on_seconds: 3599 }, broken, usual)
+  expect judge(just_enough, none, broken, usual) == :leaking_and_weak
+  expect judge(Duty { ..just_enough, on_seconds: 3599 }, none, broken, usual)
     == :undetermined(:too_little_on_time)
-  expect judge(Duty { ..just_enough, off_seconds: 7199 }, broken, usual)
+  expect judge(Duty { ..just_enough, off_seconds: 7199 }, none, broken, usual)
     == :undetermined(:too_little_off_time)
 }
 
 test "a fit that's missing or poor blames nothing" {
-  expect judge(just_enough, none, usual) == :undetermined(:poor_fit)
+  expect judge(just_enough, none, none, usual) == :undetermined(:poor_fit)
 
   poor = Estimate { ..roughly(30.0, 0.1), misfit: each(0.31, F64.nan()) }
-  expect judge(just_enough, poor, usual) == :undetermined(:poor_fit)
+  expect judge(just_enough, none, poor, usual) == :undetermined(:poor_fit)
 }

@@ -1,0 +1,51 @@
+// Looks for a sensor that's stuck at a believable value. The leak scales with the air's temperature
+// and both estimates with the amount of milk, so either sensor could make up a fault.
+
+import ./model
+import ./readings { Sample }
+import ./settings { Settings }
+import ./stretches { Stretch }
+
+pub type Sensor = level_gauge | air_probe
+
+// Returns a sensor that was stuck during one day's stretches.
+pub fn find_stuck(samples: [Sample], stretches: [Stretch], settings: Settings) -> Sensor? {
+  proved require every stretch in stretches { stretch.first < stretch.end <= samples.size }
+
+  if is_gauge_stuck(samples, stretches, settings) { return :level_gauge }
+  if is_air_constant(samples, stretches) { :air_probe } else { none }
+}
+
+// No day's weather gives the very same reading throughout.
+fn is_air_constant(samples: [Sample], stretches: [Stretch]) -> Bool {
+  proved require every stretch in stretches { stretch.first < stretch.end <= samples.size }
+
+  readable = stretches.filter(stretch => stretch.activity != :unreadable)
+  earliest = readable.first() else return false
+  air = samples[earliest.first].air
+  readable.all(stretch => samples[stretch.first..stretch.end].all(sample => sample.air == air))
+}
+
+// Whether one of these stretches is a large pouring that the gauge didn't notice.
+fn is_gauge_stuck(samples: [Sample], stretches: [Stretch], settings: Settings) -> Bool {
+  proved require every stretch in stretches { stretch.first < stretch.end <= samples.size }
+
+  stretches.any(stretch => {
+    // After a gap, a pouring shows only against the sample before its stretch.
+    around = samples[max(stretch.first - 1, 0)..stretch.end]
+    stretch.activity == :pouring
+      and has_missed(around.filter(sample => sample.is_readable()), settings)
+  })
+}
+
+fn has_missed(pouring: [Sample], settings: Settings) -> Bool {
+  start = pouring.first() else return false
+  if pouring.any(sample => (sample.liters - start.liters).abs() > settings.level_tolerance / 2.0) {
+    return false
+  }
+
+  // A working gauge can miss its tolerance in milk, so it takes twice that to doubt it.
+  excusable_heat = model.heat_of_pouring(2.0 * settings.level_tolerance, start.tank)
+  excusable_rise = excusable_heat / model.heat_capacity(start.liters, settings)
+  pouring.any(sample => sample.tank - start.tank > excusable_rise + settings.temperature_tolerance)
+}
