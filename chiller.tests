@@ -1,3 +1,4 @@
+import random
 import ./src/readings { Sample }
 import ./src/verdict { Verdict }
 import ./src/village { Village, new_year }
@@ -113,4 +114,82 @@ test "a can that's too small for the gauge doesn't put it in doubt" {
 test "an air probe that's stuck low isn't taken for a leak" {
   samples = Village {}.samples().map(sample => Sample { ..sample, air: 15.0 })
   expect verdicts(samples) == [:undetermined(:stuck_air_probe)]
+}
+
+// Three days at one of many villages, which differ in weather, load, habits and logging.
+fn varied_village(seed: Int) -> Village {
+  var rng = random.new(seed)
+  Village {
+    mean_air: 15.0 + 28.0 * rng.float(),
+    liters: 900.0 * rng.float(),
+    trickle: if rng.chance(0.2) { 4.0 * rng.float() } else { 0.0 },
+    cloudiness: 0.4 * rng.float(),
+    powered: (6.0 + 3.0 * rng.float(), 16.0 + 8.0 * rng.float()),
+    step_seconds: 60 * rng.between(1, 10),
+    days: 3,
+    seed,
+  }
+}
+
+fn verdicts_in_many_villages(leak: F64, cooling: F64) -> List<Verdict> {
+  List
+    .filled_by(40, seed => Village { ..varied_village(seed), leak, cooling })
+    .flat_map(village => verdicts(village.samples()))
+}
+
+test "in many villages, a part that's sound is never blamed, and most days get the right verdict" {
+  (leak, cooling, truth) =
+    each((3.0, 2.2, Verdict.healthy), (7.0, 2.2, Verdict.leaking), (3.0, 1.1, Verdict.weak_cooling))
+
+  found = verdicts_in_many_villages(leak, cooling)
+  expect found.all(verdict => verdict == truth or verdict is :undetermined(_))
+
+  // By design, weak cooling is often too close to call on a cloudy day with long steps.
+  expect found.count(verdict => verdict == truth) > found.size / 2
+}
+
+type Column = tank | air | liters | watts
+type Spot = Int where 0 <= it < 144
+
+// What a logger or its wiring can do to a day of 144 samples.
+type Damage = garble(Spot, Column, F64) | lose(Spot, Spot)
+
+fn damaged_day(damages: [Damage]) -> List<Sample> {
+  var samples = Village { step_seconds: 600 }.samples(), lost = Set<Int>()
+  for damage in damages {
+    match damage {
+      :garble(at, :tank, value) => samples[at].tank = value
+      :garble(at, :air, value) => samples[at].air = value
+      :garble(at, :liters, value) => samples[at].liters = value
+      :garble(at, :watts, value) => samples[at].watts = value
+      :lose(from, to) => for at in from..to { lost.add(samples[at].time) }
+    }
+  }
+
+  samples.filter(sample => not lost.has(sample.time))
+}
+
+test "in a damaged log, each prediction is a number, within a day that has an estimate" (
+  damages: [Damage],
+) {
+  report = report_on(damaged_day(damages))
+  has_estimate = report.days.any(day => day.estimate is not none)
+  for stretch in report.stretches {
+    for predicted in report.predicted_celsius[stretch.first..stretch.end] {
+      expect predicted.is_finite() == (has_estimate and stretch.activity == :quiet)
+    }
+  }
+}
+
+test "damage to a healthy chiller's log isn't a fault" (damages: [Damage]) {
+  expect verdicts(damaged_day(damages)).all(verdict => verdict is :healthy | :undetermined(_))
+}
+
+test "a spike in the power reading isn't taken for weak cooling" {
+  damages: List<Damage> = [
+    :garble(111, :liters, 0.0),
+    :garble(120, :watts, 0.0),
+    :garble(117, :watts, 7247.0),
+  ]
+  expect verdicts(damaged_day(damages)) == [:healthy]
 }

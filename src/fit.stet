@@ -35,17 +35,34 @@ pub fn estimate(samples: [Sample], stretches: [Stretch], settings: Settings) -> 
   // Nothing is fitted across a pouring or a gap.
   proved require every stretch in stretches { stretch.is_sound(samples, settings) }
 
-  var spells = List<List<Point>>()
+  var quiet = List<[Sample]>()
   for stretch in stretches {
-    if stretch.activity != :quiet { continue }
+    if stretch.activity == :quiet { quiet.push(samples[stretch.first..stretch.end]) }
+  }
 
-    for spell in spells_of(samples[stretch.first..stretch.end], settings) {
-      settled = without_lag(spell, settings)
-      if settled.size >= 2 { spells.push(points_of(settled, settings)) }
+  max_watts = spike_ratio * try median_running_watts(quiet, settings)
+  spells = quiet
+    .flat_map(stretch => stretch.split_where(sample => sample.watts > max_watts))
+    .flat_map(part => spells_of(part, settings))
+    .map(spell => without_lag(spell, settings))
+    .filter(spell => spell.size >= 2)
+  solve(spells.map(spell => points_of(spell, settings)), settings)
+}
+
+// A power reading of more than this many times the usual is a glitch or a motor's starting surge.
+// It didn't last, and one such sample can outweigh the rest of the day.
+const spike_ratio = 2.0
+
+fn median_running_watts(quiet: [[Sample]], settings: Settings) -> F64? {
+  var watts = List<F64>()
+  for stretch in quiet {
+    for sample in stretch {
+      if model.is_running(sample, settings) { watts.push(sample.watts) }
     }
   }
 
-  solve(spells, settings)
+  watts.sort_by(reading => reading)
+  watts.get(watts.size / 2)
 }
 
 fn spells_of(quiet: [Sample], settings: Settings) -> List<[Sample]> {
