@@ -13,3 +13,48 @@ compile() {
 
 compile test_calls
 "$work/test_calls"
+
+compile batch
+cc -O2 -Wall -Wextra -Werror hosts/c/simulate.c -lm -o "$work/simulate"
+cd "$work"
+
+# The estimates are the figures that simulate.c was given.
+./simulate | ./batch 3.0 2.2 predictions.csv > days.txt
+diff - days.txt <<'END'
+day         on h off h leak W/K cooling  verdict
+2027-01-01   2.7  14.2      3.0     2.2  healthy
+2027-01-02   8.8   8.1      3.0     2.2  healthy
+2027-01-03   6.5  10.4      6.0     2.2  LEAKING
+2027-01-04   0.5  16.5        -       -  undetermined: too little time on
+2027-01-05   4.0  12.9      3.0     2.2  healthy
+2027-01-06   6.0  10.9      3.0     1.3  WEAK COOLING
+2027-01-07   6.5  10.5      6.0     1.3  LEAKING AND WEAK COOLING
+END
+
+# Each sample has one line, and the predictions are within 0.3 C of the readings.
+./simulate | cut -d, -f1 > times.txt
+cut -d, -f1 predictions.csv | diff times.txt -
+awk -F, 'NR > 1 && $5 != "nan" { fitted++; if (($4 - $5) ^ 2 > 0.09) strayed++ }
+  END { exit !(fitted > 6000 && strayed == 0) }' predictions.csv
+
+printf 'time,\r\n0,,30,100,0\r\n' | ./batch 3.0 2.2 predictions.csv > /dev/null
+test "$(tail -n 1 predictions.csv)" = "0,0,unreadable,nan,nan"
+
+expect_refusal() {
+  status=0
+  printf "$1" | ./batch 3.0 2.2 2> error.txt || status=$?
+  test "$status" = 1
+  echo "batch: $2" | diff - error.txt
+}
+expect_refusal '0,4,30,100,0\n' 'the log has to begin with a heading, whose first column is `time`'
+expect_refusal 'time,\n0,4,30,100\n' "line 2 isn't a time and four readings"
+expect_refusal 'time,\n9,4,30,100,0\n9,4,30,100,0\n' "line 3: the time isn't after the one before"
+expect_refusal 'time,\n1798741800000,4,30,100,0\n' "line 2: the time isn't between 1970 and 9999"
+
+# Ten years of samples a minute apart get the same verdicts every week.
+./simulate 520 | ./batch 3.0 2.2 | tail -n +2 | cut -c42- > verdicts.txt
+for _ in $(seq 520); do tail -n +2 days.txt; done | cut -c42- | diff - verdicts.txt
+
+# This is the most days that a log can span.
+printf 'time,\n0,4,30,100,0\n253402300799,4,30,100,0\n' | ./batch 3.0 2.2 > days.txt
+test "$(grep -c undetermined days.txt)" = 2932898
