@@ -35,34 +35,31 @@ pub fn estimate(samples: [Sample], stretches: [Stretch], settings: Settings) -> 
   // Nothing is fitted across a pouring or a gap.
   proved require every stretch in stretches { stretch.is_sound(samples, settings) }
 
-  var quiet = List<[Sample]>()
-  for stretch in stretches {
-    if stretch.activity == :quiet { quiet.push(samples[stretch.first..stretch.end]) }
-  }
-
-  max_watts = spike_ratio * try median_running_watts(quiet, settings)
-  spells = quiet
-    .flat_map(stretch => stretch.split_where(sample => sample.watts > max_watts))
+  spells = stretches
+    .filter(stretch => stretch.activity == :quiet)
+    .flat_map(stretch => between_spikes(samples[stretch.first..stretch.end], settings))
     .flat_map(part => spells_of(part, settings))
     .map(spell => without_lag(spell, settings))
     .filter(spell => spell.size >= 2)
   solve(spells.map(spell => points_of(spell, settings)), settings)
 }
 
-// A power reading of more than this many times the usual is a glitch or a motor's starting surge.
-// It didn't last, and one such sample can outweigh the rest of the day.
+// A power reading of more than this many times its neighbors' is a glitch or a motor's starting
+// surge. It didn't last, and one such sample can outweigh the rest of the day.
 const spike_ratio = 2.0
 
-fn median_running_watts(quiet: [[Sample]], settings: Settings) -> F64? {
-  var watts = List<F64>()
-  for stretch in quiet {
-    for sample in stretch {
-      if model.is_running(sample, settings) { watts.push(sample.watts) }
+fn between_spikes(quiet: [Sample], settings: Settings) -> List<[Sample]> {
+  var parts = List<[Sample]>(), first = 0
+  for i, sample in quiet {
+    neighbors = max(quiet.get(i - 1)?.watts else 0.0, quiet.get(i + 1)?.watts else 0.0)
+    if model.is_running(sample, settings) and sample.watts > spike_ratio * neighbors {
+      parts.push(quiet[first..i])
+      first = i + 1
     }
   }
 
-  watts.sort_by(reading => reading)
-  watts.get(watts.size / 2)
+  parts.push(quiet[first..])
+  parts
 }
 
 fn spells_of(quiet: [Sample], settings: Settings) -> List<[Sample]> {
@@ -200,9 +197,9 @@ fn measurement(value: F64, margin: F64, suspect: F64) -> Measurement {
 // was wrongly blamed, and with 2, about one in 400. More would hide real faults in such logs.
 const unseen_pauses_per_stop = 2.0
 
-// The part of the time that the compressor may have been paused, as by a cloud, between samples
-// that both show it on. One that's seen to stop after a few samples may as often stop unseen. Each
-// spell counts as much as it does in the fit.
+// How long the compressor may have paused, as under a cloud, between samples that both show it on,
+// as a part of its running time. One that's seen to stop every few samples may also stop unseen.
+// Each spell counts as much as it does in the fit.
 fn unseen_pauses(spells: [List<Point>]) -> F64 {
   paused = spells.sum(
     points => points.sum(point => point.chilling * point.chilling) / F64(points.size - 1)

@@ -68,3 +68,15 @@ test "residuals that drift together count for less" {
   expect redundancy([1.0, 1.0, -1.0, -1.0]).is_near(5.0 / 3.0, 1e-12)
   expect redundancy([1.0; 4]) == 4.0
 }
+
+test "a lone spike in power is left out, and a high power that lasts is kept" {
+  samples = [200.0, 200.0, 900.0, 200.0, 200.0, 200.0, 900.0, 900.0, 0.0].map(watts => Sample {
+    time: 0,
+    tank: 4.0,
+    air: 30.0,
+    liters: 100.0,
+    watts,
+  })
+
+  expect between_spikes(samples, usual).map(part => part.size) == [2, 6]
+}
