@@ -18,3 +18,24 @@
 4. Nobody is sent to a healthy chiller: warm milk, hot weather and noisy sensors aren't faults.
 5. A leak is reported as a leak, and weak refrigeration as weak refrigeration.
 6. No log, however damaged, crashes the batch job.
+
+## Other rules
+- Days begin at local midnight, India's by default. A pouring that spans a midnight or a gap is
+  reported as two stretches.
+- A log whose times repeat or go backward is refused whole, with the sample's index.
+- A sample is unreadable if a reading is NaN, a temperature is outside -40 to 80 C, or the level or
+  the power is outside -50 to 1,000,000. The rest of the log is still used.
+- A pouring is a rise in level of more than `level_tolerance`, however slow, or a rise in
+  temperature that ten times the healthy leak couldn't explain. Its stretch reaches
+  `settle_seconds` before and after it, and so does an emptying's.
+- The fit leaves out the first `lag_seconds` of each quiet stretch and after each switch of the
+  compressor, and any lone power reading of more than twice its neighbors'. That time still counts
+  toward the day's time on and off.
+- A day that's undetermined for any reason but time keeps its estimate and predictions, if a fit was
+  possible, so that a person can look at them.
+- If one part is clearly at fault and the other is too close to call, the verdict names the first.
+- A fit is poor if its misfit is above `temperature_tolerance`. It's implausible if the leak is
+  under a third of the healthy one, or the cooling strength is over three times the healthy one.
+- The level gauge counts as stuck on a day when it misses a large pouring. On a day with no pouring,
+  nothing can check it, and it's believed.
+- Predictions start from each stretch's first tank reading, and use none of the later ones.

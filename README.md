@@ -1,4 +1,99 @@
 # chiller
 
-A library for C that fits a small heat-flow model to a milk chiller's logs. SPEC.md says what it's
-for, and NOTES.md lists the rules that it has to keep.
+A library for C that reads a solar milk chiller's log, and says for each day whether the insulation
+is leaking or the refrigeration is weak. It finds the pourings and emptyings, and fits this model to
+the quiet stretches between them:
+
+    (heat capacity of tank and milk) * (rate of warming)
+        = leak * (air - tank) - cooling * (compressor watts, corrected for hot air)
+
+A visit takes a day, so a day that's in any doubt is *undetermined*, with the reason.
+
+## Try it
+
+    stet release chiller.stet --lib c -o dist/c
+    cc -O2 -iquote dist/c hosts/c/batch.c dist/c/chiller_rt.c dist/c/chiller_try.c \
+        dist/c/libchiller.a -pthread -o dist/batch
+    cc -O2 hosts/c/simulate.c -lm -o dist/simulate
+    dist/simulate | dist/batch 3.0 2.2 dist/predictions.csv
+
+That diagnoses a made-up week of a chiller that leaks 3.0 W/K when it's healthy, and removes 2.2 W
+of heat for each watt that it draws. The second day is a heat wave, with three times the milk.
+
+    day         on h off h leak W/K cooling  verdict
+    2027-01-01   2.7  14.2      3.0     2.2  healthy
+    2027-01-02   8.8   8.1      3.0     2.2  healthy
+    2027-01-03   6.5  10.4      6.0     2.2  LEAKING
+    2027-01-04   0.5  16.5        -       -  undetermined: too little time on
+    2027-01-05   4.0  12.9      3.0     2.2  healthy
+    2027-01-06   6.0  10.9      3.0     1.3  WEAK COOLING
+    2027-01-07   6.5  10.5      6.0     1.3  LEAKING AND WEAK COOLING
+
+## Call it
+
+```c
+#include "chiller.h"
+
+// Returns how many days show a fault, or -1 if the log is refused.
+int count_faulty_days(size_t n, const int64_t *times, const double *tank, const double *air,
+                      const double *liters, const double *watts) {
+  chiller_Settings settings = chiller_default_settings(3.0, 2.2);
+  chiller_Readings log = {
+    .times = {times, n}, .tank_celsius = {tank, n}, .air_celsius = {air, n},
+    .milk_liters = {liters, n}, .compressor_watts = {watts, n},
+  };
+  chiller_ReportOrBadLog answer = chiller_diagnose(&log, &settings);
+  if (answer.kind != chiller_ReportOrBadLog_ok) return -1;
+
+  int count = 0;
+  for (size_t i = 0; i < answer.ok.days.size; i++) {
+    int verdict = answer.ok.days.data[i].verdict.kind;
+    count += verdict != chiller_Verdict_healthy && verdict != chiller_Verdict_undetermined;
+  }
+  chiller_drop_Report(&answer.ok);
+  return count;
+}
+```
+
+The report has the `stretches`, the `days` and a `predicted_celsius` for each sample. chiller.h
+describes every field and setting, and src/settings.stet has the defaults.
+
+- Take a chiller's two healthy figures from its estimates just after a service. The estimates don't
+  depend much on the figures that you pass, so a rough guess will do for that first run.
+- Set `running_watts` above what the agitator and the electronics draw, and the two tolerances above
+  your sensors' noise and rounding.
+- A setting that's out of range aborts the process, as does a lack of memory. To get a status
+  instead, call `chiller_try_diagnose`, as hosts/c/batch.c does.
+- Log every minute or two if you can. With 10 or 15 minutes between samples, weak cooling is often
+  too close to call. In simulated half-cloudy weather at 15 minutes, about one healthy day in 400
+  was blamed.
+
+The batch job takes 1.3 s and 430 MB for ten years of samples a minute apart.
+
+## What's proved
+
+These hold for every log and every valid setting.
+
+- A log is refused exactly when its arrays differ in size, or its times don't rise or aren't between
+  1970 and 9999. Any other gets a report. The call ends, and can't crash unless memory runs out.
+- Each sample is in exactly one stretch, and no stretch crosses a gap or a local midnight.
+- In a quiet stretch, no two levels differ by more than `level_tolerance`, and none is below
+  `min_liters`. It has no sample that the library finds unreadable, and no rise in temperature that
+  it finds too fast for a leak. Those last two checks are themselves only tested.
+- Every day from the first sample's to the last's is reported. Its time on and time off are exactly
+  those of its own quiet stretches. If either is too short, the day is undetermined and has no
+  estimate.
+- A part is blamed only if the whole range of its estimate is past the limit, and a day is healthy
+  only if both ranges are wholly within theirs.
+
+## What's only tested
+
+- That calm milk is found to be quiet, that pourings are told from emptyings, and that the fit and
+  the predictions use just the quiet stretches.
+- The estimates, their ranges and the predicted temperatures. They're compared with the model's
+  exact solution, and with two simulated chillers that share no code with the library.
+- That real faults are found and named rightly, and that trickles of warm milk, heat waves, clouds,
+  stuck sensors and damaged samples aren't taken for faults.
+- The C programs in hosts/c, which test/hosts.sh builds and runs.
+
+It hasn't been tried on a real chiller's log.
