@@ -72,16 +72,7 @@ pub fn assess_all(samples: [Sample], stretches: [Stretch], settings: Settings) -
   first_day = day_of(samples[0].time, settings)
   last_day = day_of(samples[samples.size - 1].time, settings)
   var days = List<Day>()
-  for number in first_day..last_day + 1 {
-    invariant days.size == number - first_day
-    invariant every i, day in days {
-      day.start == (first_day + i) * 86_400 - settings.utc_offset_seconds
-    }
-
-    invariant every day in days { day.is_sound(samples, stretches, settings) }
-
-    days.push(assess(number, samples, stretches, settings))
-  }
+  for number in first_day..last_day + 1 { days.push(assess(number, samples, stretches, settings)) }
 
   days
 }

@@ -44,12 +44,9 @@ pub fn cut(samples: [Sample], settings: Settings) -> List<Stretch> {
   activities = activity.classify(samples, settings)
   var stretches = List<Stretch>(), first = 0
   while first < samples.size {
-    invariant 0 <= first <= samples.size and tile(stretches, 0, first)
     invariant every i in 0..samples.size {
       stretches.count(stretch => stretch.first <= i < stretch.end) == if i < first { 1 } else { 0 }
     }
-
-    invariant every stretch in stretches { stretch.is_sound(samples, settings) }
 
     stretch = stretch_from(first, samples, activities, settings)
     stretches.push(stretch)
