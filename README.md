@@ -68,7 +68,7 @@ describes every field and setting, and src/settings.stet has the defaults.
   too close to call. In simulated half-cloudy weather at 15 minutes, about one healthy day in 400
   was blamed.
 
-The batch job takes 1.3 s and 430 MB for ten years of samples a minute apart.
+The batch job takes under 2 s and about 430 MB for ten years of samples a minute apart.
 
 ## What's proved
 
