@@ -37,6 +37,48 @@ cut -d, -f1 predictions.csv | diff times.txt -
 awk -F, 'NR > 1 && $5 != "nan" { fitted++; if (($4 - $5) ^ 2 > 0.09) strayed++ }
   END { exit !(fitted > 6000 && strayed == 0) }' predictions.csv
 
+# Prints the week with the tank's reading held for part of one day of January. With `all`, the other
+# readings repeat too.
+#     hold DAY FROM TO TANK_CELSIUS [all]
+hold() {
+  ./simulate | awk -F, -v OFS=, -v day="$1" -v from="$2" -v to="$3" -v tank="$4" -v all="$5" '
+    function at(clock) {
+      split(clock, part, ":")
+      return 1798741800 + 86400 * (day - 1) + 3600 * part[1] + 60 * part[2]
+    }
+    $1 == at(from) { split($0, held) }
+    NR > 1 && at(from) <= $1 && $1 <= at(to) { $2 = tank; if (all) for (i = 3; i <= NF; i++) $i = held[i] }
+    { print }'
+}
+
+# Expects a log to print the week's table, except for these lines.
+expect_changes() {
+  ./batch 3.0 2.2 > changed.txt
+  printf '%s\n' "$@" | awk 'NR == FNR { new[$1] = $0; next } { print ($1 in new) ? new[$1] : $0 }' - days.txt |
+    diff - changed.txt
+}
+hold 1 08:00 23:59 11.87 |
+  expect_changes '2027-01-01   2.7  14.2      0.8     0.0  undetermined: stuck tank probe'
+hold 1 08:00 23:59 11.87 all |
+  expect_changes '2027-01-01  15.7   5.5      3.0     0.1  undetermined: stuck tank probe' \
+                 '2027-01-02   8.8   7.8      3.0     2.2  healthy'
+hold 1 08:00 11:00 11.87 |
+  expect_changes '2027-01-01   2.7  14.2      2.9     2.0  undetermined: stuck tank probe'
+hold 1 08:00 10:59 11.87 |
+  expect_changes '2027-01-01   2.7  14.2      2.9     2.0  undetermined: poor fit'
+hold 1 00:00 05:00 3.99 |
+  expect_changes '2027-01-01   2.7  13.7      2.8     2.2  healthy'
+
+# The probe comes free at midnight, and its jump looks like a pouring that the gauge missed.
+hold 4 05:00 23:59 9.83 |
+  expect_changes '2027-01-04   0.5  16.2        -       -  undetermined: too little time on' \
+                 '2027-01-05   4.0  12.6      3.0     2.2  undetermined: stuck level gauge'
+
+# A compressor that draws its power and removes no heat is blamed, if the probe works.
+./simulate 1 0 |
+  expect_changes '2027-01-01   9.0   8.0      3.0     0.0  WEAK COOLING' \
+                 '2027-01-02   9.0   8.0      3.1     2.2  healthy'
+
 printf 'time,\r\n0,,30,100,0\r\n' | ./batch 3.0 2.2 predictions.csv > /dev/null
 test "$(tail -n 1 predictions.csv)" = "0,0,unreadable,nan,nan"
 

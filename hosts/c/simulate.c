@@ -1,6 +1,6 @@
 // Prints the log of a made-up chiller, with a sample each minute, for trying out batch.c.
 //
-//     simulate [WEEKS] > LOG.csv
+//     simulate [WEEKS [FIRST_DAY_COOLING]] > LOG.csv
 #include <math.h>
 #include <stdbool.h>
 #include <stdint.h>
@@ -39,6 +39,7 @@ int main(int argc, char **argv) {
   puts("time,tank_celsius,air_celsius,milk_liters,compressor_watts");
   for (int64_t minute = 0; minute < weeks * 7 * 1440; minute++) {
     Day day = week[minute / 1440 % 7];
+    if (minute < 1440 && argc > 2) day.cooling = atof(argv[2]);
     double hour = minute % 1440 / 60.0;
     double air = day.mean_air + 6 * sin((hour - 9) * M_PI / 12);
     is_wanted = tank > 5 || (is_wanted && tank > 3);
