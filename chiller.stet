@@ -57,6 +57,18 @@ export fn diagnose(log: Readings, chiller: Settings) -> Report fails BadLog {
     }
   }
 
+  // A day whose tank probe is stuck is neither blamed nor called healthy, and no other day is given
+  // that reason.
+  claim if succeeds {
+    every day in result.days {
+      if day.has_stuck_tank_probe(log.samples(), chiller) {
+        day.verdict is :undetermined(:too_little_on_time | :too_little_off_time | :stuck_tank_probe)
+      } else {
+        day.verdict != :undetermined(:stuck_tank_probe)
+      }
+    }
+  }
+
   samples = log.samples()
   all_stretches = stretches.cut(samples, chiller)
   all_days = days.assess_all(samples, all_stretches, chiller)

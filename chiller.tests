@@ -45,6 +45,20 @@ test "a stuck probe isn't taken for weak cooling" {
   expect verdicts(samples) == [:undetermined(:implausible)]
 }
 
+// Holds the tank's reading from one hour to another, counted from the log's first midnight.
+fn with_probe_held(take samples: List<Sample>, from_hour: Int, to_hour: Int) -> List<Sample> {
+  first = samples.partition_point(sample => sample.time < new_year + 3600 * from_hour)
+  end = samples.partition_point(sample => sample.time <= new_year + 3600 * to_hour)
+  held = samples[first].tank
+  for edit sample in samples[first..end] { sample.tank = held }
+  samples
+}
+
+test "a probe that sticks at any hour until the evening's milk gets no sound part blamed" {
+  samples = Village { step_seconds: each(60, 600), mean_air: each(24.0, 40.0) }.samples()
+  expect verdicts(with_probe_held(samples, each(0..=17), 24)) is [:undetermined(_)]
+}
+
 test "a day that's missing from the log is still reported, and the others are judged apart" {
   later = Village { leak: 6.0 }.samples()
     .map(sample => Sample { ..sample, time: sample.time + 2 * 86_400 })

@@ -7,6 +7,7 @@ import ./readings { Sample, is_in_order }
 import ./sensors
 import ./settings { Settings }
 import ./stretches { Stretch, tile }
+import ./tank_probe
 import ./verdict { Verdict }
 
 pub data Day {
@@ -26,6 +27,13 @@ pub data Day {
 
 spec fn Day.has(self, sample: Sample) -> Bool { @start <= sample.time < @start + 86_400 }
 
+pub spec fn Day.has_stuck_tank_probe(self, samples: [Sample], settings: Settings) -> Bool {
+  tank_probe.has_stuck_run(
+    samples.filter(sample => @has(sample) and sample.is_readable()),
+    settings,
+  )
+}
+
 // Whether these are the local days from the first sample's to the last's, in order.
 pub spec fn cover(days: [Day], samples: [Sample], settings: Settings) -> Bool {
   if samples.is_empty() { return days.is_empty() }
@@ -38,7 +46,7 @@ pub spec fn cover(days: [Day], samples: [Sample], settings: Settings) -> Bool {
 }
 
 // Whether the day has just the stretches that begin in it, takes its times on and off from those,
-// and has a verdict that those times and its estimate allow.
+// and has a verdict that those times, its tank readings and its estimate allow.
 pub spec fn Day.is_sound(
   self,
   samples: [Sample],
@@ -57,6 +65,8 @@ pub spec fn Day.is_sound(
     and @off_seconds == quiet_seconds(samples, own, false, settings)
     and (@verdict is :undetermined(:too_little_on_time | :too_little_off_time)) == is_short
     and (not is_short or @estimate is none)
+    and (@verdict == :undetermined(:stuck_tank_probe))
+      == (not is_short and @has_stuck_tank_probe(samples, settings))
     and @verdict.is_backed_by(@estimate, settings)
 }
 

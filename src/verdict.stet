@@ -5,7 +5,8 @@ import ./fit { Estimate, Measurement }
 import ./sensors { Sensor }
 import ./settings { Settings }
 
-// Why a day is undetermined. If several apply, it's the first.
+// Why a day is undetermined. If several apply, it's the first, except that a stuck tank probe
+// yields only to too little time. A new case goes last, so that C's numbers for the others hold.
 pub type Doubt =
   | too_little_on_time
   | too_little_off_time
@@ -19,6 +20,8 @@ pub type Doubt =
   | implausible
   // A measurement's range reaches both sides of its limit, and there's no clear fault.
   | too_close_to_call
+  // The tank read exactly the same for 3 hours, in which the compressor worked for 30 minutes.
+  | stuck_tank_probe
 
 pub type Verdict = undetermined(Doubt) | healthy | leaking | weak_cooling | leaking_and_weak
 

@@ -125,6 +125,7 @@ static const char *const doubt_names[] = {
   [chiller_Doubt_poor_fit] = "poor fit",
   [chiller_Doubt_implausible] = "implausible",
   [chiller_Doubt_too_close_to_call] = "too close to call",
+  [chiller_Doubt_stuck_tank_probe] = "stuck tank probe",
 };
 
 static const char *const activity_names[] = {
