@@ -42,6 +42,12 @@ test "a compressor that never rests leaves the day undetermined" {
 
 test "a stuck probe isn't taken for weak cooling" {
   samples = Village {}.samples().map(sample => Sample { ..sample, tank: 4.0 })
+  expect verdicts(samples) == [:undetermined(:stuck_tank_probe)]
+}
+
+test "a probe that only flickers in its last digit isn't taken for weak cooling" {
+  var samples = Village {}.samples()
+  for i in 0..samples.size { samples[i].tank = 4.0 + 0.01 * F64(i % 2) }
   expect verdicts(samples) == [:undetermined(:implausible)]
 }
 
@@ -57,6 +63,48 @@ fn with_probe_held(take samples: List<Sample>, from_hour: Int, to_hour: Int) -> 
 test "a probe that sticks at any hour until the evening's milk gets no sound part blamed" {
   samples = Village { step_seconds: each(60, 600), mean_air: each(24.0, 40.0) }.samples()
   expect verdicts(with_probe_held(samples, each(0..=17), 24)) is [:undetermined(_)]
+}
+
+test "a day with a stuck probe keeps its estimate and predictions" {
+  report = report_on(with_probe_held(Village {}.samples(), 8, 24))
+  expect report.days[0].verdict == :undetermined(:stuck_tank_probe)
+  expect report.days[0].estimate is not none
+  for stretch in report.stretches {
+    expect report.predicted_celsius[stretch.first].is_finite() == (stretch.activity == :quiet)
+  }
+}
+
+test "unreadable samples don't end a flat run or its work, and don't lengthen it" {
+  var samples = Village {}.samples()
+  (first, last) = (6 * 30, 9 * 30)
+  for i in first..=last {
+    samples[i].tank = if i % 2 == 0 { 6.01 } else { 85.0 }
+  }
+
+  expect verdicts(samples) == [:undetermined(:stuck_tank_probe)]
+
+  samples[each(first, last)].liters = F64.nan()
+  expect verdicts(samples) == [:healthy]
+}
+
+test "midnight ends a flat run" {
+  samples = Village { leak: 12.0, mean_air: 40.0, powered: (0.0, 24.0), days: 2 }.samples()
+  (from_hour, to_hour, expected) =
+    each((22, 26, [false, false]), (20, 26, [true, false]), (21, 27, [false, true]))
+  found = verdicts(with_probe_held(samples, from_hour, to_hour))
+  expect found.map(verdict => verdict == :undetermined(:stuck_tank_probe)) == expected
+}
+
+test "a stuck tank probe comes after too little time, and before the other sensors" {
+  restless = Village { leak: 9.0, cooling: 0.2, powered: (0.0, 24.0) }.samples()
+  expect verdicts(with_probe_held(restless, 0, 24)) == [:undetermined(:too_little_off_time)]
+
+  dim = Village { powered: (12.0, 12.75) }.samples()
+  expect verdicts(with_probe_held(dim, 0, 24)) == [:undetermined(:too_little_on_time)]
+
+  others_stuck = Village {}.samples().map(sample => Sample { ..sample, air: 30.0, liters: 300.0 })
+  expect verdicts(others_stuck) == [:undetermined(:stuck_gauge)]
+  expect verdicts(with_probe_held(others_stuck, 6, 9)) == [:undetermined(:stuck_tank_probe)]
 }
 
 test "a day that's missing from the log is still reported, and the others are judged apart" {

@@ -100,13 +100,15 @@ fn assess(
   claim result.is_sound(samples, stretches, settings)
 
   start = start_of(number, settings)
+  end = start + calendar.seconds_per_day
   first_stretch = count_before(start, samples, stretches)
-  end_stretch = count_before(start + calendar.seconds_per_day, samples, stretches)
+  end_stretch = count_before(end, samples, stretches)
   own = stretches[first_stretch..end_stretch]
 
   spent = duty.measure(samples, own, settings)
   has_enough_time = verdict.lack_of_time(spent, settings) is none
   estimate = if has_enough_time { fit.estimate(samples, own, settings) } else { none }
+  stuck = sensors.find_stuck(samples, own, readable_between(start, end, samples), settings)
   Day {
     start,
     first_stretch,
@@ -114,8 +116,23 @@ fn assess(
     on_seconds: spent.on_seconds,
     off_seconds: spent.off_seconds,
     estimate,
-    verdict: verdict.judge(spent, sensors.find_stuck(samples, own, settings), estimate, settings),
+    verdict: verdict.judge(spent, stuck, estimate, settings),
   }
+}
+
+// The readable samples from the time `start` up to `end`, which isn't included.
+fn readable_between(start: Int, end: Int, samples: [Sample]) -> List<Sample> {
+  proved require is_in_order(samples) and start <= end
+
+  claim is_in_order(result)
+  claim identical(
+    result,
+    samples.filter(sample => start <= sample.time < end and sample.is_readable()),
+  )
+
+  from = samples.partition_point(sample => sample.time < start)
+  to = samples.partition_point(sample => sample.time < end)
+  samples[from..to].filter(sample => sample.is_readable())
 }
 
 // How many of the stretches begin before `time`.

@@ -1,17 +1,26 @@
-// Looks for a sensor that's stuck at a believable value. The leak scales with the air's temperature
-// and both estimates with the amount of milk, so either sensor could make up a fault.
+// Looks for a sensor that's stuck at a believable value. A tank reading that stands still shows no
+// cooling, the leak scales with the air's temperature, and both estimates scale with the amount of
+// milk, so any of the three could make up a fault.
 
 import ./model
-import ./readings { Sample }
+import ./readings { Sample, is_in_order }
 import ./settings { Settings }
 import ./stretches { Stretch }
+import ./tank_probe
 
-pub type Sensor = level_gauge | air_probe
+pub type Sensor = tank_probe | level_gauge | air_probe
 
-// Returns a sensor that was stuck during one day's stretches.
-pub fn find_stuck(samples: [Sample], stretches: [Stretch], settings: Settings) -> Sensor? {
+// Returns a sensor that was stuck during one day, given that day's stretches and readable samples.
+pub fn find_stuck(
+  samples: [Sample],
+  stretches: [Stretch],
+  readable: [Sample],
+  settings: Settings,
+) -> Sensor? {
   proved require every stretch in stretches { stretch.first < stretch.end <= samples.size }
+  proved require is_in_order(readable)
 
+  if tank_probe.is_stuck(readable, settings) { return :tank_probe }
   if is_gauge_stuck(samples, stretches, settings) { return :level_gauge }
   if is_air_constant(samples, stretches) { :air_probe } else { none }
 }

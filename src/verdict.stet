@@ -51,6 +51,7 @@ pub fn judge(duty: Duty, stuck: Sensor?, estimate: Estimate?, settings: Settings
 
   if lack_of_time(duty, settings) is some(doubt) { return :undetermined(doubt) }
   match stuck {
+    some(:tank_probe) => return :undetermined(:stuck_tank_probe)
     some(:level_gauge) => return :undetermined(:stuck_gauge)
     some(:air_probe) => return :undetermined(:stuck_air_probe)
     none => {}
