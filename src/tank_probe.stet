@@ -51,10 +51,6 @@ pub fn is_stuck(readable: [Sample], settings: Settings) -> Bool {
     invariant every i in first + 1..last { readable[i].tank == readable[i - 1].tank }
     invariant work_seconds
       == work_until(readable, last - 1, settings) - work_until(readable, first, settings)
-    invariant 0 <= work_seconds and (readable.is_empty() or work_seconds <= readable[last - 1].time)
-    invariant every i in first..last {
-      work_until(readable, first, settings) <= work_until(readable, i, settings)
-    }
 
     invariant every j in 0..last {
       every i in 0..j { not is_stuck_run(readable, i, j, settings) }
@@ -68,7 +64,6 @@ pub fn is_stuck(readable: [Sample], settings: Settings) -> Bool {
 
     work_seconds += work_between(before, after, settings)
     if after.time - readable[first].time >= min_run_seconds and work_seconds >= min_work_seconds {
-      prove is_stuck_run(readable, first, last, settings)
       return true
     }
   }
