@@ -9,6 +9,9 @@
   of those.
 - **Do any of the chillers store cold as ice?** The model takes it that the compressor cools the
   milk directly. An ice bank would need a reading that the logs don't have.
+- **Should a tank probe that comes free put the level gauge in doubt?** Its jump looks like a
+  pouring that the gauge missed. So a probe that comes free at midnight can leave the next day
+  undetermined with "stuck level gauge", which names the wrong sensor.
 
 ## Rules that must always hold
 1. Each sample is in exactly one stretch.
@@ -18,6 +21,8 @@
 4. Nobody is sent to a healthy chiller: warm milk, hot weather and noisy sensors aren't faults.
 5. A leak is reported as a leak, and weak refrigeration as weak refrigeration.
 6. No log, however damaged, crashes the batch job.
+7. A day whose tank probe is stuck, by README.md's rule, is never blamed on a fault, nor called
+   healthy. No other day is given that reason.
 
 ## Other rules
 - Days begin at local midnight, India's by default. A pouring that spans a midnight or a gap is
@@ -38,4 +43,6 @@
   under a third of the healthy one, or the cooling strength is over three times the healthy one.
 - The level gauge counts as stuck on a day when it misses a large pouring. On a day with no pouring,
   nothing can check it, and it's believed.
+- The stuck probe's 5 degrees allow a billionth of a degree for rounding, so that readings such as
+  3.2 and 8.2 count as 5 apart.
 - Predictions start from each stretch's first tank reading, and use none of the later ones.

@@ -68,7 +68,25 @@ describes every field and setting, and src/settings.stet has the defaults.
   too close to call. In simulated half-cloudy weather at 15 minutes, about one healthy day in 400
   was blamed.
 
-The batch job takes under 2 s and about 430 MB for ten years of samples a minute apart.
+The batch job takes about 2 s and 430 MB for ten years of samples a minute apart.
+
+## A stuck tank probe
+
+A log can't always show whether the probe or the milk stood still, so one rule decides.
+
+- A *flat run* is a series of consecutive readable samples, within one local day, with exactly the
+  same tank reading. Unreadable samples are passed over. Gaps, pourings and emptyings don't end it.
+- The time between two neighbors in the run is *work* if it's too short to be a gap, and at both the
+  compressor is on and the air is at least 5 degrees warmer than the tank reading.
+- The probe is stuck if a flat run lasts at least 3 hours, first sample to last, and holds at least
+  30 minutes of work in all.
+
+Such a day is `undetermined: stuck tank probe`, which is `chiller_Doubt_stuck_tank_probe` in C. Only
+too little time on or off comes before that reason. The day keeps its estimate and predictions, if a
+fit was possible.
+
+A probe that sticks more briefly, or near or above the air's temperature, can still get a sound part
+blamed.
 
 ## What's proved
 
@@ -83,6 +101,9 @@ These hold for every log and every valid setting.
 - Every day from the first sample's to the last's is reported. Its time on and time off are exactly
   those of its own quiet stretches. If either is too short, the day is undetermined and has no
   estimate.
+- A day whose tank probe is stuck by the rule above is never blamed on a fault, nor called healthy.
+  It's given that reason unless its time on or off is too short, and no other day is. Which samples
+  are unreadable is only tested.
 - A part is blamed only if the whole range of its estimate is past the limit, and a day is healthy
   only if both ranges are wholly within theirs.
 
@@ -93,7 +114,8 @@ These hold for every log and every valid setting.
 - The estimates, their ranges and the predicted temperatures. They're compared with the model's
   exact solution, and with two simulated chillers that share no code with the library.
 - That real faults are found and named rightly, and that trickles of warm milk, heat waves, clouds,
-  stuck sensors and damaged samples aren't taken for faults.
+  damaged samples, and a level gauge or air probe that's stuck all day aren't taken for faults.
+- That a day with a stuck tank probe keeps its estimate and predictions.
 - The C programs in hosts/c, which test/hosts.sh builds and runs.
 
 It hasn't been tried on a real chiller's log.
