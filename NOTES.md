@@ -39,8 +39,9 @@
 - A day that's undetermined for any reason but time keeps its estimate and predictions, if a fit was
   possible, so that a person can look at them.
 - If one part is clearly at fault and the other is too close to call, the verdict names the first.
-- A fit is poor if its misfit is above `temperature_tolerance`. It's implausible if the leak is
-  under a third of the healthy one, or the cooling strength is over three times the healthy one.
+- A fit is poor if its misfit is above `temperature_tolerance`. It's implausible if the leak's
+  value is under a third of the healthy one, or the cooling strength's whole range is over three
+  times the healthy one.
 - The level gauge counts as stuck on a day when it misses a large pouring. On a day with no pouring,
   nothing can check it, and it's believed.
 - The stuck probe's 5 degrees allow a billionth of a degree for rounding, so that readings such as

@@ -210,6 +210,17 @@ test "in many villages, a part that's sound is never blamed, and most days get t
   expect found.count(verdict => verdict == truth) > found.size / 2
 }
 
+test "in many villages, a dead probe that flickers at random gets nothing blamed" {
+  for seed in 0..200 {
+    var rng = random.new(seed), samples = Village { ..varied_village(seed), days: 1 }.samples()
+    for edit sample in samples {
+      sample.tank = if rng.chance(0.5) { 4.0625 } else { 4.0 }
+    }
+
+    expect verdicts(samples) is [:undetermined(_)]
+  }
+}
+
 type Column = tank | air | liters | watts
 type Spot = Int where 0 <= it < 144
 

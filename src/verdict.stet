@@ -71,8 +71,9 @@ pub fn judge(duty: Duty, stuck: Sensor?, estimate: Estimate?, settings: Settings
 const implausible_ratio = 3.0
 
 // A probe that's stuck shows no leak and no cooling, and that mustn't pass for a weak compressor.
+// This goes by the leak's value, since a dead probe's flicker can widen its range past the limit.
 fn is_implausible(estimate: Estimate, settings: Settings) -> Bool {
-  estimate.leak.high < settings.healthy_leak / implausible_ratio
+  estimate.leak.value < settings.healthy_leak / implausible_ratio
     or estimate.cooling.low > settings.healthy_cooling * implausible_ratio
 }
 

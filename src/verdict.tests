@@ -28,6 +28,8 @@ test verdict_for {
   4.0, 1.7             => :undetermined(:too_close_to_call)
   F64.nan(), F64.nan() => :undetermined(:too_close_to_call)
   0.0, 0.0             => :undetermined(:implausible)
+  1.3, 0.0             => :undetermined(:implausible)
+  1.4, 0.0             => :weak_cooling
   20.0, 10.0           => :undetermined(:implausible)
 }
 
