@@ -36,6 +36,8 @@
 - The fit leaves out the first `lag_seconds` of each quiet stretch and after each switch of the
   compressor, and any lone power reading of more than twice its neighbors'. That time still counts
   toward the day's time on and off.
+- The tank probe is taken to round to the smallest step that its reading takes in the day's quiet
+  stretches. The ranges allow for that, so a coarse probe is more often too close to call.
 - A day that's undetermined for any reason but time keeps its estimate and predictions, if a fit was
   possible, so that a person can look at them.
 - If one part is clearly at fault and the other is too close to call, the verdict names the first.

@@ -17,7 +17,9 @@ fn report_on(samples: [Sample], chiller: Settings = usual) -> Report {
   diagnose(log, chiller)
 }
 
-fn verdicts(samples: [Sample]) -> List<Verdict> { report_on(samples).days.map(day => day.verdict) }
+fn verdicts(samples: [Sample], chiller: Settings = usual) -> List<Verdict> {
+  report_on(samples, chiller).days.map(day => day.verdict)
+}
 
 test "each fault is called by its own name" {
   expect verdicts(Village {}.samples()) == [:healthy]
@@ -208,6 +210,42 @@ test "in many villages, a part that's sound is never blamed, and most days get t
 
   // By design, weak cooling is often too close to call on a cloudy day with long steps.
   expect found.count(verdict => verdict == truth) > found.size / 2
+}
+
+// README.md asks for a tolerance that's above the probe's rounding.
+const coarse = Settings { ..usual, temperature_tolerance: 0.6 }
+
+test "in many villages, a probe that rounds to 0.5 C gets no wrong verdict, even unannounced" {
+  (leak, cooling, truth) =
+    each((3.0, 2.2, Verdict.healthy), (7.0, 2.2, Verdict.leaking), (3.0, 1.1, Verdict.weak_cooling))
+
+  logs = List.filled_by(40, seed => {
+    Village { ..varied_village(seed), leak, cooling, resolution: 0.5 }.samples()
+  })
+
+  announced = logs.flat_map(log => verdicts(log, coarse))
+  unannounced = logs.flat_map(log => verdicts(log, usual))
+  expect (announced + unannounced).all(verdict => verdict == truth or verdict is :undetermined(_))
+  expect announced.count(verdict => verdict == truth) > announced.size / 3
+}
+
+test "one step of a coarse probe, in milk that's about as warm as the air, isn't a leak" {
+  village = Village { ..varied_village(each(354, 776, 1123, 1395, 1644, 2425)), resolution: 0.5 }
+  expect verdicts(village.samples(), coarse).all(verdict => verdict is :healthy | :undetermined(_))
+}
+
+test "a coarse probe that takes no step in any short spell isn't weak cooling" {
+  village = Village { ..varied_village(each(1601, 2206)), resolution: 0.5, days: 1 }
+  expect verdicts(village.samples()) is [:undetermined(_)]
+}
+
+test "with a coarse probe, each fault is still called by its own name" {
+  village = Village { resolution: 0.5 }
+  expect verdicts(village.samples(), coarse) == [:healthy]
+  expect verdicts(Village { ..village, leak: 6.0 }.samples(), coarse) == [:leaking]
+  expect verdicts(Village { ..village, cooling: 1.3 }.samples(), coarse) == [:weak_cooling]
+  expect verdicts(Village { ..village, leak: 6.0, cooling: 1.3 }.samples(), coarse)
+    == [:leaking_and_weak]
 }
 
 test "in many villages, a dead probe that flickers at random gets nothing blamed" {

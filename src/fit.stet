@@ -10,7 +10,8 @@ import ./settings { Settings }
 import ./stretches { Stretch }
 
 // The true value is very likely from `low` to `high`. That range is three standard errors each way,
-// plus whatever unnoticed milk, or pauses of the compressor between samples, could explain.
+// or what the probe's rounding could explain if that's more, plus whatever unnoticed milk, or
+// pauses of the compressor between samples, could explain.
 pub data Measurement { value: F64, low: F64, high: F64 }
 
 pub data Estimate {
@@ -27,21 +28,24 @@ pub data Estimate {
 // from its mean over the spell, which takes out the starting temperature.
 //
 // `trickle` is the part of `tank` that's due to warm milk, if each small change in the level is
-// real.
-type Point { tank: F64, warming: F64, chilling: F64, trickle: F64 }
+// real. `rounding` is how far the probe's rounding may have moved `tank`, either way.
+type Point { tank: F64, warming: F64, chilling: F64, trickle: F64, rounding: F64 }
 
 // Fits the quiet ones among `stretches`. Returns none if they can't tell a leak from cooling.
 pub fn estimate(samples: [Sample], stretches: [Stretch], settings: Settings) -> Estimate? {
   // Nothing is fitted across a pouring or a gap.
   proved require every stretch in stretches { stretch.is_sound(samples, settings) }
 
-  spells = stretches
+  quiet = stretches
     .filter(stretch => stretch.activity == :quiet)
-    .flat_map(stretch => between_spikes(samples[stretch.first..stretch.end], settings))
+    .map(stretch => samples[stretch.first..stretch.end])
+  resolution = quiet.filter_map(part => smallest_change(part)).min() else 0.0
+  spells = quiet
+    .flat_map(part => between_spikes(part, settings))
     .flat_map(part => spells_of(part, settings))
     .map(spell => without_lag(spell, settings))
     .filter(spell => spell.size >= 2)
-  solve(spells.map(spell => points_of(spell, settings)), settings)
+  solve(spells.map(spell => points_of(spell, resolution, settings)), settings)
 }
 
 // A power reading of more than this many times its neighbors' is a glitch or a motor's starting
@@ -87,8 +91,32 @@ fn without_lag(spell: [Sample], settings: Settings) -> [Sample] {
   spell[spell.partition_point(sample => sample.time - start.time < settings.lag_seconds)..]
 }
 
-fn points_of(spell: [Sample], settings: Settings) -> List<Point> {
+// The smallest step that the tank's reading takes, or none if it never moves.
+fn smallest_change(quiet: [Sample]) -> F64? {
+  var smallest = F64.infinity()
+  for i in 1..quiet.size {
+    change = (quiet[i].tank - quiet[i - 1].tank).abs()
+    if 0.0 < change < smallest { smallest = change }
+  }
+
+  if smallest.is_finite() { smallest } else { none }
+}
+
+// The part of a probe's rounding that doesn't average out over a spell. It's half a step if the
+// reading hardly moves, and the errors cancel as it takes more steps.
+fn lasting_rounding(spell: [Sample], resolution: F64) -> F64 {
+  var coldest = F64.infinity(), warmest = -F64.infinity()
+  for sample in spell {
+    (coldest, warmest) = (min(coldest, sample.tank), max(warmest, sample.tank))
+  }
+
+  span = warmest - coldest
+  resolution / 2.0 * if span > resolution { resolution / span } else { 1.0 }
+}
+
+fn points_of(spell: [Sample], resolution: F64, settings: Settings) -> List<Point> {
   capacity = model.mean_heat_capacity(spell, settings)
+  rounding = lasting_rounding(spell, resolution)
   mean_tank = spell.sum(sample => sample.tank) / F64(spell.size)
   var points = List<Point>(), warming = 0.0, chilling = 0.0
   for i, sample in spell {
@@ -102,7 +130,7 @@ fn points_of(spell: [Sample], settings: Settings) -> List<Point> {
     }
 
     trickle = model.heat_of_pouring(sample.liters, mean_tank) / capacity
-    points.push(Point { tank: sample.tank, warming, chilling, trickle })
+    points.push(Point { tank: sample.tank, warming, chilling, trickle, rounding })
   }
 
   centered(points)
@@ -119,6 +147,7 @@ fn centered(points: [Point]) -> List<Point> {
     warming: point.warming - warming,
     chilling: point.chilling - chilling,
     trickle: point.trickle - trickle,
+    rounding: point.rounding,
   })
 }
 
@@ -152,6 +181,20 @@ fn Normal.explain(self, spells: [List<Point>], temperature: fn(Point) -> F64) ->
   (leak, cooling)
 }
 
+// Returns the most that rounding could move the leak and the cooling strength, which is when every
+// point's error pulls the estimate the same way.
+fn Normal.worst_rounding(self, spells: [List<Point>]) -> (F64, F64) {
+  leak = total(spells, point => {
+    point.rounding * (point.warming * @chilling_squares - point.chilling * @overlap).abs()
+  })
+
+  cooling = total(spells, point => {
+    point.rounding * (point.chilling * @warming_squares - point.warming * @overlap).abs()
+  })
+
+  (leak / @determinant, cooling / @determinant)
+}
+
 const standard_errors_in_margin = 3.0
 
 fn solve(spells: [List<Point>], settings: Settings) -> Estimate? {
@@ -175,13 +218,15 @@ fn solve(spells: [List<Point>], settings: Settings) -> Estimate? {
   // can't be told from a gauge that drifts, so it widens the ranges and leaves the values alone.
   (trickle_leak, trickle_cooling) = normal.explain(spells, point => point.trickle)
 
-  var strength = measurement(cooling, spread * normal.warming_squares.sqrt(), trickle_cooling)
+  // A coarse probe's errors don't average out like noise. One step of 0.5 C, in the middle of a
+  // night in which the milk hardly warmed, looks like a leak.
+  (rounding_leak, rounding_cooling) = normal.worst_rounding(spells)
+  leak_margin = max(spread * normal.chilling_squares.sqrt(), rounding_leak)
+  cooling_margin = max(spread * normal.warming_squares.sqrt(), rounding_cooling)
+
+  var strength = measurement(cooling, cooling_margin, trickle_cooling)
   strength.high += strength.high.abs() * unseen_pauses(spells)
-  Estimate {
-    leak: measurement(leak, spread * normal.chilling_squares.sqrt(), trickle_leak),
-    cooling: strength,
-    misfit,
-  }
+  Estimate { leak: measurement(leak, leak_margin, trickle_leak), cooling: strength, misfit }
 }
 
 // `suspect` is a part of `value` that may have another cause.

@@ -63,6 +63,14 @@ test "a noisy day with pourings gives both to within 5%, in any weather" {
   expect (found.cooling.value / village.cooling).is_near(1.0, 0.05)
 }
 
+test "the ranges hold the truth, wherever a coarse probe's steps fall" {
+  offset = 0.05 * F64(each(0..10))
+  curve = exact_curve()
+    .map(sample => Sample { ..sample, tank: ((sample.tank + offset) * 2.0).round() / 2.0 })
+  found = fit_all(curve, Settings { ..usual, temperature_tolerance: 0.6 }) else panic("no estimate")
+  expect found.leak.low < 4.0 < found.leak.high and found.cooling.low < 2.0 < found.cooling.high
+}
+
 test "residuals that drift together count for less" {
   expect redundancy([0.0; 4]) == 1.0 and redundancy([1.0, -1.0, 1.0, -1.0]) == 1.0
   expect redundancy([1.0, 1.0, -1.0, -1.0]).is_near(5.0 / 3.0, 1e-12)

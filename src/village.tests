@@ -22,6 +22,8 @@ pub data Village {
   powered: (F64, F64) = (6.0, 21.0),
   // The chance that a cloud stops the compressor, in each five minutes.
   cloudiness: F64 = 0.0,
+  // The tank's probe rounds to a multiple of this many degrees.
+  resolution: F64 = 0.0625,
   step_seconds: Int = 120,
   days: Int = 1,
   seed: Int = 1,
@@ -43,7 +45,7 @@ pub fn Village.samples(self) -> List<Sample> {
     if second % @step_seconds == 0 {
       samples.push(Sample {
         time: new_year + second,
-        tank: ((probe + 0.03 * rng.normal()) * 16.0).round() / 16.0,
+        tank: ((probe + 0.03 * rng.normal()) / @resolution).round() * @resolution,
         air: air + 0.3 * rng.normal(),
         liters: liters + 0.5 * rng.normal(),
         watts: 12.0 + watts * (0.98 + 0.02 * rng.normal()),
