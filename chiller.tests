@@ -1,3 +1,4 @@
+import math { tau }
 import random
 import ./src/readings { Sample }
 import ./src/verdict { Verdict }
@@ -257,6 +258,47 @@ test "in many villages, a dead probe that flickers at random gets nothing blamed
 
     expect verdicts(samples) is [:undetermined(_)]
   }
+}
+
+// A healthy chiller's two days, with `hold` called on the samples from one hour to another. It's
+// given the first of them.
+fn verdicts_when_held(
+  seed: Int,
+  from_hour: Int,
+  to_hour: Int,
+  hold: fn(Sample, Sample) -> Sample,
+) -> List<Verdict> {
+  var samples = Village { ..varied_village(seed), days: 2 }.samples()
+  first = samples.partition_point(sample => sample.time < new_year + 3600 * from_hour)
+  end = samples.partition_point(sample => sample.time < new_year + 3600 * to_hour)
+  held = samples[first]
+  for edit sample in samples[first..end] { sample = hold(sample, held) }
+  verdicts(samples)
+}
+
+// The air probe used to get a leak blamed in each of these villages.
+test "an air probe that sticks at any hour, briefly or for good, gets nothing blamed" {
+  (seed, from_hour, hours) = (each(22, 39, 147), each(24..48), each(5, 8, 24))
+  found = verdicts_when_held(seed, from_hour, from_hour + hours, (sample, held) => {
+    Sample { ..sample, air: held.air }
+  })
+
+  expect found.all(verdict => verdict is :healthy | :undetermined(_))
+}
+
+test "in many villages, an air probe that drops to 0 C for the evening gets nothing blamed" {
+  found =
+    verdicts_when_held(each(0..40), each(19, 42), 48, (sample, _) => Sample { ..sample, air: 0.0 })
+  expect found.all(verdict => verdict is :healthy | :undetermined(_))
+}
+
+test "an air probe that rounds to whole degrees isn't stuck" {
+  samples = Village {}.samples().map(sample => {
+    hour = F64(sample.time - new_year) / 3600.0
+    Sample { ..sample, air: (30.45 + 6.0 * (tau * (hour - 9.0) / 24.0).sin()).round() }
+  })
+
+  expect verdicts(samples) == [:healthy]
 }
 
 type Column = tank | air | liters | watts

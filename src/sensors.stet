@@ -22,7 +22,43 @@ pub fn find_stuck(
 
   if tank_probe.is_stuck(readable, settings) { return :tank_probe }
   if is_gauge_stuck(samples, stretches, settings) { return :level_gauge }
-  if is_air_constant(samples, stretches) { :air_probe } else { none }
+  if is_air_constant(samples, stretches) or has_air_stopped(readable, settings) {
+    :air_probe
+  } else {
+    none
+  }
+}
+
+// A probe that rounds to whole degrees can really read the same for 4 or 5 hours around dawn.
+const max_still_air_seconds = 6 * 3600
+
+// A probe that leaps to its reading, or from it, may have been far out, and does harm much sooner.
+const air_leap_degrees = 5.0
+const max_still_seconds_by_leap = 3600
+
+// Whether the air's reading stood still for longer than weather does. Gaps don't count toward that,
+// since two readings that are hours apart can agree by chance.
+fn has_air_stopped(readable: [Sample], settings: Settings) -> Bool {
+  proved require is_in_order(readable)
+
+  var still_seconds = 0, max_seconds = max_still_air_seconds
+  for i in 1..readable.size {
+    (before, after) = (readable[i - 1], readable[i])
+    step = after.time - before.time
+    is_gap = step > settings.max_step_seconds
+    if after.air == before.air {
+      if not is_gap { still_seconds += step }
+      if still_seconds >= max_seconds { return true }
+      continue
+    }
+
+    is_leap = not is_gap and (after.air - before.air).abs() > air_leap_degrees
+    max_seconds = if is_leap { max_still_seconds_by_leap } else { max_still_air_seconds }
+    if still_seconds >= max_seconds { return true }
+    still_seconds = 0
+  }
+
+  false
 }
 
 // No day's weather gives the very same reading throughout.

@@ -12,7 +12,7 @@ pub type Doubt =
   | too_little_off_time
   // The tank warmed as it does in a large pouring, and the level didn't move.
   | stuck_gauge
-  // The air's temperature read exactly the same all day.
+  // The air's temperature read exactly the same all day, or for longer than weather does.
   | stuck_air_probe
   // The readings don't follow the model, or can't tell a leak from cooling.
   | poor_fit

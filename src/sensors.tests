@@ -1,0 +1,46 @@
+const usual = Settings { healthy_leak: 3.0, healthy_cooling: 2.2 }
+
+// Samples that are 15 minutes apart, in which nothing changes.
+fn still(count: Size) -> List<Sample> {
+  List.filled_by(count, i => Sample {
+    time: 900 * i,
+    tank: 4.0,
+    air: 30.0,
+    liters: 100.0,
+    watts: 0.0,
+  })
+}
+
+test "the air has stopped after 6 hours of one reading, and any change starts the count again" {
+  var samples = still(25)
+  expect has_air_stopped(samples, usual)
+  samples[24].time -= 1
+  expect not has_air_stopped(samples, usual)
+
+  samples = still(48)
+  for edit sample in samples[24..] { sample.air = 30.000_001 }
+  expect not has_air_stopped(samples, usual)
+}
+
+test "a gap doesn't count toward the air's 6 hours, or start them again" {
+  samples = still(27)
+  expect has_air_stopped(samples[..10] + samples[11..], usual)
+  expect not has_air_stopped(samples[..10] + samples[12..], usual)
+}
+
+test "an hour is enough if the air's reading leaps more than 5 degrees, just before it or after" {
+  (edge, neighbor) = each((0, 1), (5, 4))
+  var samples = still(6)
+  samples[edge].air = 35.0
+  expect not has_air_stopped(samples, usual)
+  samples[edge].air = each(24.9, 35.2)
+  expect has_air_stopped(samples, usual)
+  samples[neighbor].air = 30.1
+  expect not has_air_stopped(samples, usual)
+}
+
+test "a change in the air across a gap isn't a leap" {
+  var samples = still(8)
+  samples[0].air = 10.0
+  expect not has_air_stopped(samples[..1] + samples[2..], usual)
+}
