@@ -44,8 +44,9 @@
 - A fit is poor if its misfit is above `temperature_tolerance`. It's implausible if the leak's
   value is under a third of the healthy one, or the cooling strength's whole range is over three
   times the healthy one.
-- The level gauge counts as stuck on a day when it misses a large pouring. On a day with no pouring,
-  nothing can check it, and it's believed.
+- The level gauge counts as stuck on a day when it misses a large pouring. It also does if, in the
+  day's quiet stretches, it keeps one reading for 30 minutes and 6 steps, though it changes in four
+  fifths of its other steps, and at least 12 times. Otherwise nothing can check it, and it's believed.
 - The air probe counts as stuck on a day when it reads exactly the same throughout, or for 6 hours
   in a row. An hour is enough if it leaps more than 5 degrees to that reading or from it. Gaps don't
   count toward those hours or start them again, and a change across a gap isn't a leap.

@@ -301,6 +301,29 @@ test "an air probe that rounds to whole degrees isn't stuck" {
   expect verdicts(samples) == [:healthy]
 }
 
+// The gauge used to get a part blamed in each of these villages, which have a trickle of warm milk.
+test "a level gauge that sticks at any hour, briefly or for good, gets nothing blamed" {
+  (seed, from_hour, hours) = (each(0, 2, 33), each(24..48), each(1, 4, 24))
+  found = verdicts_when_held(seed, from_hour, from_hour + hours, (sample, held) => {
+    Sample { ..sample, liters: held.liters }
+  })
+
+  expect found.all(verdict => verdict is :healthy | :undetermined(_))
+}
+
+test "in many villages, a level gauge that drops or soars for the evening gets nothing blamed" {
+  liters = each(60.0, 900.0)
+  found = verdicts_when_held(each(0..40), 42, 48, (sample, _) => Sample { ..sample, liters })
+  expect found.all(verdict => verdict is :healthy | :undetermined(_))
+}
+
+test "a level gauge that's steady, or only rounds, isn't stuck" {
+  step = each(0.1, 1.0, 2.0, 5.0)
+  samples = Village { leak: 6.0 }.samples()
+    .map(sample => Sample { ..sample, liters: (sample.liters / step).round() * step })
+  expect verdicts(samples) == [:leaking]
+}
+
 type Column = tank | air | liters | watts
 type Spot = Int where 0 <= it < 144
 

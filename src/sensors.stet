@@ -21,7 +21,11 @@ pub fn find_stuck(
   proved require is_in_order(readable)
 
   if tank_probe.is_stuck(readable, settings) { return :tank_probe }
-  if is_gauge_stuck(samples, stretches, settings) { return :level_gauge }
+  if has_gauge_missed_pouring(samples, stretches, settings)
+      or has_gauge_stopped(samples, stretches) {
+    return :level_gauge
+  }
+
   if is_air_constant(samples, stretches) or has_air_stopped(readable, settings) {
     :air_probe
   } else {
@@ -71,8 +75,40 @@ fn is_air_constant(samples: [Sample], stretches: [Stretch]) -> Bool {
   readable.all(stretch => samples[stretch.first..stretch.end].all(sample => sample.air == air))
 }
 
+// A gauge is lively if its reading changes in this part of its steps, and at least this many times.
+// One that only flips between two readings changes in about half of them.
+const min_lively_share = 0.8
+const min_lively_changes = 12
+
+// A lively gauge doesn't keep one reading by chance for both this many steps and this long.
+const max_still_level_steps = 6
+const max_still_level_seconds = 30 * 60
+
+// Whether a lively gauge stood still in the quiet stretches, when it would hide a trickle of warm
+// milk. A gauge that's steady by nature reads the same for hours, so this can't check one of those.
+fn has_gauge_stopped(samples: [Sample], stretches: [Stretch]) -> Bool {
+  proved require every stretch in stretches { stretch.first < stretch.end <= samples.size }
+
+  quiet = stretches
+    .filter(stretch => stretch.activity == :quiet)
+    .flat_map(stretch => copy samples[stretch.first..stretch.end])
+
+  var changes = 0, first = 0, still_steps = 0, still_seconds = 0
+  for i in 1..quiet.size {
+    if quiet[i].liters != quiet[i - 1].liters {
+      (changes, first) = (changes + 1, i)
+    } else if i - first > still_steps {
+      (still_steps, still_seconds) = (i - first, quiet[i].time - quiet[first].time)
+    }
+  }
+
+  other_steps = quiet.size - 1 - still_steps
+  is_lively = changes >= min_lively_changes and F64(changes) >= min_lively_share * F64(other_steps)
+  is_lively and still_steps >= max_still_level_steps and still_seconds >= max_still_level_seconds
+}
+
 // Whether one of these stretches is a large pouring that the gauge didn't notice.
-fn is_gauge_stuck(samples: [Sample], stretches: [Stretch], settings: Settings) -> Bool {
+fn has_gauge_missed_pouring(samples: [Sample], stretches: [Stretch], settings: Settings) -> Bool {
   proved require every stretch in stretches { stretch.first < stretch.end <= samples.size }
 
   stretches.any(stretch => {

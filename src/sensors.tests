@@ -44,3 +44,36 @@ test "a change in the air across a gap isn't a leap" {
   samples[0].air = 10.0
   expect not has_air_stopped(samples[..1] + samples[2..], usual)
 }
+
+// Whether a gauge has stopped, if it changes at each `x` of a quiet stretch and not at each `.`.
+fn is_stopped_gauge(steps: Str, step_seconds: Int) -> Bool {
+  var samples = still(steps.size + 1)
+  for i, step in steps.bytes {
+    samples[i + 1].time = step_seconds * (i + 1)
+    samples[i + 1].liters = samples[i].liters + if step == 'x' { 0.1 } else { 0.0 }
+  }
+
+  has_gauge_stopped(samples, [Stretch { first: 0, end: samples.size, activity: :quiet }])
+}
+
+test is_stopped_gauge {
+  "xxxxxxxxxxxx......", 300     => true
+  "......xxxxxxxxxxxx", 300     => true
+  "xxxxxxxxxxxx......", 299     => false
+  "xxxxxxxxxxxx.....", 900      => false
+  "xxxxxxxxxxx......", 300      => false
+  "xx.xx.xx.xxxxxx......", 300  => true
+  "xx.xx.xx.xx.xxxx......", 300 => false
+  "..................", 300     => false
+}
+
+test "a gauge that rests in an empty tank hasn't stopped" {
+  var samples = still(30)
+  for i in 0..15 { samples[i].liters += 0.1 * F64(i) }
+  lively = Stretch { first: 0, end: 15, activity: :quiet }
+  expect has_gauge_stopped(samples, [lively, Stretch { first: 15, end: 30, activity: :quiet }])
+  expect not has_gauge_stopped(samples, [
+    lively,
+    Stretch { first: 15, end: 30, activity: :nearly_empty },
+  ])
+}

@@ -10,7 +10,8 @@ import ./settings { Settings }
 pub type Doubt =
   | too_little_on_time
   | too_little_off_time
-  // The tank warmed as it does in a large pouring, and the level didn't move.
+  // The tank warmed as it does in a large pouring, and the level didn't move. Or a level reading
+  // that's otherwise lively stood still for 30 minutes.
   | stuck_gauge
   // The air's temperature read exactly the same all day, or for longer than weather does.
   | stuck_air_probe
