@@ -24,18 +24,32 @@ pub spec fn are_quiet(activities: [Activity], from: Int, to: Int) -> Bool {
   every i in from..to { activities.get(i) == :quiet }
 }
 
+// NOTES.md's rule for a rise in temperature that ten times the healthy leak couldn't explain.
+// Claims use this and not `has_jumped`, so that a slip in the code or the model can't change them
+// too.
+pub spec fn is_too_fast_for_leak(before: Sample, after: Sample, settings: Settings) -> Bool {
+  if not after.liters >= settings.min_liters { return false }
+
+  watts = 10.0 * settings.healthy_leak * max(before.air - before.tank, 0.0)
+  joules = watts * F64(after.time - before.time)
+  joules_per_degree = settings.tank_heat_capacity + 4048.0 * after.liters
+  after.tank - before.tank > joules / joules_per_degree + settings.temperature_tolerance
+}
+
 // Whether the sensors show nothing but milk left alone, in the samples `from..to`.
 pub spec fn is_undisturbed(samples: [Sample], from: Int, to: Int, settings: Settings) -> Bool {
   0 <= from <= to <= samples.size
     and (every i in from..to {
-      samples[i].is_readable() and samples[i].liters >= settings.min_liters
+      not samples[i].is_damaged() and samples[i].liters >= settings.min_liters
     })
     and (every i in from..to {
       every j in from..to {
         samples[i].liters - samples[j].liters <= settings.level_tolerance
       }
     })
-    and (every i in from + 1..to { not has_jumped(samples[i - 1], samples[i], settings) })
+    and (every i in from + 1..to {
+      not is_too_fast_for_leak(samples[i - 1], samples[i], settings)
+    })
 }
 
 // Returns the activity at each sample.
@@ -58,11 +72,11 @@ spec fn are_quiet_samples_steady(
 ) -> Bool {
   activities.size <= samples.size and every i, activity in activities {
     if activity == :quiet {
-      samples[i].is_readable()
+      not samples[i].is_damaged()
         and samples[i].liters >= settings.min_liters
         and (i == 0
           or activities[i - 1] != :quiet
-          or not has_jumped(samples[i - 1], samples[i], settings))
+          or not is_too_fast_for_leak(samples[i - 1], samples[i], settings))
     }
   }
 }
@@ -136,7 +150,24 @@ const worst_leak_ratio = 10.0
 
 // Whether the milk warmed faster than a leak could warm it. This catches a can that's too small for
 // the level gauge, and a tank that was emptied and filled again between two samples.
-pub fn has_jumped(before: Sample, after: Sample, settings: Settings) -> Bool {
+fn has_jumped(before: Sample, after: Sample, settings: Settings) -> Bool {
+  claim result == is_too_fast_for_leak(before, after, settings)
+
+  // The probe's noise is never taken for a pouring.
+  claim if before.time <= after.time
+      and after.tank - before.tank <= settings.temperature_tolerance {
+    not result
+  }
+
+  // With settings like the usual ones, a rise of 2 degrees within a minute always is.
+  spec is_usual = settings.healthy_leak <= 3.0
+    and settings.temperature_tolerance <= 0.5
+    and 30_000.0 <= settings.tank_heat_capacity <= 1e9
+    and settings.min_liters == 30.0
+  spec has_milk = not before.is_damaged() and not after.is_damaged() and after.liters >= 30.0
+  spec is_sudden = 0 < after.time - before.time <= 60 and after.tank - before.tank >= 2.0
+  claim if is_usual and has_milk and is_sudden { result }
+
   worst_watts = worst_leak_ratio * settings.healthy_leak * max(before.air - before.tank, 0.0)
   worst_rise =
     worst_watts * F64(after.time - before.time) / model.heat_capacity(after.liters, settings)

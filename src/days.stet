@@ -29,7 +29,7 @@ spec fn Day.has(self, sample: Sample) -> Bool { @start <= sample.time < @start +
 
 pub spec fn Day.has_stuck_tank_probe(self, samples: [Sample], settings: Settings) -> Bool {
   tank_probe.has_stuck_run(
-    samples.filter(sample => @has(sample) and sample.is_readable()),
+    samples.filter(sample => @has(sample) and not sample.is_damaged()),
     settings,
   )
 }
@@ -127,7 +127,7 @@ fn readable_between(start: Int, end: Int, samples: [Sample]) -> List<Sample> {
   claim is_in_order(result)
   claim identical(
     result,
-    samples.filter(sample => start <= sample.time < end and sample.is_readable()),
+    samples.filter(sample => start <= sample.time < end and not sample.is_damaged()),
   )
 
   from = samples.partition_point(sample => sample.time < start)

@@ -75,10 +75,30 @@ pub fn Readings.samples(self) -> List<Sample> fails BadLog {
   samples
 }
 
+// NOTES.md's rule for an unreadable sample. Claims use this and not `is_readable`, so that a slip
+// in the code can't change them too.
+pub spec fn Sample.is_damaged(self) -> Bool {
+  (any reading in [@tank, @air, @liters, @watts] { reading.is_nan() })
+    or (any celsius in [@tank, @air] { celsius < -40.0 or celsius > 80.0 })
+    or (any amount in [@liters, @watts] { amount < -50.0 or amount > 1_000_000.0 })
+}
+
 // Whether working sensors could have given this sample. The temperatures leave out -127 and 85,
 // which common probes report when they're unplugged or reset. An empty tank's gauge and an idle
 // power meter may read a little below zero.
 pub fn Sample.is_readable(self) -> Bool {
+  claim result == not @is_damaged()
+
+  // An unplugged or reset probe never gets through.
+  claim if @tank == -127.0 or @tank == 85.0 or @air == -127.0 or @air == 85.0 { not result }
+
+  // A chiller's ordinary readings always do.
+  spec is_ordinary = 0.0 <= @tank <= 40.0
+    and -5.0 <= @air <= 55.0
+    and 0.0 <= @liters <= 10_000.0
+    and 0.0 <= @watts <= 20_000.0
+  claim if is_ordinary { result }
+
   -40.0 <= @tank <= 80.0
     and -40.0 <= @air <= 80.0
     and -50.0 <= @liters <= 1e6
