@@ -42,6 +42,12 @@ export fn diagnose(log: Readings, chiller: Settings) -> Report fails BadLog {
     every stretch in result.stretches { stretch.is_sound(log.samples(), chiller) }
   }
 
+  // Each stretch is called what the sensors show. So a sample is quiet exactly when it's readable,
+  // has enough milk, and is more than `settle_seconds` from every pouring and emptying.
+  claim if succeeds {
+    every stretch in result.stretches { stretch.is_named_rightly(log.samples(), chiller) }
+  }
+
   // No day is left out, and each is judged on its own stretches.
   claim if succeeds { days.cover(result.days, log.samples(), chiller) }
   claim if succeeds {

@@ -1,7 +1,11 @@
 // Finds the pourings and emptyings in a log, and says what was going on at each sample.
 
 import ./model
-import ./readings { Sample, Time }
+import ./movements {
+  describes, is_too_fast_for_leak, last_movement, last_undamaged, movement_at, movement_since,
+  are_near,
+}
+import ./readings { Sample, Time, is_in_order }
 import ./settings { Settings }
 
 pub type Activity =
@@ -20,108 +24,66 @@ pub type Activity =
 // the whole range, and not just the last reading, so that a slow pouring can't creep by.
 type LevelRange { low: F64, high: F64 }
 
-pub spec fn are_quiet(activities: [Activity], from: Int, to: Int) -> Bool {
-  every i in from..to { activities.get(i) == :quiet }
-}
-
-// NOTES.md's rule for a rise in temperature that ten times the healthy leak couldn't explain.
-// Claims use this and not `has_jumped`, so that a slip in the code or the model can't change them
-// too.
-pub spec fn is_too_fast_for_leak(before: Sample, after: Sample, settings: Settings) -> Bool {
-  if not after.liters >= settings.min_liters { return false }
-
-  watts = 10.0 * settings.healthy_leak * max(before.air - before.tank, 0.0)
-  joules = watts * F64(after.time - before.time)
-  joules_per_degree = settings.tank_heat_capacity + 4048.0 * after.liters
-  after.tank - before.tank > joules / joules_per_degree + settings.temperature_tolerance
-}
-
-// Whether the sensors show nothing but milk left alone, in the samples `from..to`.
-pub spec fn is_undisturbed(samples: [Sample], from: Int, to: Int, settings: Settings) -> Bool {
-  0 <= from <= to <= samples.size
-    and (every i in from..to {
-      not samples[i].is_damaged() and samples[i].liters >= settings.min_liters
-    })
-    and (every i in from..to {
-      every j in from..to {
-        samples[i].liters - samples[j].liters <= settings.level_tolerance
-      }
-    })
-    and (every i in from + 1..to {
-      not is_too_fast_for_leak(samples[i - 1], samples[i], settings)
-    })
-}
-
 // Returns the activity at each sample.
 pub fn classify(samples: [Sample], settings: Settings) -> List<Activity> {
+  proved require is_in_order(samples)
+
   claim result.size == samples.size
-  claim every from in 0..samples.size {
-    every to in from..=samples.size {
-      if are_quiet(result, from, to) { is_undisturbed(samples, from, to, settings) }
-    }
-  }
+  claim every at, activity in result { describes(activity, samples, at, settings) }
 
   moments = find_movements(samples, settings)
   widen_movements(samples, moments, settings)
 }
 
-spec fn are_quiet_samples_steady(
-  samples: [Sample],
-  activities: [Activity],
-  settings: Settings,
-) -> Bool {
-  activities.size <= samples.size and every i, activity in activities {
-    if activity == :quiet {
-      not samples[i].is_damaged()
-        and samples[i].liters >= settings.min_liters
-        and (i == 0
-          or activities[i - 1] != :quiet
-          or not is_too_fast_for_leak(samples[i - 1], samples[i], settings))
-    }
-  }
-}
+// What the sample at `at` shows, before any movement is spread over the samples around it.
+spec fn moment_at(samples: [Sample], at: Int, settings: Settings) -> Activity {
+  if not 0 <= at < samples.size or samples[at].is_damaged() { return :unreadable }
 
-spec fn are_quiet_runs_level(
-  samples: [Sample],
-  activities: [Activity],
-  settings: Settings,
-) -> Bool {
-  activities.size <= samples.size and every j in 0..activities.size {
-    every i in 0..=j {
-      if are_quiet(activities, i, j + 1) {
-        samples[i].liters - samples[j].liters <= settings.level_tolerance
-          and samples[j].liters - samples[i].liters <= settings.level_tolerance
-      }
+  movement_at(samples, at, settings)
+    else if samples[at].liters >= settings.min_liters {
+      Activity.quiet
+    } else {
+      Activity.nearly_empty
     }
-  }
 }
 
 // Like `classify`, but marks a movement of milk only at the samples where it shows.
 fn find_movements(samples: [Sample], settings: Settings) -> List<Activity> {
   claim result.size == samples.size
-  claim are_quiet_samples_steady(samples, result, settings)
-  claim are_quiet_runs_level(samples, result, settings)
+  claim every at, activity in result { activity == moment_at(samples, at, settings) }
 
   var activities = List<Activity>()
-  var previous = samples.first_where(sample => sample.is_readable())
+  first = samples.find_where(sample => sample.is_readable())
     else return List.filled(samples.size, Activity.unreadable)
+  var previous = samples[first]
   var range = LevelRange { low: previous.liters, high: previous.liters }
   for at, sample in samples {
-    invariant activities.size == at and previous.is_readable()
-    invariant -50.0 <= range.low <= range.high <= 1e6
-    invariant if at > 0 and activities[at - 1] == :quiet { identical(previous, samples[at - 1]) }
-    invariant every i in 0..at {
-      if are_quiet(activities, i, at) { range.low <= samples[i].liters <= range.high }
+    invariant activities.size == at
+    invariant every i, activity in activities { activity == moment_at(samples, i, settings) }
+    invariant (last_undamaged(samples, at) == -1) == (at <= first)
+    invariant identical(
+      previous,
+      samples[if at <= first { first } else { last_undamaged(samples, at) }],
+    )
+    invariant if at <= first {
+      last_movement(samples, at, settings) == 0 and range.low == samples[first].liters == range.high
+    } else {
+      range.spans(samples, last_movement(samples, at, settings), at)
     }
-
-    invariant are_quiet_samples_steady(samples, activities, settings)
-    invariant are_quiet_runs_level(samples, activities, settings)
 
     if not sample.is_readable() {
       activities.push(:unreadable)
       continue
     }
 
+    proof movement_is_right(
+      range,
+      previous,
+      samples,
+      last_movement(samples, at, settings),
+      at,
+      settings,
+    )
     if movement(range, previous, sample, settings) is some(activity) {
       activities.push(activity)
       range = LevelRange { low: sample.liters, high: sample.liters }
@@ -137,6 +99,37 @@ fn find_movements(samples: [Sample], settings: Settings) -> List<Activity> {
   }
 
   activities
+}
+
+// Whether these are the lowest and highest levels of the undamaged samples in `from..to`.
+spec fn LevelRange.spans(self, samples: [Sample], from: Int, to: Int) -> Bool {
+  0 <= from <= to <= samples.size
+    and (every i in from..to {
+      samples[i].is_damaged() or @low <= samples[i].liters <= @high
+    })
+    and (any i in from..to { not samples[i].is_damaged() and samples[i].liters == @low })
+    and (any i in from..to { not samples[i].is_damaged() and samples[i].liters == @high })
+}
+
+proof fn movement_is_right(
+  range: LevelRange,
+  previous: Sample,
+  samples: [Sample],
+  since: Int,
+  at: Int,
+  settings: Settings,
+) {
+  require 0 <= since <= at < samples.size and not samples[at].is_damaged()
+  require if last_undamaged(samples, at) == -1 {
+    identical(previous, samples[at])
+      and range.low == previous.liters == range.high
+      and every i in 0..at { samples[i].is_damaged() }
+  } else {
+    identical(previous, samples[last_undamaged(samples, at)]) and range.spans(samples, since, at)
+  }
+
+  claim movement(range, previous, samples[at], settings)
+    == movement_since(samples, since, at, settings)
 }
 
 fn movement(range: LevelRange, previous: Sample, sample: Sample, settings: Settings) -> Activity? {
@@ -178,16 +171,26 @@ fn has_jumped(before: Sample, after: Sample, settings: Settings) -> Bool {
 // Spreads each movement over the samples around it. A pouring begins before the gauge is sure of
 // it, and the probe lags until the milk has mixed.
 fn widen_movements(samples: [Sample], moments: [Activity], settings: Settings) -> List<Activity> {
-  proved require moments.size == samples.size
+  proved require moments.size == samples.size and is_in_order(samples)
 
   claim result.size == samples.size
   claim every i, activity in result {
-    if activity == :quiet { moments[i] == :quiet }
+    is_widened(activity, i, samples.size, samples, moments, settings)
   }
 
   var activities = copy moments
   var earlier: Movement? = none
   for i, sample in samples {
+    invariant activities.size == samples.size
+    invariant every j in i..samples.size { activities[j] == moments[j] }
+    invariant every j in 0..i { is_widened(activities[j], j, j, samples, moments, settings) }
+    invariant match earlier {
+      none => every j in 0..i { not is_movement(moments[j]) }
+      some(moved) => (any j in 0..i {
+        moments[j] == moved.activity and samples[j].time == moved.time
+      }) and every j in 0..i { not is_movement(moments[j]) or samples[j].time <= moved.time }
+    }
+
     activities[i] = widened(activities[i], sample.time, earlier, settings)
     if is_movement(moments[i]) {
       earlier = Movement { activity: moments[i], time: sample.time }
@@ -196,11 +199,50 @@ fn widen_movements(samples: [Sample], moments: [Activity], settings: Settings) -
 
   var later: Movement? = none
   for i, sample in reverse samples {
+    invariant activities.size == samples.size
+    invariant every j in 0..i { is_widened(activities[j], j, j, samples, moments, settings) }
+    invariant every j in i..samples.size {
+      is_widened(activities[j], j, samples.size, samples, moments, settings)
+    }
+
+    invariant match later {
+      none => every j in i..samples.size { not is_movement(moments[j]) }
+      some(moved) => (any j in i..samples.size {
+        moments[j] == moved.activity and samples[j].time == moved.time
+      })
+        and every j in i..samples.size {
+          not is_movement(moments[j]) or samples[j].time >= moved.time
+        }
+    }
+
     activities[i] = widened(activities[i], sample.time, later, settings)
     if is_movement(moments[i]) { later = Movement { activity: moments[i], time: sample.time } }
   }
 
   activities
+}
+
+// Whether the sample at `at` has taken on a movement among the first `end`, if any is near it.
+spec fn is_widened(
+  activity: Activity,
+  at: Int,
+  end: Int,
+  samples: [Sample],
+  moments: [Activity],
+  settings: Settings,
+) -> Bool {
+  if not 0 <= at < samples.size == moments.size or end > samples.size { return false }
+  if moments[at] is not :quiet | :nearly_empty { return activity == moments[at] }
+
+  if is_movement(activity) {
+    any i in 0..end {
+      moments[i] == activity and are_near(samples[i], samples[at], settings)
+    }
+  } else {
+    activity == moments[at] and every i in 0..end {
+      not is_movement(moments[i]) or not are_near(samples[i], samples[at], settings)
+    }
+  }
 }
 
 type Movement { activity: Activity, time: Time } where is_movement(activity)

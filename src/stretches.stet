@@ -1,8 +1,9 @@
 // Cuts a log into stretches.
 
-import ./activity { Activity, is_undisturbed }
+import ./activity { Activity }
 import ./calendar { day_of }
-import ./readings { Sample }
+import ./movements { describes, is_undisturbed }
+import ./readings { Sample, is_in_order }
 import ./settings { Settings }
 
 // The samples from `first` up to `end`, which isn't included. They have the same activity and the
@@ -33,13 +34,21 @@ pub spec fn Stretch.is_sound(self, samples: [Sample], settings: Settings) -> Boo
     and (@activity != :quiet or is_undisturbed(samples, @first, @end, settings))
 }
 
+// Whether each of its samples has the stretch's activity.
+pub spec fn Stretch.is_named_rightly(self, samples: [Sample], settings: Settings) -> Bool {
+  every i in @first..@end { describes(@activity, samples, i, settings) }
+}
+
 pub fn cut(samples: [Sample], settings: Settings) -> List<Stretch> {
+  proved require is_in_order(samples)
+
   claim tile(result, 0, samples.size)
   claim every i in 0..samples.size {
     result.count(stretch => stretch.first <= i < stretch.end) == 1
   }
 
   claim every stretch in result { stretch.is_sound(samples, settings) }
+  claim every stretch in result { stretch.is_named_rightly(samples, settings) }
 
   activities = activity.classify(samples, settings)
   var stretches = List<Stretch>(), first = 0
@@ -49,6 +58,13 @@ pub fn cut(samples: [Sample], settings: Settings) -> List<Stretch> {
     }
 
     stretch = stretch_from(first, samples, activities, settings)
+    prove stretch.is_named_rightly(samples, settings)
+    prove if stretch.activity == :quiet {
+      is_undisturbed(samples, first, stretch.end, settings)
+    } by {
+      movements.no_movement_is_undisturbed(samples, first, stretch.end, settings)
+    }
+
     stretches.push(stretch)
     first = stretch.end
   }
