@@ -5,6 +5,7 @@
 must not panic
 
 import ./src/days { Day }
+import ./src/movements { is_undisturbed }
 import ./src/prediction
 import ./src/readings { BadLog, Readings }
 import ./src/settings { Positive, Settings }
@@ -46,6 +47,21 @@ export fn diagnose(log: Readings, chiller: Settings) -> Report fails BadLog {
   // has enough milk, and is more than `settle_seconds` from every pouring and emptying.
   claim if succeeds {
     every stretch in result.stretches { stretch.is_named_rightly(log.samples(), chiller) }
+  }
+
+  // Whatever counts as a movement, no quiet sample is near a plain step in the level or the
+  // temperature, and a log in which the milk is left alone is quiet throughout.
+  claim if succeeds {
+    every stretch in result.stretches { stretch.keeps_clear_of_steps(log.samples(), chiller) }
+  }
+
+  claim if succeeds and is_undisturbed(log.samples(), 0, log.times.size, chiller) {
+    every stretch in result.stretches { stretch.activity == :quiet }
+  }
+
+  // Stretches aren't cut for nothing, which would lose the day its time on and off.
+  claim if succeeds {
+    stretches.are_longest(result.stretches, log.samples(), chiller)
   }
 
   // No day is left out, and each is judged on its own stretches.

@@ -117,6 +117,29 @@ pub spec fn is_undisturbed(samples: [Sample], from: Int, to: Int, settings: Sett
     })
 }
 
+// Whether milk plainly moved between two neighboring samples.
+pub spec fn is_step(before: Sample, after: Sample, settings: Settings) -> Bool {
+  not before.is_damaged()
+    and not after.is_damaged()
+    and (after.liters - before.liters > settings.level_tolerance
+      or before.liters - after.liters > settings.level_tolerance
+      or is_too_fast_for_leak(before, after, settings))
+}
+
+pub proof fn steps_are_movements(samples: [Sample], settings: Settings) {
+  claim every i in 1..samples.size {
+    if is_step(samples[i - 1], samples[i], settings) {
+      movement_at(samples, i, settings) is not none
+    }
+  }
+}
+
+pub proof fn undisturbed_log_has_no_movement(samples: [Sample], settings: Settings) {
+  claim if is_undisturbed(samples, 0, samples.size, settings) {
+    every i in 0..samples.size { movement_at(samples, i, settings) is none }
+  }
+}
+
 // Samples that show no movement are level with one another.
 pub proof fn no_movement_is_undisturbed(samples: [Sample], from: Int, to: Int, settings: Settings) {
   require 0 <= from <= to <= samples.size

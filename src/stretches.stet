@@ -2,7 +2,7 @@
 
 import ./activity { Activity }
 import ./calendar { day_of }
-import ./movements { describes, is_undisturbed }
+import ./movements { describes, is_step, is_undisturbed }
 import ./readings { Sample, is_in_order }
 import ./settings { Settings }
 
@@ -39,6 +39,32 @@ pub spec fn Stretch.is_named_rightly(self, samples: [Sample], settings: Settings
   every i in @first..@end { describes(@activity, samples, i, settings) }
 }
 
+// Whether the stretch, if it's quiet, is more than `settle_seconds` from every step.
+pub spec fn Stretch.keeps_clear_of_steps(self, samples: [Sample], settings: Settings) -> Bool {
+  @activity != :quiet
+    or @end <= samples.size and every at in @first..@end {
+      every i in 1..samples.size {
+        if is_step(samples[i - 1], samples[i], settings) {
+          (samples[i].time - samples[at].time).abs() > settings.settle_seconds
+        }
+      }
+    }
+}
+
+// Whether each stretch ends only where the activity changes, at a gap or at midnight.
+pub spec fn are_longest(stretches: [Stretch], samples: [Sample], settings: Settings) -> Bool {
+  every i in 1..stretches.size {
+    stretches[i - 1].activity != stretches[i].activity
+      or follows_break(stretches[i].first, samples, settings)
+  }
+}
+
+spec fn follows_break(at: Int, samples: [Sample], settings: Settings) -> Bool {
+  0 < at < samples.size
+    and (samples[at].time - samples[at - 1].time > settings.max_step_seconds
+      or day_of(samples[at].time, settings) != day_of(samples[at - 1].time, settings))
+}
+
 pub fn cut(samples: [Sample], settings: Settings) -> List<Stretch> {
   proved require is_in_order(samples)
 
@@ -49,12 +75,25 @@ pub fn cut(samples: [Sample], settings: Settings) -> List<Stretch> {
 
   claim every stretch in result { stretch.is_sound(samples, settings) }
   claim every stretch in result { stretch.is_named_rightly(samples, settings) }
+  claim every stretch in result { stretch.keeps_clear_of_steps(samples, settings) }
+  claim if is_undisturbed(samples, 0, samples.size, settings) {
+    every stretch in result { stretch.activity == :quiet }
+  }
 
+  claim are_longest(result, samples, settings)
+
+  proof movements.steps_are_movements(samples, settings)
+  proof movements.undisturbed_log_has_no_movement(samples, settings)
   activities = activity.classify(samples, settings)
   var stretches = List<Stretch>(), first = 0
   while first < samples.size {
     invariant every i in 0..samples.size {
       stretches.count(stretch => stretch.first <= i < stretch.end) == if i < first { 1 } else { 0 }
+    }
+
+    invariant are_longest(stretches, samples, settings)
+    invariant if stretches.last() is some(last) and first < samples.size {
+      last.activity != activities[first] or follows_break(first, samples, settings)
     }
 
     stretch = stretch_from(first, samples, activities, settings)
@@ -83,6 +122,9 @@ fn stretch_from(
 
   claim result.first == first and result.is_unbroken(samples, settings)
   claim every i in first..result.end { activities[i] == result.activity }
+  claim result.end == samples.size
+    or activities[result.end] != result.activity
+    or follows_break(result.end, samples, settings)
 
   var end = first + 1
   while end < samples.size
