@@ -70,6 +70,13 @@ export fn diagnose(log: Readings, chiller: Settings) -> Report fails BadLog {
     every day in result.days { day.is_sound(log.samples(), result.stretches, chiller) }
   }
 
+  // The fit is given each day's quiet stretches, and nothing else.
+  claim if succeeds {
+    every day in result.days {
+      day.is_fitted_to_quiet(log.samples(), result.stretches, chiller)
+    }
+  }
+
   // A day without enough time on and off is undetermined, and so is never blamed on a fault.
   claim if succeeds {
     every day in result.days {

@@ -6,7 +6,7 @@ import ./fit { Estimate }
 import ./readings { Sample, is_in_order }
 import ./sensors
 import ./settings { Settings }
-import ./stretches { Stretch, tile }
+import ./stretches { Stretch, quiet_parts, tile }
 import ./tank_probe
 import ./verdict { Verdict }
 
@@ -70,12 +70,34 @@ pub spec fn Day.is_sound(
     and @verdict.is_backed_by(@estimate, settings)
 }
 
+// Whether a day with enough time has the estimate that the fit gives for the samples of its own
+// quiet stretches, and no others. That holds whatever its verdict.
+pub spec fn Day.is_fitted_to_quiet(
+  self,
+  samples: [Sample],
+  stretches: [Stretch],
+  settings: Settings,
+) -> Bool {
+  if not @first_stretch <= @end_stretch <= stretches.size { return false }
+  if any stretch in stretches { not stretch.first < stretch.end <= samples.size } { return false }
+  if @on_seconds < settings.min_on_seconds or @off_seconds < settings.min_off_seconds {
+    return @estimate is none
+  }
+
+  quiet = stretches[@first_stretch..@end_stretch]
+    .filter(stretch => stretch.activity == :quiet)
+    .map(stretch => samples[stretch.first..stretch.end])
+  (every part in quiet { fit.is_fittable(part, settings) })
+    and identical(@estimate, fit.estimate(quiet, settings))
+}
+
 pub fn assess_all(samples: [Sample], stretches: [Stretch], settings: Settings) -> List<Day> {
   proved require is_in_order(samples) and tile(stretches, 0, samples.size)
   proved require every stretch in stretches { stretch.is_sound(samples, settings) }
 
   claim cover(result, samples, settings)
   claim every day in result { day.is_sound(samples, stretches, settings) }
+  claim every day in result { day.is_fitted_to_quiet(samples, stretches, settings) }
 
   if samples.is_empty() { return [] }
 
@@ -98,16 +120,21 @@ fn assess(
 
   claim result.start == number * 86_400 - settings.utc_offset_seconds
   claim result.is_sound(samples, stretches, settings)
+  claim result.is_fitted_to_quiet(samples, stretches, settings)
 
   start = start_of(number, settings)
   end = start + calendar.seconds_per_day
   first_stretch = count_before(start, samples, stretches)
   end_stretch = count_before(end, samples, stretches)
+  prove first_stretch <= end_stretch by {
+    prove if end_stretch < stretches.size { samples[stretches[end_stretch].first].time >= end }
+  }
+
   own = stretches[first_stretch..end_stretch]
 
   spent = duty.measure(samples, own, settings)
   has_enough_time = verdict.lack_of_time(spent, settings) is none
-  estimate = if has_enough_time { fit.estimate(samples, own, settings) } else { none }
+  estimate = if has_enough_time { fit.estimate(quiet_parts(samples, own), settings) } else { none }
   stuck = sensors.find_stuck(samples, own, readable_between(start, end, samples), settings)
   Day {
     start,

@@ -5,9 +5,9 @@
 // So it doesn't matter just when, between two samples, the compressor switched.
 
 import ./model
+import ./movements { is_undisturbed }
 import ./readings { Sample }
 import ./settings { Settings }
-import ./stretches { Stretch }
 
 // The true value is very likely from `low` to `high`. That range is three standard errors each way,
 // or what the probe's rounding could explain if that's more, plus whatever unnoticed milk, or
@@ -31,21 +31,28 @@ pub data Estimate {
 // real. `rounding` is how far the probe's rounding may have moved `tank`, either way.
 type Point { tank: F64, warming: F64, chilling: F64, trickle: F64, rounding: F64 }
 
-// Fits the quiet ones among `stretches`. Returns none if they can't tell a leak from cooling.
-pub fn estimate(samples: [Sample], stretches: [Stretch], settings: Settings) -> Estimate? {
-  // Nothing is fitted across a pouring or a gap.
-  proved require every stretch in stretches { stretch.is_sound(samples, settings) }
+// Whether these consecutive samples cross no gap, pouring, emptying or unreadable sample.
+pub spec fn is_fittable(part: [Sample], settings: Settings) -> Bool {
+  is_undisturbed(part, 0, part.size, settings)
+    and every i in 1..part.size { part[i].time - part[i - 1].time <= settings.max_step_seconds }
+}
 
-  quiet = stretches
-    .filter(stretch => stretch.activity == :quiet)
-    .map(stretch => samples[stretch.first..stretch.end])
+// Fits the samples of some quiet stretches. Returns none if they can't tell a leak from cooling.
+pub fn estimate(quiet: [[Sample]], settings: Settings) -> Estimate? {
+  proved require every part in quiet { is_fittable(part, settings) }
+
   resolution = quiet.filter_map(part => smallest_change(part)).min() else 0.0
-  spells = quiet
-    .flat_map(part => between_spikes(part, settings))
-    .flat_map(part => spells_of(part, settings))
-    .map(spell => without_lag(spell, settings))
-    .filter(spell => spell.size >= 2)
-  solve(spells.map(spell => points_of(spell, resolution, settings)), settings)
+  var spells = List<List<Point>>()
+  for stretch in quiet {
+    for part in between_spikes(stretch, settings) {
+      for spell in spells_of(part, settings) {
+        fitted = without_lag(spell, settings)
+        if fitted.size >= 2 { spells.push(points_of(fitted, resolution, settings)) }
+      }
+    }
+  }
+
+  solve(spells, settings)
 }
 
 // A power reading of more than this many times its neighbors' is a glitch or a motor's starting
@@ -53,6 +60,10 @@ pub fn estimate(samples: [Sample], stretches: [Stretch], settings: Settings) -> 
 const spike_ratio = 2.0
 
 fn between_spikes(quiet: [Sample], settings: Settings) -> List<[Sample]> {
+  claim if is_fittable(quiet, settings) {
+    every part in result { is_fittable(part, settings) }
+  }
+
   var parts = List<[Sample]>(), first = 0
   for i, sample in quiet {
     neighbors = max(quiet.get(i - 1)?.watts else 0.0, quiet.get(i + 1)?.watts else 0.0)
@@ -67,6 +78,10 @@ fn between_spikes(quiet: [Sample], settings: Settings) -> List<[Sample]> {
 }
 
 fn spells_of(quiet: [Sample], settings: Settings) -> List<[Sample]> {
+  claim if is_fittable(quiet, settings) {
+    every spell in result { is_fittable(spell, settings) }
+  }
+
   var spells = List<[Sample]>(), first = 0, warmest = -F64.infinity()
   for i, sample in quiet {
     is_on = model.is_running(sample, settings)
@@ -87,6 +102,8 @@ fn spells_of(quiet: [Sample], settings: Settings) -> List<[Sample]> {
 
 // Leaves out the start of a spell, when the probe is still following the spell before.
 fn without_lag(spell: [Sample], settings: Settings) -> [Sample] {
+  claim if is_fittable(spell, settings) { is_fittable(result, settings) }
+
   start = spell.first() else return spell
   spell[spell.partition_point(sample => sample.time - start.time < settings.lag_seconds)..]
 }
@@ -115,6 +132,10 @@ fn lasting_rounding(spell: [Sample], resolution: F64) -> F64 {
 }
 
 fn points_of(spell: [Sample], resolution: F64, settings: Settings) -> List<Point> {
+  // The model is integrated from each sample to the next, and that never crosses a pouring or a
+  // gap.
+  proved require is_fittable(spell, settings)
+
   capacity = model.mean_heat_capacity(spell, settings)
   rounding = lasting_rounding(spell, resolution)
   mean_tank = spell.sum(sample => sample.tank) / F64(spell.size)

@@ -1,9 +1,10 @@
+import ./stretches
 import ./village { Village }
 
 const usual = Settings { healthy_leak: 3.0, healthy_cooling: 2.2 }
 
 fn fit_all(samples: [Sample], settings: Settings = usual) -> Estimate? {
-  estimate(samples, stretches.cut(samples, settings), settings)
+  estimate(stretches.quiet_parts(samples, stretches.cut(samples, settings)), settings)
 }
 
 // The exact solution for 200 liters in air at 32 C, with a leak of 4 and a cooling strength of 2.

@@ -111,6 +111,15 @@ pub fn cut(samples: [Sample], settings: Settings) -> List<Stretch> {
   stretches
 }
 
+// The samples of each quiet one among `stretches`.
+pub fn quiet_parts(samples: [Sample], stretches: [Stretch]) -> List<[Sample]> {
+  proved require every stretch in stretches { stretch.first < stretch.end <= samples.size }
+
+  stretches
+    .filter(stretch => stretch.activity == :quiet)
+    .map(stretch => samples[stretch.first..stretch.end])
+}
+
 // Returns the longest stretch that begins at `first`.
 fn stretch_from(
   first: Size,
