@@ -77,6 +77,19 @@ export fn diagnose(log: Readings, chiller: Settings) -> Report fails BadLog {
     }
   }
 
+  // There are no predictions outside the fitted stretches, and each of those has its own day's.
+  claim if succeeds {
+    every at, celsius in result.predicted_celsius {
+      celsius.is_nan() or prediction.is_fitted(at, result.stretches, result.days)
+    }
+  }
+
+  claim if succeeds {
+    every day in result.days {
+      prediction.covers(result.predicted_celsius, day, log.samples(), result.stretches, chiller)
+    }
+  }
+
   // A day without enough time on and off is undetermined, and so is never blamed on a fault.
   claim if succeeds {
     every day in result.days {

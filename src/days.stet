@@ -98,13 +98,29 @@ pub fn assess_all(samples: [Sample], stretches: [Stretch], settings: Settings) -
   claim cover(result, samples, settings)
   claim every day in result { day.is_sound(samples, stretches, settings) }
   claim every day in result { day.is_fitted_to_quiet(samples, stretches, settings) }
+  claim every j in 0..result.size {
+    every i in 0..j { result[i].end_stretch <= result[j].first_stretch }
+  }
 
   if samples.is_empty() { return [] }
 
   first_day = day_of(samples[0].time, settings)
   last_day = day_of(samples[samples.size - 1].time, settings)
   var days = List<Day>()
-  for number in first_day..last_day + 1 { days.push(assess(number, samples, stretches, settings)) }
+  for number in first_day..last_day + 1 {
+    invariant every j in 0..days.size {
+      every i in 0..j { days[i].end_stretch <= days[j].first_stretch }
+    }
+
+    invariant every day in days {
+      day.end_stretch == 0
+        or (day.end_stretch <= stretches.size
+          and samples[stretches[day.end_stretch - 1].first].time
+            < number * 86_400 - settings.utc_offset_seconds)
+    }
+
+    days.push(assess(number, samples, stretches, settings))
+  }
 
   days
 }
@@ -121,6 +137,10 @@ fn assess(
   claim result.start == number * 86_400 - settings.utc_offset_seconds
   claim result.is_sound(samples, stretches, settings)
   claim result.is_fitted_to_quiet(samples, stretches, settings)
+  claim every i, stretch in stretches {
+    (i < result.first_stretch) == (samples[stretch.first].time < result.start)
+      and (i < result.end_stretch) == (samples[stretch.first].time < result.start + 86_400)
+  }
 
   start = start_of(number, settings)
   end = start + calendar.seconds_per_day
