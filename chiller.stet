@@ -90,6 +90,12 @@ export fn diagnose(log: Readings, chiller: Settings) -> Report fails BadLog {
     }
   }
 
+  // With enough time, working sensors and a good fit, a clear fault is named and a clearly sound
+  // day is healthy. Neither is ever left too close to call.
+  claim if succeeds {
+    every day in result.days { day.is_decided(chiller) }
+  }
+
   // A day without enough time on and off is undetermined, and so is never blamed on a fault.
   claim if succeeds {
     every day in result.days {

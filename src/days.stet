@@ -70,6 +70,18 @@ pub spec fn Day.is_sound(
     and @verdict.is_backed_by(@estimate, settings)
 }
 
+// Whether the day's verdict is the one that its estimate calls for, unless it's one of the doubts
+// that come before the estimate.
+pub spec fn Day.is_decided(self, settings: Settings) -> Bool {
+  match @verdict {
+    :undetermined(:too_little_on_time) => @on_seconds < settings.min_on_seconds
+    :undetermined(:too_little_off_time) =>
+      @on_seconds >= settings.min_on_seconds and @off_seconds < settings.min_off_seconds
+    :undetermined(:stuck_tank_probe | :stuck_gauge | :stuck_air_probe) => true
+    else => @verdict.is_called_for(@estimate, settings)
+  }
+}
+
 // Whether a day with enough time has the estimate that the fit gives for the samples of its own
 // quiet stretches, and no others. That holds whatever its verdict.
 pub spec fn Day.is_fitted_to_quiet(
@@ -98,6 +110,7 @@ pub fn assess_all(samples: [Sample], stretches: [Stretch], settings: Settings) -
   claim cover(result, samples, settings)
   claim every day in result { day.is_sound(samples, stretches, settings) }
   claim every day in result { day.is_fitted_to_quiet(samples, stretches, settings) }
+  claim every day in result { day.is_decided(settings) }
   claim every j in 0..result.size {
     every i in 0..j { result[i].end_stretch <= result[j].first_stretch }
   }
@@ -137,6 +150,7 @@ fn assess(
   claim result.start == number * 86_400 - settings.utc_offset_seconds
   claim result.is_sound(samples, stretches, settings)
   claim result.is_fitted_to_quiet(samples, stretches, settings)
+  claim result.is_decided(settings)
   claim every i, stretch in stretches {
     (i < result.first_stretch) == (samples[stretch.first].time < result.start)
       and (i < result.end_stretch) == (samples[stretch.first].time < result.start + 86_400)

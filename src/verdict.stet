@@ -45,10 +45,44 @@ pub spec fn Verdict.is_backed_by(self, estimate: Estimate?, settings: Settings) 
     and (self != :healthy or (leak.high <= max_leak and cooling.low >= min_cooling))
 }
 
+// Whether a verdict says all that the estimate shows, on a day with enough time and no stuck
+// sensor.
+pub spec fn Verdict.is_called_for(self, estimate: Estimate?, settings: Settings) -> Bool {
+  Estimate { leak, cooling, misfit } = estimate else return self == :undetermined(:poor_fit)
+  if not misfit <= settings.temperature_tolerance { return self == :undetermined(:poor_fit) }
+  if leak.value < settings.healthy_leak / 3.0 or cooling.low > settings.healthy_cooling * 3.0 {
+    return self == :undetermined(:implausible)
+  }
+
+  max_leak = settings.healthy_leak * settings.max_leak_ratio
+  min_cooling = settings.healthy_cooling * settings.min_cooling_ratio
+  is_leaking = leak.low > max_leak
+  is_weak = cooling.high < min_cooling
+  is_sound = leak.high <= max_leak and cooling.low >= min_cooling
+  match self {
+    :leaking_and_weak => is_leaking and is_weak
+    :leaking => is_leaking and not is_weak
+    :weak_cooling => is_weak and not is_leaking
+    :healthy => is_sound and not is_leaking and not is_weak
+    :undetermined(doubt) => doubt == :too_close_to_call and not (is_leaking or is_weak or is_sound)
+  }
+}
+
 pub fn judge(duty: Duty, stuck: Sensor?, estimate: Estimate?, settings: Settings) -> Verdict {
   claim (result is :undetermined(:too_little_on_time | :too_little_off_time))
     == (duty.on_seconds < settings.min_on_seconds or duty.off_seconds < settings.min_off_seconds)
+  claim (result == :undetermined(:too_little_on_time))
+    == (duty.on_seconds < settings.min_on_seconds)
   claim result.is_backed_by(estimate, settings)
+  claim if duty.on_seconds >= settings.min_on_seconds
+      and duty.off_seconds >= settings.min_off_seconds {
+    match stuck {
+      some(:tank_probe) => result == :undetermined(:stuck_tank_probe)
+      some(:level_gauge) => result == :undetermined(:stuck_gauge)
+      some(:air_probe) => result == :undetermined(:stuck_air_probe)
+      none => result.is_called_for(estimate, settings)
+    }
+  }
 
   if lack_of_time(duty, settings) is some(doubt) { return :undetermined(doubt) }
   match stuck {
@@ -94,4 +128,20 @@ table combine(walls: Condition, compressor: Condition) -> Verdict {
   _       | :faulty => :weak_cooling
   :sound  | :sound  => :healthy
   _       | _       => :undetermined(:too_close_to_call)
+}
+
+// However the limits are set, a part isn't blamed if the healthy figure is within its range.
+pub proof fn healthy_figures_are_never_blamed(
+  duty: Duty,
+  stuck: Sensor?,
+  estimate: Estimate,
+  settings: Settings,
+) {
+  spec verdict = judge(duty, stuck, estimate, settings)
+
+  claim if estimate.leak.low <= settings.healthy_leak { not verdict.blames_insulation() }
+  claim if estimate.cooling.high >= settings.healthy_cooling { not verdict.blames_refrigeration() }
+
+  prove settings.healthy_leak * settings.max_leak_ratio >= settings.healthy_leak by bits
+  prove settings.healthy_cooling * settings.min_cooling_ratio <= settings.healthy_cooling by bits
 }
