@@ -1,3 +1,4 @@
+import random
 import ./stretches
 import ./village { Village }
 
@@ -72,6 +73,90 @@ test "the ranges hold the truth, wherever a coarse probe's steps fall" {
   expect found.leak.low < 4.0 < found.leak.high and found.cooling.low < 2.0 < found.cooling.high
 }
 
+fn fit_one(quiet: [Sample]) -> Estimate { estimate([quiet], usual) else panic("no estimate") }
+
+test "the first 5 minutes of a stretch, and after a switch, are left out, and no more" {
+  start = each(0, 60)
+  var curve = exact_curve()
+  for edit sample in curve[start..start + 5] { sample.tank -= 0.1 }
+  expect fit_one(curve).misfit < 1e-6
+
+  curve[start + 5].tank -= 0.1
+  expect fit_one(curve).misfit > 1e-3
+}
+
+test "there's no estimate from so few samples that any would fit exactly" {
+  curve = exact_curve()
+  expect estimate([curve[..7], curve[60..67]], usual) is none
+  expect estimate([curve[..7], curve[60..68]], usual) is not none
+}
+
+// The exact curve with errors of 0.04 degrees in the tank's readings. Each error keeps the part
+// `memory` of the one before.
+fn noisy_fits(memory: F64) -> List<Estimate> {
+  List.filled_by(200, seed => {
+    var rng = random.new(seed), curve = exact_curve(), error = rng.normal()
+    for edit sample in curve {
+      error = memory * error + (1.0 - memory * memory).sqrt() * rng.normal()
+      sample.tank += 0.04 * error
+    }
+
+    fit_one(curve)
+  })
+}
+
+// The mean distance from a value to the low end of its range, in units of the values' real scatter.
+fn margin_in_errors(found: [Measurement], truth: F64) -> F64 {
+  scatter = (found.sum(one => (one.value - truth).powi(2)) / F64(found.size)).sqrt()
+  found.sum(one => one.value - one.low) / F64(found.size) / scatter
+}
+
+test "the misfit is the probe's noise, and the ranges reach three standard errors" {
+  fits = noisy_fits(0.0)
+  expect (fits.sum(found => found.misfit) / F64(fits.size)).is_near(0.04, 0.002)
+  expect 2.6 < margin_in_errors(fits.map(found => found.leak), 4.0) < 3.5
+  expect 2.6 < margin_in_errors(fits.map(found => found.cooling), 2.0) < 3.5
+}
+
+test "errors that change slowly widen the ranges to match" {
+  fits = noisy_fits(0.8)
+  expect 2.3 < margin_in_errors(fits.map(found => found.leak), 4.0) < 3.5
+  expect 2.3 < margin_in_errors(fits.map(found => found.cooling), 2.0) < 3.5
+}
+
+// The exact curve's chiller, with 4 liters of milk at 37 C trickling in over some of its minutes.
+fn with_trickle(from: Int, to: Int) -> List<Sample> {
+  var samples = List<Sample>(), tank = 10.0, liters = 200.0
+  for minute in 0..180 {
+    watts = if minute < 60 { 600.0 } else { 0.0 }
+    samples.push(Sample { time: 60 * minute, tank, air: 32.0, liters, watts })
+
+    poured = if from <= minute < to { 4.0 / F64(to - from) } else { 0.0 }
+    liters += poured
+    joules = 60.0 * (4.0 * (32.0 - tank) - 2.0 * watts) + 4048.0 * poured * (37.0 - tank)
+    tank += joules / (30_000.0 + 4048.0 * liters)
+  }
+
+  samples
+}
+
+test "a trickle spoils the values, and the ranges still hold the truth" {
+  while_on = fit_one(with_trickle(0, 60)).cooling
+  expect while_on.value < 1.8 and while_on.high > 2.0
+
+  while_off = fit_one(with_trickle(60, 180)).leak
+  expect while_off.value > 6.0 and while_off.low < 4.0
+}
+
+test "where a coarse probe stands still, the ranges reach the step that it could have hidden" {
+  var curve = exact_curve().map(sample => Sample { ..sample, tank: 10.0 })
+  curve[0].tank = 10.5
+  found = fit_one(curve)
+  joules_per_step = 0.5 * (30_000.0 + 200.0 * 4048.0)
+  expect found.leak.high > joules_per_step / (114.0 * 60.0 * (32.0 - 10.0))
+  expect found.cooling.high > joules_per_step / (54.0 * 60.0 * 600.0)
+}
+
 test "residuals that drift together count for less" {
   expect redundancy([0.0; 4]) == 1.0 and redundancy([1.0, -1.0, 1.0, -1.0]) == 1.0
   expect redundancy([1.0, 1.0, -1.0, -1.0]).is_near(5.0 / 3.0, 1e-12)
@@ -88,4 +173,12 @@ test "a lone spike in power is left out, and a high power that lasts is kept" {
   })
 
   expect between_spikes(samples, usual).map(part => part.size) == [2, 6]
+}
+
+test "a spike is more than twice its neighbors' power" {
+  var samples = exact_curve()
+  samples[2].watts = 1200.0
+  expect between_spikes(samples, usual).size == 1
+  samples[2].watts = 1201.0
+  expect between_spikes(samples, usual).size == 2
 }
