@@ -22,6 +22,12 @@ fn verdicts(samples: [Sample], chiller: Settings = usual) -> List<Verdict> {
   report_on(samples, chiller).days.map(day => day.verdict)
 }
 
+test "the default limits and times stay as they are" {
+  expect usual.max_leak_ratio == 1.5 and usual.min_cooling_ratio == 0.7
+  expect usual.min_on_seconds == 3600 and usual.min_off_seconds == 2 * 3600
+  expect usual.settle_seconds == 15 * 60 and usual.max_step_seconds == 15 * 60
+}
+
 test "each fault is called by its own name" {
   expect verdicts(Village {}.samples()) == [:healthy]
   expect verdicts(Village { leak: 6.0 }.samples()) == [:leaking]

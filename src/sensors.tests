@@ -1,3 +1,5 @@
+import ./stretches { cut }
+
 const usual = Settings { healthy_leak: 3.0, healthy_cooling: 2.2 }
 
 // Samples that are 15 minutes apart, in which nothing changes.
@@ -76,4 +78,50 @@ test "a gauge that rests in an empty tank hasn't stopped" {
     lively,
     Stretch { first: 15, end: 30, activity: :nearly_empty },
   ])
+}
+
+fn stuck_in(samples: [Sample]) -> Sensor? {
+  find_stuck(samples, cut(samples, usual), samples.filter(sample => sample.is_readable()), usual)
+}
+
+test "air that reads the same throughout is stuck, even in a log of under 6 hours" {
+  var samples = still(16)
+  samples[3].air = F64.nan()
+  expect stuck_in(samples) == :air_probe
+  samples[15].air = 30.1
+  expect stuck_in(samples) is none
+}
+
+// Two hours of 100 liters at 4 C, which rise by these amounts at the fifth sample.
+fn with_pouring(degrees: F64, liters: F64) -> List<Sample> {
+  var samples = still(8)
+  samples[0].air = 30.1
+  for edit sample in samples[4..] {
+    (sample.tank, sample.liters) = (4.0 + degrees, 100.0 + liters)
+  }
+
+  samples
+}
+
+fn stuck_after_pouring(degrees: F64, liters: F64) -> Sensor? {
+  stuck_in(with_pouring(degrees, liters))
+}
+
+// Twice the gauge's tolerance in fresh milk would bring 3.17 degrees, and the probe may add 0.3.
+test stuck_after_pouring {
+  3.4, 0.0 => none
+  3.5, 0.0 => :level_gauge
+  9.0, 2.5 => :level_gauge
+  9.0, 2.6 => none
+}
+
+test "a pouring that the gauge missed shows across a gap" {
+  samples = with_pouring(9.0, 0.0)
+  expect stuck_in(samples[..3] + samples[4..]) == :level_gauge
+}
+
+test "an unreadable sample just before a pouring doesn't put the gauge in doubt" {
+  var samples = with_pouring(3.0, 0.0)
+  samples[2].tank = -127.0
+  expect stuck_in(samples) is none
 }
