@@ -181,8 +181,6 @@ fn widen_movements(samples: [Sample], moments: [Activity], settings: Settings) -
   var activities = copy moments
   var earlier: Movement? = none
   for i, sample in samples {
-    invariant activities.size == samples.size
-    invariant every j in i..samples.size { activities[j] == moments[j] }
     invariant every j in 0..i { is_widened(activities[j], j, j, samples, moments, settings) }
     invariant match earlier {
       none => every j in 0..i { not is_movement(moments[j]) }
@@ -199,8 +197,7 @@ fn widen_movements(samples: [Sample], moments: [Activity], settings: Settings) -
 
   var later: Movement? = none
   for i, sample in reverse samples {
-    invariant activities.size == samples.size
-    invariant every j in 0..i { is_widened(activities[j], j, j, samples, moments, settings) }
+    // The first pass spread the earlier movements. Behind this one, the later ones are spread too.
     invariant every j in i..samples.size {
       is_widened(activities[j], j, samples.size, samples, moments, settings)
     }

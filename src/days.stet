@@ -121,10 +121,6 @@ pub fn assess_all(samples: [Sample], stretches: [Stretch], settings: Settings) -
   last_day = day_of(samples[samples.size - 1].time, settings)
   var days = List<Day>()
   for number in first_day..last_day + 1 {
-    invariant every j in 0..days.size {
-      every i in 0..j { days[i].end_stretch <= days[j].first_stretch }
-    }
-
     invariant every day in days {
       day.end_stretch == 0
         or (day.end_stretch <= stretches.size

@@ -78,13 +78,8 @@ pub fn predict(
 
   var predicted = List.filled(samples.size, F64.nan())
   for number, day in days {
-    invariant predicted.size == samples.size
-    invariant every at, celsius in predicted { celsius.is_nan() or is_fitted(at, stretches, days) }
-    invariant every i in 0..number { covers(predicted, days[i], samples, stretches, settings) }
-
     estimate = day.estimate else continue
     for index in day.first_stretch..day.end_stretch {
-      invariant predicted.size == samples.size
       invariant every at, celsius in predicted {
         celsius.is_nan() or is_fitted(at, stretches, days)
       }

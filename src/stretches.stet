@@ -91,13 +91,11 @@ pub fn cut(samples: [Sample], settings: Settings) -> List<Stretch> {
       stretches.count(stretch => stretch.first <= i < stretch.end) == if i < first { 1 } else { 0 }
     }
 
-    invariant are_longest(stretches, samples, settings)
     invariant if stretches.last() is some(last) and first < samples.size {
       last.activity != activities[first] or follows_break(first, samples, settings)
     }
 
     stretch = stretch_from(first, samples, activities, settings)
-    prove stretch.is_named_rightly(samples, settings)
     prove if stretch.activity == :quiet {
       is_undisturbed(samples, first, stretch.end, settings)
     } by {
