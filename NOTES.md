@@ -9,6 +9,10 @@
   of those.
 - **Do any of the chillers store cold as ice?** The model takes it that the compressor cools the
   milk directly. An ice bank would need a reading that the logs don't have.
+- **How steady are the real sensors?** The rules below for a stuck gauge and a stuck air probe were
+  set by simulation. An air probe that really reads the same for 6 hours, as a coarse one might in
+  the monsoon, gives undetermined days. A gauge that never flickers can hide warm milk, which breaks
+  rule 4. README.md lists the sensor faults that are known to. Real logs would settle the figures.
 - **Should a tank probe that comes free put the level gauge in doubt?** Its jump looks like a
   pouring that the gauge missed. So a probe that comes free at midnight can leave the next day
   undetermined with "stuck level gauge", which names the wrong sensor.
@@ -31,8 +35,11 @@
 - A sample is unreadable if a reading is NaN, a temperature is outside -40 to 80 C, or the level or
   the power is outside -50 to 1,000,000. The rest of the log is still used.
 - A pouring is a rise in level of more than `level_tolerance`, however slow, or a rise in
-  temperature that ten times the healthy leak couldn't explain. Its stretch reaches
-  `settle_seconds` before and after it, and so does an emptying's.
+  temperature that ten times the healthy leak couldn't explain, and an emptying is such a fall in
+  level. A level is compared with each readable one since milk last moved. A temperature is compared
+  with the last readable one, allows `temperature_tolerance`, and only counts with `min_liters` of
+  milk. The stretch reaches `settle_seconds` before and after the sample at which the movement
+  shows.
 - The fit leaves out the first `lag_seconds` of each quiet stretch and after each switch of the
   compressor, and any lone power reading of more than twice its neighbors'. That time still counts
   toward the day's time on and off.
@@ -46,7 +53,8 @@
   times the healthy one.
 - The level gauge counts as stuck on a day when it misses a large pouring. It also does if, in the
   day's quiet stretches, it keeps one reading for 30 minutes and 6 steps, though it changes in four
-  fifths of its other steps, and at least 12 times. Otherwise nothing can check it, and it's believed.
+  fifths of its other steps, and at least 12 times. Otherwise nothing can check it, and it's
+  believed.
 - The air probe counts as stuck on a day when it reads exactly the same throughout, or for 6 hours
   in a row. An hour is enough if it leaps more than 5 degrees to that reading or from it. Gaps don't
   count toward those hours or start them again, and a change across a gap isn't a leap.

@@ -61,7 +61,9 @@ describes every field and setting, and src/settings.stet has the defaults.
 - Take a chiller's two healthy figures from its estimates just after a service. The estimates don't
   depend much on the figures that you pass, so a rough guess will do for that first run.
 - Set `running_watts` above what the agitator and the electronics draw, and the two tolerances above
-  your sensors' noise and rounding.
+  your sensors' noise and rounding. For a tank probe that rounds to 0.5 C, set
+  `temperature_tolerance` to 0.6. About half of its simulated days get a verdict, against four in
+  five with a fine probe.
 - A setting that's out of range aborts the process, as does a lack of memory. To get a status
   instead, call `chiller_try_diagnose`, as hosts/c/batch.c does.
 - Log every minute or two if you can. With 10 or 15 minutes between samples, weak cooling is often
@@ -88,34 +90,61 @@ fit was possible.
 A probe that sticks more briefly, or near or above the air's temperature, can still get a sound part
 blamed.
 
+## Other sensor faults
+
+A day is also undetermined if its level gauge or air probe sticks, all day or partway through.
+NOTES.md has those rules. Some faults still get a sound part blamed in simulated villages:
+
+- A gauge that's stuck from the start of the day, if no pouring warms the tank fast enough to show
+  it up. With one that read 60 liters, 5 healthy days in 400 were blamed.
+- A gauge that rounds to several liters, which can hide a trickle of warm milk. With steps of 5
+  liters and a `level_tolerance` of 10, 4 days in 3,000 were, and with the default tolerance, 73. A
+  gauge that's as steady as that can also stick between pourings without being noticed.
+- A dead tank probe that flickers between two readings 0.5 C apart. With a `temperature_tolerance`
+  of 0.6, 19 days in 1,500 were, and with the default, 347.
+
 ## What's proved
 
 These hold for every log and every valid setting.
 
 - A log is refused exactly when its arrays differ in size, or its times don't rise or aren't between
   1970 and 9999. Any other gets a report. The call ends, and can't crash unless memory runs out.
-- Each sample is in exactly one stretch, and no stretch crosses a gap or a local midnight.
-- In a quiet stretch, no two levels differ by more than `level_tolerance`, and none is below
-  `min_liters`. It has no sample that the library finds unreadable, and no rise in temperature that
-  it finds too fast for a leak. Those last two checks are themselves only tested.
+- Each sample is in exactly one stretch. No stretch crosses a gap or a local midnight, and one ends
+  only there, where the activity changes, or where the log does.
+- Unreadable samples, pourings and emptyings are the ones that NOTES.md defines. A sample is quiet
+  exactly when it's readable, has at least `min_liters`, and is more than `settle_seconds` from
+  every sample at which a pouring or an emptying shows. One that's near both may be called either.
+- In a quiet stretch, no two levels differ by more than `level_tolerance`, and the temperature never
+  rises too fast for a leak. A log that's like that throughout, and is readable and has enough milk,
+  is all quiet.
 - Every day from the first sample's to the last's is reported. Its time on and time off are exactly
   those of its own quiet stretches. If either is too short, the day is undetermined and has no
   estimate.
+- Any other day has the fit of its own quiet stretches and no other samples, whatever its verdict.
+  So no fitted stretch crosses a pouring, an emptying, a gap or an unreadable sample. Whether a fit
+  is possible, and what it comes to, are only tested.
+- Predictions are NaN outside the fitted stretches. In each of those, they start from its first tank
+  reading and go on by that day's estimate. The arithmetic of a step is only tested.
 - A day whose tank probe is stuck by the rule above is never blamed on a fault, nor called healthy.
-  It's given that reason unless its time on or off is too short, and no other day is. Which samples
-  are unreadable is only tested.
-- A part is blamed only if the whole range of its estimate is past the limit, and a day is healthy
-  only if both ranges are wholly within theirs.
+  It's given that reason unless its time on or off is too short, and no other day is.
+- A part is blamed only if the whole range of its estimate is past the limit, so never while its
+  healthy figure is in that range. A day is healthy only if both ranges are wholly within theirs.
+- Such a fault is always named, and such a day always called healthy, unless the day has too little
+  time, a stuck sensor, or a fit that's missing, poor or implausible. Whether the level gauge or the
+  air probe is stuck is only tested.
+
+The settings' ranges are checked on every call.
 
 ## What's only tested
 
-- That calm milk is found to be quiet, that pourings are told from emptyings, and that the fit and
-  the predictions use just the quiet stretches.
 - The estimates, their ranges and the predicted temperatures. They're compared with the model's
-  exact solution, and with two simulated chillers that share no code with the library.
-- That real faults are found and named rightly, and that trickles of warm milk, heat waves, clouds,
-  damaged samples, and a level gauge or air probe that's stuck all day aren't taken for faults.
-- That a day with a stuck tank probe keeps its estimate and predictions.
+  exact solution, with the real scatter of noisy fits, and with two simulated chillers that share no
+  code with the library.
+- What the fit leaves out within a quiet stretch: the probe's lag, and spikes in power.
+- That real faults are found and named rightly, and that trickles of warm milk, heat waves, clouds
+  and damaged samples aren't taken for faults.
+- That a tank probe that rounds to 0.5 C, a fine one that only flickers, and a level gauge or air
+  probe that sticks at any hour aren't either, apart from the limits above.
 - The C programs in hosts/c, which test/hosts.sh builds and runs.
 
 It hasn't been tried on a real chiller's log.
