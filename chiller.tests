@@ -219,6 +219,11 @@ test "in many villages, a part that's sound is never blamed, and most days get t
   expect found.count(verdict => verdict == truth) > found.size / 2
 }
 
+test "a brisk trickle of warm milk, read by a working gauge, isn't a leak" {
+  village = Village { ..varied_village(142), trickle: 6.0, days: 1 }
+  expect verdicts(village.samples()) == [:undetermined(:too_close_to_call)]
+}
+
 // README.md asks for a tolerance that's above the probe's rounding.
 const coarse = Settings { ..usual, temperature_tolerance: 0.6 }
 
