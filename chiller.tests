@@ -224,6 +224,21 @@ test "a brisk trickle of warm milk, read by a working gauge, isn't a leak" {
   expect verdicts(village.samples()) == [:undetermined(:too_close_to_call)]
 }
 
+test "in many villages, no trickle gets a part blamed, however noisy the gauge" {
+  (level_noise, level_tolerance) = each((0.5, 5.0), (1.0, 5.0), (1.0, 8.0), (2.0, 15.0))
+  found = List
+    .filled_by(200, seed => {
+      Village { ..varied_village(seed), trickle: 0.04 * F64(seed), level_noise }
+    })
+    .flat_map(village => report_on(village.samples(), Settings { ..usual, level_tolerance }).days)
+  expect found.all(day => day.verdict is :healthy | :undetermined(_))
+
+  // The ranges reach the true figures, and don't merely stay within the limits.
+  estimates = found.filter_map(day => day.estimate)
+  misses = estimates.count(estimate => estimate.leak.low > 3.0 or estimate.cooling.high < 2.2)
+  expect misses < estimates.size / 100
+}
+
 // README.md asks for a tolerance that's above the probe's rounding.
 const coarse = Settings { ..usual, temperature_tolerance: 0.6 }
 

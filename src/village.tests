@@ -24,6 +24,8 @@ pub data Village {
   cloudiness: F64 = 0.0,
   // The tank's probe rounds to a multiple of this many degrees.
   resolution: F64 = 0.0625,
+  // The standard deviation of the level gauge's errors, in liters.
+  level_noise: F64 = 0.5,
   step_seconds: Int = 120,
   days: Int = 1,
   seed: Int = 1,
@@ -47,7 +49,7 @@ pub fn Village.samples(self) -> List<Sample> {
         time: new_year + second,
         tank: ((probe + 0.03 * rng.normal()) / @resolution).round() * @resolution,
         air: air + 0.3 * rng.normal(),
-        liters: liters + 0.5 * rng.normal(),
+        liters: liters + @level_noise * rng.normal(),
         watts: 12.0 + watts * (0.98 + 0.02 * rng.normal()),
       })
     }
