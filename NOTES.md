@@ -45,6 +45,8 @@
   toward the day's time on and off.
 - The tank probe is taken to round to the smallest step that its reading takes in the day's quiet
   stretches. The ranges allow for that, so a coarse probe is more often too close to call.
+- The ranges allow for warm milk that the level gauge's scatter could hide. So with a noisy gauge, a
+  fault has to be larger to be named.
 - A day that's undetermined for any reason but time keeps its estimate and predictions, if a fit was
   possible, so that a person can look at them.
 - If one part is clearly at fault and the other is too close to call, the verdict names the first.

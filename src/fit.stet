@@ -202,18 +202,40 @@ fn Normal.explain(self, spells: [List<Point>], temperature: fn(Point) -> F64) ->
   (leak, cooling)
 }
 
+// Returns how far an error of one degree at this point moves the leak and the cooling strength.
+fn Normal.influence(self, point: Point) -> (F64, F64) {
+  leak = point.warming * @chilling_squares - point.chilling * @overlap
+  cooling = point.chilling * @warming_squares - point.warming * @overlap
+  (leak / @determinant, cooling / @determinant)
+}
+
 // Returns the most that rounding could move the leak and the cooling strength, which is when every
 // point's error pulls the estimate the same way.
 fn Normal.worst_rounding(self, spells: [List<Point>]) -> (F64, F64) {
-  leak = total(spells, point => {
-    point.rounding * (point.warming * @chilling_squares - point.chilling * @overlap).abs()
-  })
+  leak = total(spells, point => point.rounding * @influence(point).0.abs())
+  cooling = total(spells, point => point.rounding * @influence(point).1.abs())
+  (leak, cooling)
+}
 
-  cooling = total(spells, point => {
-    point.rounding * (point.chilling * @warming_squares - point.warming * @overlap).abs()
-  })
+// Returns the standard errors in the leak and the cooling strength that the trickle explains, going
+// by the levels' own scatter. Each point counts for itself, since a liter matters more in a small
+// load.
+fn Normal.gauge_errors(self, spells: [List<Point>], leak: F64, cooling: F64) -> (F64, F64) {
+  var residuals = List<F64>(), leak_squares = 0.0, cooling_squares = 0.0
+  for points in spells {
+    // Measuring from the spell's mean took out one point's worth of the scatter.
+    weight = F64(points.size) / F64(points.size - 1)
+    for point in points {
+      residual = point.trickle - leak * point.warming - cooling * point.chilling
+      (on_leak, on_cooling) = @influence(point)
+      leak_squares += weight * (residual * on_leak).powi(2)
+      cooling_squares += weight * (residual * on_cooling).powi(2)
+      residuals.push(residual)
+    }
+  }
 
-  (leak / @determinant, cooling / @determinant)
+  repeats = redundancy(residuals)
+  ((repeats * leak_squares).sqrt(), (repeats * cooling_squares).sqrt())
 }
 
 const standard_errors_in_margin = 3.0
@@ -245,9 +267,17 @@ fn solve(spells: [List<Point>], settings: Settings) -> Estimate? {
   leak_margin = max(spread * normal.chilling_squares.sqrt(), rounding_leak)
   cooling_margin = max(spread * normal.warming_squares.sqrt(), rounding_cooling)
 
+  var leakage = measurement(leak, leak_margin, trickle_leak)
   var strength = measurement(cooling, cooling_margin, trickle_cooling)
+
+  // The gauge's noise and rounding can hide part of a trickle. Milk only brings heat, so this
+  // widens just the healthy end of each range.
+  (hidden_leak, hidden_cooling) = normal.gauge_errors(spells, trickle_leak, trickle_cooling)
+  leakage.low -= standard_errors_in_margin * hidden_leak
+  strength.high += standard_errors_in_margin * hidden_cooling
+
   strength.high += strength.high.abs() * unseen_pauses(spells)
-  Estimate { leak: measurement(leak, leak_margin, trickle_leak), cooling: strength, misfit }
+  Estimate { leak: leakage, cooling: strength, misfit }
 }
 
 // `suspect` is a part of `value` that may have another cause.
