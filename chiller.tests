@@ -318,6 +318,14 @@ test "in many villages, an air probe that drops to 0 C for the evening gets noth
   expect found.all(verdict => verdict is :healthy | :undetermined(_))
 }
 
+test "an air probe that reads 0 C after the logger restarts isn't taken for weak cooling" {
+  restart = new_year + 19 * 3600
+  samples = Village { ..varied_village(10), days: 1 }.samples()
+    .filter(sample => not restart <= sample.time < restart + 20 * 60)
+    .map(sample => if sample.time < restart { sample } else { Sample { ..sample, air: 0.0 } })
+  expect verdicts(samples) == [:undetermined(:stuck_air_probe)]
+}
+
 test "an air probe that rounds to whole degrees isn't stuck" {
   samples = Village {}.samples().map(sample => {
     hour = F64(sample.time - new_year) / 3600.0
