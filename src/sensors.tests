@@ -1,4 +1,5 @@
 import ./stretches { cut }
+import ./village { Village, new_year }
 
 const usual = Settings { healthy_leak: 3.0, healthy_cooling: 2.2 }
 
@@ -90,6 +91,26 @@ test "air that reads the same throughout is stuck, even in a log of under 6 hour
   expect stuck_in(samples) == :air_probe
   samples[15].air = 30.1
   expect stuck_in(samples) is none
+}
+
+test "air that reads 0 C for 2 hours is stuck, whatever outages hide the start and the end" {
+  start = new_year + 3600 * each(3..20)
+  end = start + 2 * 3600
+  (outage, is_logged) = (60 * each(0, 10, 20, 60, 120), each(true, false))
+  var samples = Village { step_seconds: 300 }.samples()
+  for edit sample in samples {
+    is_out = start - outage <= sample.time < start or end <= sample.time < end + outage
+    if is_out { sample.air = -127.0 }
+  }
+
+  samples.retain(sample => is_logged or sample.air != -127.0)
+  expect stuck_in(samples) is none
+
+  for edit sample in samples {
+    if start <= sample.time < end { sample.air = 0.0 }
+  }
+
+  expect stuck_in(samples) == :air_probe
 }
 
 // Two hours of 100 liters at 4 C, which rise by these amounts at the fifth sample.
