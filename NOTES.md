@@ -58,8 +58,9 @@
   fifths of its other steps, and at least 12 times. Otherwise nothing can check it, and it's
   believed.
 - The air probe counts as stuck on a day when it reads exactly the same throughout, or for 6 hours
-  in a row. An hour is enough if it leaps more than 5 degrees to that reading or from it. Gaps don't
-  count toward those hours or start them again, and a change across a gap isn't a leap.
+  in a row. An hour is enough if it leaps more than 5 degrees to that reading or from it. Across a
+  gap, a leap takes 3 degrees more for each hour. Gaps don't count toward the hours of one reading
+  or start them again, but midnight starts them again.
 - The stuck probe's 5 degrees allow a billionth of a degree for rounding, so that readings such as
   3.2 and 8.2 count as 5 apart.
 - Predictions start from each stretch's first tank reading, and use none of the later ones.

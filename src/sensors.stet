@@ -40,6 +40,9 @@ const max_still_air_seconds = 6 * 3600
 const air_leap_degrees = 5.0
 const max_still_seconds_by_leap = 3600
 
+// The air may warm this fast on a clear morning, so a leap across a gap has to be larger.
+const max_air_degrees_per_hour = 3.0
+
 // Whether the air's reading stood still for longer than weather does. Gaps don't count toward that,
 // since two readings that are hours apart can agree by chance.
 fn has_air_stopped(readable: [Sample], settings: Settings) -> Bool {
@@ -56,7 +59,8 @@ fn has_air_stopped(readable: [Sample], settings: Settings) -> Bool {
       continue
     }
 
-    is_leap = not is_gap and (after.air - before.air).abs() > air_leap_degrees
+    weather = if is_gap { max_air_degrees_per_hour * F64(step) / 3600.0 } else { 0.0 }
+    is_leap = (after.air - before.air).abs() > air_leap_degrees + weather
     max_seconds = if is_leap { max_still_seconds_by_leap } else { max_still_air_seconds }
     if still_seconds >= max_seconds { return true }
     still_seconds = 0

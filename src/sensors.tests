@@ -42,10 +42,13 @@ test "an hour is enough if the air's reading leaps more than 5 degrees, just bef
   expect not has_air_stopped(samples, usual)
 }
 
-test "a change in the air across a gap isn't a leap" {
-  var samples = still(8)
-  samples[0].air = 10.0
-  expect not has_air_stopped(samples[..1] + samples[2..], usual)
+test "across a gap, a leap has to be 3 degrees more for each hour" {
+  (end_of_gap, weather) = each((2, 6.5), (20, 20.0))
+  var samples = still(end_of_gap + 6)
+  samples[0].air = 30.0 - weather
+  expect not has_air_stopped(samples[..1] + samples[end_of_gap..], usual)
+  samples[0].air -= 0.1
+  expect has_air_stopped(samples[..1] + samples[end_of_gap..], usual)
 }
 
 // Whether a gauge has stopped, if it changes at each `x` of a quiet stretch and not at each `.`.
