@@ -345,6 +345,18 @@ test "a level gauge that sticks at any hour, briefly or for good, gets nothing b
   expect found.all(verdict => verdict is :healthy | :undetermined(_))
 }
 
+test "a level gauge that sticks twice in a day isn't taken for a leak" {
+  var samples = Village { ..varied_village(2), days: 1 }.samples()
+  for hour in [8, 13] {
+    first = samples.partition_point(sample => sample.time < new_year + 3600 * hour)
+    end = samples.partition_point(sample => sample.time < new_year + 3600 * (hour + 4))
+    held = samples[first].liters
+    for edit sample in samples[first..end] { sample.liters = held }
+  }
+
+  expect verdicts(samples) == [:undetermined(:stuck_gauge)]
+}
+
 test "in many villages, a level gauge that drops or soars for the evening gets nothing blamed" {
   liters = each(60.0, 900.0)
   found = verdicts_when_held(each(0..40), 42, 48, (sample, _) => Sample { ..sample, liters })
