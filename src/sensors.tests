@@ -73,6 +73,24 @@ test is_stopped_gauge {
   "..................", 300     => false
 }
 
+type Steps = Int where 6 <= it <= 100
+
+test "a lively gauge has stopped, however many times it does so" (first: Steps, others: [Steps]) {
+  standstills = ([first] + others).map(steps => ".".repeat(steps))
+  expect is_stopped_gauge("x".repeat(12) + standstills.join("x"), 300)
+}
+
+test "a brief standstill of many quick steps doesn't hide a long one" {
+  var samples = List<Sample>(), time = 0
+  for i, sample in still(100) {
+    time += if i < 10 { 60 } else { 300 }
+    liters = if i < 10 { 90.0 } else { 100.0 + 0.01 * F64(min(i, 93)) }
+    samples.push(Sample { ..sample, time, liters })
+  }
+
+  expect has_gauge_stopped(samples, [Stretch { first: 0, end: 100, activity: :quiet }])
+}
+
 test "a gauge that rests in an empty tank hasn't stopped" {
   var samples = still(30)
   for i in 0..15 { samples[i].liters += 0.1 * F64(i) }
