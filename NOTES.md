@@ -55,8 +55,8 @@
   times the healthy one.
 - The level gauge counts as stuck on a day when it misses a large pouring. It also does if, in the
   day's quiet stretches, it keeps one reading for 30 minutes and 6 steps, though it changes in four
-  fifths of its other steps, and at least 12 times. Otherwise nothing can check it, and it's
-  believed.
+  fifths of its steps outside such standstills, and at least 12 times. Otherwise nothing can check
+  it, and it's believed.
 - The air probe counts as stuck on a day when it reads exactly the same throughout, or for 6 hours
   in a row. An hour is enough if it leaps more than 5 degrees to that reading or from it. Across a
   gap, a leap takes 3 degrees more for each hour. Gaps don't count toward the hours of one reading

@@ -97,18 +97,19 @@ fn has_gauge_stopped(samples: [Sample], stretches: [Stretch]) -> Bool {
     .filter(stretch => stretch.activity == :quiet)
     .flat_map(stretch => copy samples[stretch.first..stretch.end])
 
-  var changes = 0, first = 0, still_steps = 0, still_seconds = 0
-  for i in 1..quiet.size {
-    if quiet[i].liters != quiet[i - 1].liters {
-      (changes, first) = (changes + 1, i)
-    } else if i - first > still_steps {
-      (still_steps, still_seconds) = (i - first, quiet[i].time - quiet[first].time)
-    }
-  }
+  // It may stick more than once, so its liveliness is judged without any of the standstills. Each
+  // of the other runs has one change.
+  runs = quiet.chunks_by(sample => sample.liters)
+  changes = runs.count(run => not is_standstill(run))
+  other_steps = runs.sum(run => if is_standstill(run) { 0.0 } else { F64(run.size) })
+  is_lively = changes >= min_lively_changes and F64(changes) >= min_lively_share * other_steps
+  is_lively and runs.any(run => is_standstill(run))
+}
 
-  other_steps = quiet.size - 1 - still_steps
-  is_lively = changes >= min_lively_changes and F64(changes) >= min_lively_share * F64(other_steps)
-  is_lively and still_steps >= max_still_level_steps and still_seconds >= max_still_level_seconds
+// Whether these samples, which have one level reading, are too many for a lively gauge.
+fn is_standstill(run: [Sample]) -> Bool {
+  run.size > max_still_level_steps
+    and run[run.size - 1].time - run[0].time >= max_still_level_seconds
 }
 
 // Whether one of these stretches is a large pouring that the gauge didn't notice.

@@ -91,6 +91,10 @@ test "a brief standstill of many quick steps doesn't hide a long one" {
   expect has_gauge_stopped(samples, [Stretch { first: 0, end: 100, activity: :quiet }])
 }
 
+test "a gauge that's steady between many changes isn't lively" {
+  expect not is_stopped_gauge("......x".repeat(20) + "......", 300)
+}
+
 test "a gauge that rests in an empty tank hasn't stopped" {
   var samples = still(30)
   for i in 0..15 { samples[i].liters += 0.1 * F64(i) }
