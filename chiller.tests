@@ -266,6 +266,16 @@ test "a coarse probe that takes no step in any short spell isn't weak cooling" {
   expect verdicts(village.samples()) is [:undetermined(_)]
 }
 
+test "one odd reading a day from a coarse probe doesn't get a leak called healthy" {
+  var samples = Village { ..varied_village(27), leak: 7.0, resolution: 0.5 }.samples()
+  for hour in [2, 26, 50] {
+    at = samples.partition_point(sample => sample.time < new_year + 3600 * hour)
+    samples[at].tank += 0.01
+  }
+
+  expect not verdicts(samples).has(:healthy)
+}
+
 test "with a coarse probe, each fault is still called by its own name" {
   village = Village { resolution: 0.5 }
   expect verdicts(village.samples(), coarse) == [:healthy]
