@@ -73,6 +73,16 @@ test "the ranges hold the truth, wherever a coarse probe's steps fall" {
   expect found.leak.low < 4.0 < found.leak.high and found.cooling.low < 2.0 < found.cooling.high
 }
 
+test "no one reading between a coarse probe's steps makes the ranges much narrower" {
+  coarse = Settings { ..usual, temperature_tolerance: 0.6 }
+  var samples = Village { liters: 800.0, mean_air: 20.0, resolution: 0.5 }.samples()
+  before = fit_all(samples, coarse) else panic("no estimate")
+  samples[30 * each(0..24)].tank += each(1e-9, -0.01, 0.1, 0.25)
+  after = fit_all(samples, coarse) else panic("no estimate")
+  expect after.leak.high - after.leak.low > 0.9 * (before.leak.high - before.leak.low)
+  expect after.cooling.high - after.cooling.low > 0.9 * (before.cooling.high - before.cooling.low)
+}
+
 fn fit_one(quiet: [Sample]) -> Estimate { estimate([quiet], usual) else panic("no estimate") }
 
 test "the first 5 minutes of a stretch, and after a switch, are left out, and no more" {
