@@ -43,7 +43,7 @@
 - The fit leaves out the first `lag_seconds` of each quiet stretch and after each switch of the
   compressor, and any lone power reading of more than twice its neighbors'. That time still counts
   toward the day's time on and off.
-- The tank probe is taken to round to the smallest step that its reading takes in the day's quiet
+- The tank probe is taken to round to the median step that its reading takes in the day's quiet
   stretches. The ranges allow for that, so a coarse probe is more often too close to call.
 - The ranges allow for warm milk that the level gauge's scatter could hide. So with a noisy gauge, a
   fault has to be larger to be named.

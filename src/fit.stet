@@ -41,7 +41,7 @@ pub spec fn is_fittable(part: [Sample], settings: Settings) -> Bool {
 pub fn estimate(quiet: [[Sample]], settings: Settings) -> Estimate? {
   proved require every part in quiet { is_fittable(part, settings) }
 
-  resolution = quiet.filter_map(part => smallest_change(part)).min() else 0.0
+  resolution = probe_resolution(quiet)
   var spells = List<List<Point>>()
   for stretch in quiet {
     for part in between_spikes(stretch, settings) {
@@ -108,15 +108,19 @@ fn without_lag(spell: [Sample], settings: Settings) -> [Sample] {
   spell[spell.partition_point(sample => sample.time - start.time < settings.lag_seconds)..]
 }
 
-// The smallest step that the tank's reading takes, or none if it never moves.
-fn smallest_change(quiet: [Sample]) -> F64? {
-  var smallest = F64.infinity()
-  for i in 1..quiet.size {
-    change = (quiet[i].tank - quiet[i - 1].tank).abs()
-    if 0.0 < change < smallest { smallest = change }
+// The step that the tank's probe rounds to, or 0 if its reading never moves. It's the median change
+// and not the smallest, since a reading that was garbled or filled in can fall between two steps.
+fn probe_resolution(quiet: [[Sample]]) -> F64 {
+  var changes = List<F64>()
+  for part in quiet {
+    for i in 1..part.size {
+      change = (part[i].tank - part[i - 1].tank).abs()
+      if change > 0.0 { changes.push(change) }
+    }
   }
 
-  if smallest.is_finite() { smallest } else { none }
+  changes.sort()
+  if changes.is_empty() { 0.0 } else { changes[changes.size / 2] }
 }
 
 // The part of a probe's rounding that doesn't average out over a spell. It's half a step if the
