@@ -425,3 +425,10 @@ test "a spike in the power reading isn't taken for weak cooling" {
   ]
   expect verdicts(damaged_day(damages)) == [:healthy]
 }
+
+test "three garbled power readings in a row aren't taken for weak cooling" {
+  var samples = Village { ..varied_village(4), days: 2 }.samples()
+  first = samples.partition_point(sample => sample.time < new_year + 26 * 3600)
+  for edit sample in samples[first..first + 3] { sample.watts = 65_535.0 }
+  expect verdicts(samples)[1] == :undetermined(:too_close_to_call)
+}
