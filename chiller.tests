@@ -381,6 +381,16 @@ test "a level gauge that's steady, or only rounds, isn't stuck" {
 }
 
 type Column = tank | air | liters | watts
+
+fn overwrite(edit sample: Sample, column: Column, value: F64) {
+  match column {
+    :tank => sample.tank = value
+    :air => sample.air = value
+    :liters => sample.liters = value
+    :watts => sample.watts = value
+  }
+}
+
 type Spot = Int where 0 <= it < 144
 
 // What a logger or its wiring can do to a day of 144 samples.
@@ -390,10 +400,7 @@ fn damaged_day(damages: [Damage]) -> List<Sample> {
   var samples = Village { step_seconds: 600 }.samples(), lost = Set<Int>()
   for damage in damages {
     match damage {
-      :garble(at, :tank, value) => samples[at].tank = value
-      :garble(at, :air, value) => samples[at].air = value
-      :garble(at, :liters, value) => samples[at].liters = value
-      :garble(at, :watts, value) => samples[at].watts = value
+      :garble(at, column, value) => overwrite(edit samples[at], column, value)
       :lose(from, to) => for at in from..to { lost.add(samples[at].time) }
     }
   }
@@ -431,4 +438,35 @@ test "three garbled power readings in a row aren't taken for weak cooling" {
   first = samples.partition_point(sample => sample.time < new_year + 26 * 3600)
   for edit sample in samples[first..first + 3] { sample.watts = 65_535.0 }
   expect verdicts(samples)[1] == :undetermined(:too_close_to_call)
+}
+
+// Readings that are wrong, but not so wrong that a sample is unreadable.
+const wrong_readings: List<(Column, F64)> = [
+  (:tank, 0.0),
+  (:tank, 4.0),
+  (:tank, 10.0),
+  (:air, -40.0),
+  (:air, 0.0),
+  (:air, 80.0),
+  (:liters, 60.0),
+  (:liters, 9999.0),
+  (:watts, 0.0),
+  (:watts, 700.0),
+  (:watts, 2000.0),
+  (:watts, 7000.0),
+  (:watts, 65_535.0),
+]
+
+test "any sensor that's wrong for up to an hour, at any time of day, gets no sound part blamed" {
+  (column, value) = each(wrong_readings)
+  for liters in [150.0, 800.0] {
+    true_log = Village { liters, step_seconds: 300 }.samples()
+    for count in [2, 3, 6, 12] {
+      for first in 0..true_log.size - count by 3 {
+        var samples = copy true_log
+        for edit sample in samples[first..first + count] { overwrite(edit sample, column, value) }
+        expect verdicts(samples) is [:healthy | :undetermined(_)]
+      }
+    }
+  }
 }
