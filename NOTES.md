@@ -47,6 +47,9 @@
   stretches. The ranges allow for that, so a coarse probe is more often too close to call.
 - The ranges allow for warm milk that the level gauge's scatter could hide. So with a noisy gauge, a
   fault has to be larger to be named.
+- A *spell* is a part of a quiet stretch in which the compressor stays on, or stays off. The day is
+  fitted again without each spell that has over a fifth of the weight of its kind, unless it's the
+  only one. If such a fit's range leaves out the day's value, the day's range takes it in.
 - A day that's undetermined for any reason but time keeps its estimate and predictions, if a fit was
   possible, so that a person can look at them.
 - If one part is clearly at fault and the other is too close to call, the verdict names the first.

@@ -11,7 +11,8 @@ import ./settings { Settings }
 
 // The true value is very likely from `low` to `high`. That range is three standard errors each way,
 // or what the probe's rounding could explain if that's more, plus whatever unnoticed milk, or
-// pauses of the compressor between samples, could explain.
+// pauses of the compressor between samples, could explain. It's wider if one part of the day
+// disagrees with the rest.
 pub data Measurement { value: F64, low: F64, high: F64 }
 
 pub data Estimate {
@@ -52,7 +53,47 @@ pub fn estimate(quiet: [[Sample]], settings: Settings) -> Estimate? {
     }
   }
 
-  solve(spells, settings)
+  cross_checked(try solve(spells, settings), spells, settings)
+}
+
+// Fits the day again without each heavy spell, and widens a range where the rest disagree with it.
+// A sensor that's wrong for one spell can outweigh the others, while the long night hides the
+// misfit.
+fn cross_checked(whole: Estimate, spells: [List<Point>], settings: Settings) -> Estimate {
+  var checked = whole
+  weights = spells.map(points => Weight.of(points))
+  on_weight = weights.sum(weight => weight.on)
+  off_weight = weights.sum(weight => weight.off)
+  for i, weight in weights {
+    if is_heavy(weight.on, on_weight) or is_heavy(weight.off, off_weight) {
+      rest = solve(spells[..i] + spells[i + 1..], settings) else continue
+      checked.leak.allow_for(rest.leak)
+      checked.cooling.allow_for(rest.cooling)
+    }
+  }
+
+  checked
+}
+
+// How much a spell counts among those with the compressor on, or else among those with it off.
+type Weight { on: F64, off: F64 }
+
+fn Weight.of(points: [Point]) -> Weight {
+  on = points.sum(point => point.chilling * point.chilling)
+  off = if on > 0.0 { 0.0 } else { points.sum(point => point.warming * point.warming) }
+  Weight { on, off }
+}
+
+// A spell with more than this part of the weight could decide a verdict alone.
+const heavy_share = 0.2
+
+// The only spell of its kind isn't left out, since it takes both kinds to tell a leak from cooling.
+fn is_heavy(weight: F64, whole: F64) -> Bool { heavy_share * whole < weight < whole }
+
+// Takes in the other range, if it rules this value out.
+fn Measurement.allow_for(edit self, other: Measurement) {
+  if other.low <= @value <= other.high { return }
+  (@low, @high) = (min(@low, other.low), max(@high, other.high))
 }
 
 // A power reading of more than this many times its neighbors' is a glitch or a motor's starting

@@ -167,6 +167,19 @@ test "where a coarse probe stands still, the ranges reach the step that it could
   expect found.cooling.high > joules_per_step / (54.0 * 60.0 * 600.0)
 }
 
+test "where one spell disagrees with the rest, the value stays and the range takes in both" {
+  curve = exact_curve()
+  overread = curve[..60].map(sample => Sample { ..sample, watts: 1.1 * sample.watts })
+  found = estimate([curve, overread], usual) else panic("no estimate")
+  expect found.cooling.value.is_near(2.0 * 2.1 / 2.21, 1e-3)
+  expect found.cooling.low < 2.0 / 1.1 and found.cooling.high > 2.0
+}
+
+test "a spell is checked against the rest if it has over a fifth of the weight, but not all" {
+  expect not is_heavy(2.0, 10.0) and is_heavy(2.1, 10.0)
+  expect is_heavy(9.9, 10.0) and not is_heavy(10.0, 10.0)
+}
+
 test "residuals that drift together count for less" {
   expect redundancy([0.0; 4]) == 1.0 and redundancy([1.0, -1.0, 1.0, -1.0]) == 1.0
   expect redundancy([1.0, 1.0, -1.0, -1.0]).is_near(5.0 / 3.0, 1e-12)
