@@ -90,6 +90,7 @@ expect_refusal() {
 }
 expect_refusal '0,4,30,100,0\n' 'the log has to begin with a heading, whose first column is `time`'
 expect_refusal 'time,\n0,4,30,100\n' "line 2 isn't a time and four readings"
+expect_refusal 'time,\n0,4,30,100,7\000\000,4,30,100,700\n' "line 2 isn't a time and four readings"
 expect_refusal 'time,\n9,4,30,100,0\n9,4,30,100,0\n' "line 3: the time isn't after the one before"
 expect_refusal 'time,\n1798741800000,4,30,100,0\n' "line 2: the time isn't between 1970 and 9999"
 
