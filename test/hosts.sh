@@ -94,6 +94,14 @@ expect_refusal 'time,\n0,4,30,100,7\000\000,4,30,100,700\n' "line 2 isn't a time
 expect_refusal 'time,\n9,4,30,100,0\n9,4,30,100,0\n' "line 3: the time isn't after the one before"
 expect_refusal 'time,\n1798741800000,4,30,100,0\n' "line 2: the time isn't between 1970 and 9999"
 
+# A line is refused wherever a stray byte falls in it.
+for byte in '\\000' '\\032' '\\377'; do
+  for at in $(seq 0 14); do
+    line=$(echo 0,4,30,100,700 | sed "s/^.\{$at\}/&$byte/")
+    expect_refusal "time,\n$line\n" "line 2 isn't a time and four readings"
+  done
+done
+
 # Ten years of samples a minute apart get the same verdicts every week.
 ./simulate 520 | ./batch 3.0 2.2 | tail -n +2 | cut -c42- > verdicts.txt
 for _ in $(seq 520); do tail -n +2 days.txt; done | cut -c42- | diff - verdicts.txt
