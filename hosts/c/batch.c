@@ -48,7 +48,7 @@ static void make_room(Log *log) {
 }
 
 // Returns false if the line isn't a time and four readings.
-static bool add_sample(Log *log, char *line) {
+static bool add_sample(Log *log, char *line, size_t length) {
   make_room(log);
   char *end;
   log->times[log->size] = strtoll(line, &end, 10);
@@ -59,7 +59,7 @@ static bool add_sample(Log *log, char *line) {
     double reading = strtod(field, &end);
     log->columns[i][log->size] = end == field ? NAN : reading;
   }
-  if (end[strspn(end, "\r\n")] != '\0') return false;
+  if (end + strspn(end, "\r\n") != line + length) return false;
   log->size++;
   return true;
 }
@@ -74,8 +74,11 @@ static Log read_log(FILE *file) {
   if (getline(&line, &room, file) < 0 || strncmp(line, "time,", 5) != 0) {
     quit("the log has to begin with a heading, whose first column is `time`");
   }
-  while (getline(&line, &room, file) >= 0) {
-    if (!add_sample(&log, line)) quit("line %" PRId64 " isn't a time and four readings", line_of(log.size));
+  ssize_t length;
+  while ((length = getline(&line, &room, file)) >= 0) {
+    if (!add_sample(&log, line, length)) {
+      quit("line %" PRId64 " isn't a time and four readings", line_of(log.size));
+    }
   }
   if (!feof(file)) quit("can't read the log: %s", strerror(errno));
   free(line);
