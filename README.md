@@ -108,7 +108,8 @@ NOTES.md has those rules. Some faults still get a sound part blamed in simulated
 These hold for every log and every valid setting.
 
 - A log is refused exactly when its arrays differ in size, or its times don't rise or aren't between
-  1970 and 9999. Any other gets a report. The call ends, and can't crash unless memory runs out.
+  1970 and 9999. The reason that's given is true, of the sample that it names. Any other log gets a
+  report. The call ends, and can't crash unless memory runs out.
 - Each sample is in exactly one stretch. No stretch crosses a gap or a local midnight, and one ends
   only there, where the activity changes, or where the log does.
 - Unreadable samples, pourings and emptyings are the ones that NOTES.md defines. A sample is quiet

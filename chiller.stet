@@ -29,6 +29,7 @@ export fn default_settings(healthy_leak: Positive, healthy_cooling: Positive) ->
 export fn diagnose(log: Readings, chiller: Settings) -> Report fails BadLog {
   claim terminates
   claim succeeds == log.is_well_formed()
+  claim if fails problem { log.has(problem) }
   claim if succeeds { result.predicted_celsius.size == log.times.size }
 
   // Each sample is in exactly one stretch.

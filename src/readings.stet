@@ -37,6 +37,19 @@ pub spec fn Readings.is_well_formed(self) -> Bool {
     and (every i in 1..@times.size { @times[i - 1] < @times[i] })
 }
 
+// Whether the readings really have this problem, at the sample that it names.
+pub spec fn Readings.has(self, problem: BadLog) -> Bool {
+  match problem {
+    :unequal_sizes => not @times.size
+      == @tank_celsius.size
+      == @air_celsius.size
+      == @milk_liters.size
+      == @compressor_watts.size
+    :time_out_of_range(at) => at < @times.size and not 0 <= @times[at] <= 253_402_300_799
+    :time_out_of_order(at) => 0 < at < @times.size and @times[at] <= @times[at - 1]
+  }
+}
+
 pub spec fn is_in_order(samples: [Sample]) -> Bool {
   every i in 0..samples.size {
     every j in i + 1..samples.size { samples[i].time < samples[j].time }
@@ -45,6 +58,7 @@ pub spec fn is_in_order(samples: [Sample]) -> Bool {
 
 pub fn Readings.samples(self) -> List<Sample> fails BadLog {
   claim succeeds == @is_well_formed()
+  claim if fails problem { @has(problem) }
   claim if succeeds { result.size == @times.size and is_in_order(result) }
   claim if succeeds {
     every i, sample in result {
