@@ -48,3 +48,9 @@ test "a fit that's missing or poor blames nothing" {
   poor = Estimate { ..roughly(30.0, 0.1), misfit: each(0.31, F64.nan()) }
   expect judge(just_enough, none, poor, usual) == :undetermined(:poor_fit)
 }
+
+test "a gauge that reads four times the milk isn't a leak, though the cooling's range is wide" {
+  var estimate = roughly(16.0, 8.0)
+  estimate.cooling.low = 5.0
+  expect judge(just_enough, none, estimate, usual) == :undetermined(:implausible)
+}
