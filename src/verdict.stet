@@ -145,3 +145,26 @@ pub proof fn healthy_figures_are_never_blamed(
   prove settings.healthy_leak * settings.max_leak_ratio >= settings.healthy_leak by bits
   prove settings.healthy_cooling * settings.min_cooling_ratio <= settings.healthy_cooling by bits
 }
+
+// Knowing less never gets a part blamed, or a day called healthy.
+pub proof fn wider_ranges_never_say_more(
+  duty: Duty,
+  stuck: Sensor?,
+  narrow: Estimate,
+  wide: Estimate,
+  settings: Settings,
+) {
+  require widens(wide.leak, narrow.leak) and widens(wide.cooling, narrow.cooling)
+  require wide.misfit == narrow.misfit
+
+  spec before = judge(duty, stuck, narrow, settings)
+  spec after = judge(duty, stuck, wide, settings)
+
+  claim if after.blames_insulation() { before.blames_insulation() }
+  claim if after.blames_refrigeration() { before.blames_refrigeration() }
+  claim if after == :healthy { before == :healthy }
+}
+
+spec fn widens(wide: Measurement, narrow: Measurement) -> Bool {
+  wide.value == narrow.value and wide.low <= narrow.low <= narrow.high <= wide.high
+}
