@@ -54,8 +54,8 @@
   possible, so that a person can look at them.
 - If one part is clearly at fault and the other is too close to call, the verdict names the first.
 - A fit is poor if its misfit is above `temperature_tolerance`. It's implausible if the leak's
-  value is under a third of the healthy one, or the cooling strength's whole range is over three
-  times the healthy one.
+  value is under a third of the healthy one, or the cooling strength's is over three times the
+  healthy one.
 - The level gauge counts as stuck on a day when it misses a large pouring. It also does if, in the
   day's quiet stretches, it keeps one reading for 30 minutes and 6 steps, though it changes in four
   fifths of its steps outside such standstills, and at least 12 times. Otherwise nothing can check

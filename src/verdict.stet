@@ -50,7 +50,7 @@ pub spec fn Verdict.is_backed_by(self, estimate: Estimate?, settings: Settings) 
 pub spec fn Verdict.is_called_for(self, estimate: Estimate?, settings: Settings) -> Bool {
   Estimate { leak, cooling, misfit } = estimate else return self == :undetermined(:poor_fit)
   if not misfit <= settings.temperature_tolerance { return self == :undetermined(:poor_fit) }
-  if leak.value < settings.healthy_leak / 3.0 or cooling.low > settings.healthy_cooling * 3.0 {
+  if leak.value < settings.healthy_leak / 3.0 or cooling.value > settings.healthy_cooling * 3.0 {
     return self == :undetermined(:implausible)
   }
 
@@ -106,10 +106,10 @@ pub fn judge(duty: Duty, stuck: Sensor?, estimate: Estimate?, settings: Settings
 const implausible_ratio = 3.0
 
 // A probe that's stuck shows no leak and no cooling, and that mustn't pass for a weak compressor.
-// This goes by the leak's value, since a dead probe's flicker can widen its range past the limit.
+// This goes by the values, since a faulty sensor can widen the ranges past these limits.
 fn is_implausible(estimate: Estimate, settings: Settings) -> Bool {
   estimate.leak.value < settings.healthy_leak / implausible_ratio
-    or estimate.cooling.low > settings.healthy_cooling * implausible_ratio
+    or estimate.cooling.value > settings.healthy_cooling * implausible_ratio
 }
 
 type Condition = sound | faulty | unclear
