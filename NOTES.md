@@ -15,7 +15,17 @@
   rule 4. README.md lists the sensor faults that are known to. Real logs would settle the figures.
 - **Should a tank probe that comes free put the level gauge in doubt?** Its jump looks like a
   pouring that the gauge missed. So a probe that comes free at midnight can leave the next day
-  undetermined with "stuck level gauge", which names the wrong sensor.
+  undetermined with "stuck level gauge", which names the wrong sensor. So can one garbled tank
+  reading. Believing a gauge that still flickers would end that, but would miss a jammed float.
+- **Should a stuck power meter be a reason of its own?** Nothing checks for one, and it can get a
+  sound compressor blamed. The gauge's rule would suit it, but a compressor that really holds one
+  reading at full power would then never get a verdict. Do any?
+- **Should the stuck tank probe's rule cover one that flickers by 0.5 C?** Such a probe can get a
+  sound compressor blamed. Calling a fit implausible when both ranges reach zero ended that in
+  simulation, but with a coarse probe it also hid seven in eight of a dead compressor's verdicts.
+- **Is the balance between false alarms and missed days right?** The ranges lean toward sending
+  nobody. In simulation, a leak of 7 W/K against a healthy 3 is named on 85% of days, and half the
+  cooling on 63%. Narrower ranges would name more, and blame some healthy chillers.
 
 ## Rules that must always hold
 1. Each sample is in exactly one stretch.

@@ -62,13 +62,15 @@ describes every field and setting, and src/settings.stet has the defaults.
   depend much on the figures that you pass, so a rough guess will do for that first run.
 - Set `running_watts` above what the agitator and the electronics draw, and the two tolerances above
   your sensors' noise and rounding. For a tank probe that rounds to 0.5 C, set
-  `temperature_tolerance` to 0.6. About half of its simulated days get a verdict, against four in
-  five with a fine probe.
+  `temperature_tolerance` to 0.6. About half of its simulated days get a verdict, against three in
+  four with a fine probe.
 - A setting that's out of range aborts the process, as does a lack of memory. To get a status
   instead, call `chiller_try_diagnose`, as hosts/c/batch.c does.
 - Log every minute or two if you can. With 10 or 15 minutes between samples, weak cooling is often
-  too close to call. In simulated half-cloudy weather at 15 minutes, about one healthy day in 400
-  was blamed.
+  too close to call. In simulated half-cloudy weather at 15 minutes, 4 healthy days in 3,000 were
+  blamed.
+- A steady trickle of warm milk leaves most days too close to call. With up to 8 liters an hour, 2
+  simulated healthy days in 24,000 were blamed.
 
 The batch job takes about 2 s and 430 MB for ten years of samples a minute apart.
 
@@ -88,20 +90,28 @@ too little time on or off comes before that reason. The day keeps its estimate a
 fit was possible.
 
 A probe that sticks more briefly, or near or above the air's temperature, can still get a sound part
-blamed.
+blamed. One that stuck for 2 hours did so at 2 of 1,000 simulated healthy chillers.
 
 ## Other sensor faults
 
 A day is also undetermined if its level gauge or air probe sticks, all day or partway through.
-NOTES.md has those rules. Some faults still get a sound part blamed in simulated villages:
+NOTES.md has those rules. Where one run or rest of the compressor disagrees with the others, as when
+a sensor is briefly wrong, the ranges widen to cover both. Some faults still get a sound part blamed
+in simulated villages:
 
+- A power meter that sticks while it shows the compressor on. Nothing checks for that. Held for half
+  an hour to 12 hours, it got 24 of 1,000 healthy chillers blamed.
+- A few wrong readings, if the rest of the day can't contradict them. Three of 65,535 W got 2 of
+  1,000 blamed.
+- A sensor that's out of calibration. Both estimates scale with the level, so a gauge that reads
+  half the milk looks like weak cooling every day, and one that reads too much like a leak.
 - A gauge that's stuck from the start of the day, if no pouring warms the tank fast enough to show
-  it up. With one that read 60 liters, 5 healthy days in 400 were blamed.
+  it up. With one that read 60 liters, 11 healthy days in 3,000 were blamed.
 - A gauge that rounds to several liters, which can hide a trickle of warm milk. With steps of 5
-  liters and a `level_tolerance` of 10, 4 days in 3,000 were, and with the default tolerance, 73. A
+  liters and a `level_tolerance` of 10, 1 day in 3,000 was, and with the default tolerance, 28. A
   gauge that's as steady as that can also stick between pourings without being noticed.
 - A dead tank probe that flickers between two readings 0.5 C apart. With a `temperature_tolerance`
-  of 0.6, 19 days in 1,500 were, and with the default, 347.
+  of 0.6, 23 days in 3,000 were, and with the default, a third of them.
 
 ## What's proved
 
@@ -130,9 +140,10 @@ These hold for every log and every valid setting.
   It's given that reason unless its time on or off is too short, and no other day is.
 - A part is blamed only if the whole range of its estimate is past the limit, so never while its
   healthy figure is in that range. A day is healthy only if both ranges are wholly within theirs.
+  With the same values and misfit, wider ranges never add a blame or make a day healthy.
 - Such a fault is always named, and such a day always called healthy, unless the day has too little
   time, a stuck sensor, or a fit that's missing, poor or implausible. Whether the level gauge or the
-  air probe is stuck is only tested.
+  air probe is stuck is only tested, so the proofs would let either reason be given wrongly.
 
 The settings' ranges are checked on every call.
 
@@ -144,8 +155,9 @@ The settings' ranges are checked on every call.
 - What the fit leaves out within a quiet stretch: the probe's lag, and spikes in power.
 - That real faults are found and named rightly, and that trickles of warm milk, heat waves, clouds
   and damaged samples aren't taken for faults.
-- That a tank probe that rounds to 0.5 C, a fine one that only flickers, and a level gauge or air
-  probe that sticks at any hour aren't either, apart from the limits above.
+- That a tank probe that rounds to 0.5 C, a fine one that only flickers, a noisy level gauge, a
+  gauge or air probe that sticks at any hour, and any sensor that's wrong for up to an hour aren't
+  either, apart from the limits above.
 - The C programs in hosts/c, which test/hosts.sh builds and runs.
 
 It hasn't been tried on a real chiller's log.

@@ -334,8 +334,8 @@ fn measurement(value: F64, margin: F64, suspect: F64) -> Measurement {
   }
 }
 
-// This comes from simulated half-cloudy days, logged every 15 minutes. With 1, about one day in 80
-// was wrongly blamed, and with 2, about one in 400. More would hide real faults in such logs.
+// This comes from simulated half-cloudy days, logged every 15 minutes. With 1, about five times as
+// many days were wrongly blamed as with 2. More would hide real faults in such logs.
 const unseen_pauses_per_stop = 2.0
 
 // How long the compressor may have paused, as under a cloud, between samples that both show it on,
