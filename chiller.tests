@@ -380,6 +380,20 @@ test "a level gauge that's steady, or only rounds, isn't stuck" {
   expect verdicts(samples) == [:leaking]
 }
 
+// Holds the power's reading from one hour through another, counted from the log's first midnight.
+fn with_meter_held(take samples: List<Sample>, from_hour: Int, to_hour: Int) -> List<Sample> {
+  first = samples.partition_point(sample => sample.time < new_year + 3600 * from_hour)
+  end = samples.partition_point(sample => sample.time <= new_year + 3600 * to_hour)
+  held = samples[first].watts
+  for edit sample in samples[first..end] { sample.watts = held }
+  samples
+}
+
+test "a stuck power meter isn't taken for weak cooling" {
+  samples = Village { ..varied_village(6), days: 1 }.samples()
+  expect verdicts(with_meter_held(samples, 9, 13)) is [:undetermined(_)]
+}
+
 type Column = tank | air | liters | watts
 
 fn overwrite(edit sample: Sample, column: Column, value: F64) {
