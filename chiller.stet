@@ -118,6 +118,20 @@ export fn diagnose(log: Readings, chiller: Settings) -> Report fails BadLog {
     }
   }
 
+  // The same goes for a stuck power meter, which yields only to too little time and the other stuck
+  // sensors.
+  claim if succeeds {
+    every day in result.days {
+      if day.has_stuck_power_meter(log.samples(), chiller) {
+        day.verdict is :undetermined(:too_little_on_time | :too_little_off_time)
+          or day.verdict is :undetermined(:stuck_tank_probe | :stuck_gauge | :stuck_air_probe)
+          or day.verdict == :undetermined(:stuck_power_meter)
+      } else {
+        day.verdict != :undetermined(:stuck_power_meter)
+      }
+    }
+  }
+
   samples = log.samples()
   all_stretches = stretches.cut(samples, chiller)
   all_days = days.assess_all(samples, all_stretches, chiller)

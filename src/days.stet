@@ -3,6 +3,7 @@
 import ./calendar { day_of, start_of }
 import ./duty { quiet_seconds }
 import ./fit { Estimate }
+import ./power_meter
 import ./readings { Sample, is_in_order }
 import ./sensors
 import ./settings { Settings }
@@ -34,6 +35,13 @@ pub spec fn Day.has_stuck_tank_probe(self, samples: [Sample], settings: Settings
   )
 }
 
+pub spec fn Day.has_stuck_power_meter(self, samples: [Sample], settings: Settings) -> Bool {
+  power_meter.is_stuck_by_rule(
+    samples.filter(sample => @has(sample) and not sample.is_damaged()),
+    settings,
+  )
+}
+
 // Whether these are the local days from the first sample's to the last's, in order.
 pub spec fn cover(days: [Day], samples: [Sample], settings: Settings) -> Bool {
   if samples.is_empty() { return days.is_empty() }
@@ -46,7 +54,7 @@ pub spec fn cover(days: [Day], samples: [Sample], settings: Settings) -> Bool {
 }
 
 // Whether the day has just the stretches that begin in it, takes its times on and off from those,
-// and has a verdict that those times, its tank readings and its estimate allow.
+// and has a verdict that those times, its tank and power readings and its estimate allow.
 pub spec fn Day.is_sound(
   self,
   samples: [Sample],
@@ -67,6 +75,13 @@ pub spec fn Day.is_sound(
     and (not is_short or @estimate is none)
     and (@verdict == :undetermined(:stuck_tank_probe))
       == (not is_short and @has_stuck_tank_probe(samples, settings))
+    and (if @has_stuck_power_meter(samples, settings) {
+      is_short
+        or @verdict
+          is :undetermined(:stuck_tank_probe | :stuck_gauge | :stuck_air_probe | :stuck_power_meter)
+    } else {
+      @verdict != :undetermined(:stuck_power_meter)
+    })
     and @verdict.is_backed_by(@estimate, settings)
 }
 

@@ -6,7 +6,8 @@ import ./sensors { Sensor }
 import ./settings { Settings }
 
 // Why a day is undetermined. If several apply, it's the first, except that a stuck tank probe
-// yields only to too little time. A new case goes last, so that C's numbers for the others hold.
+// yields only to too little time, and a stuck power meter only to that and the other stuck sensors.
+// A new case goes last, so that C's numbers for the others hold.
 pub type Doubt =
   | too_little_on_time
   | too_little_off_time
@@ -23,6 +24,8 @@ pub type Doubt =
   | too_close_to_call
   // The tank read exactly the same for 3 hours, in which the compressor worked for 30 minutes.
   | stuck_tank_probe
+  // A power reading that's otherwise lively stood still for 30 minutes with the compressor on.
+  | stuck_power_meter
 
 pub type Verdict = undetermined(Doubt) | healthy | leaking | weak_cooling | leaking_and_weak
 
