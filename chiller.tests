@@ -391,7 +391,58 @@ fn with_meter_held(take samples: List<Sample>, from_hour: Int, to_hour: Int) -> 
 
 test "a stuck power meter isn't taken for weak cooling" {
   samples = Village { ..varied_village(6), days: 1 }.samples()
-  expect verdicts(with_meter_held(samples, 9, 13)) is [:undetermined(_)]
+  expect verdicts(with_meter_held(samples, 9, 13)) == [:undetermined(:stuck_power_meter)]
+}
+
+test "a day with a stuck meter keeps its estimate and predictions" {
+  report = report_on(with_meter_held(Village {}.samples(), 8, 12))
+  expect report.days[0].verdict == :undetermined(:stuck_power_meter)
+  expect report.days[0].estimate is not none
+  for stretch in report.stretches {
+    expect report.predicted_celsius[stretch.first].is_finite() == (stretch.activity == :quiet)
+  }
+}
+
+test "a meter's standstill counts during a pouring, and unreadable samples don't end it" {
+  var samples = Village {}.samples()
+  (first, last) = (7 * 30 + 10, 7 * 30 + 25)
+  for edit sample in samples[first..last + 1] { sample.watts = 700.0 }
+  samples[first + 7].watts = F64.nan()
+  report = report_on(samples)
+  expect report.stretches.all(stretch => {
+    stretch.activity != :quiet or stretch.end <= first or last < stretch.first
+  })
+
+  expect report.days[0].verdict == :undetermined(:stuck_power_meter)
+
+  samples[each(first, last)].tank = 85.0
+  expect verdicts(samples) == [:healthy]
+}
+
+test "midnight ends a meter's standstill" {
+  var samples = Village { leak: 12.0, mean_air: 40.0, powered: (0.0, 24.0), days: 2 }.samples()
+  (before, after, expected) =
+    each((30, 28, [false, false]), (32, 28, [true, false]), (30, 30, [false, true]))
+  for edit sample in samples {
+    minute = (sample.time - new_year - 86_400) / 60
+    if -before <= minute <= after { sample.watts = 700.0 }
+  }
+
+  expect verdicts(samples).map(verdict => verdict == :undetermined(:stuck_power_meter)) == expected
+}
+
+test "a stuck power meter comes after too little time and the other sensors" {
+  restless = Village { leak: 9.0, cooling: 0.2, powered: (0.0, 24.0) }.samples()
+  expect verdicts(with_meter_held(restless, 8, 12)) == [:undetermined(:too_little_off_time)]
+
+  held = with_meter_held(Village {}.samples(), 8, 12)
+  expect verdicts(held, Settings { ..usual, min_on_seconds: 12 * 3600 })
+    == [:undetermined(:too_little_on_time)]
+  expect verdicts(with_probe_held(held, 6, 9)) == [:undetermined(:stuck_tank_probe)]
+  expect verdicts(held.map(sample => Sample { ..sample, liters: 300.0 }))
+    == [:undetermined(:stuck_gauge)]
+  expect verdicts(held.map(sample => Sample { ..sample, air: 30.0 }))
+    == [:undetermined(:stuck_air_probe)]
 }
 
 type Column = tank | air | liters | watts

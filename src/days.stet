@@ -92,7 +92,7 @@ pub spec fn Day.is_decided(self, settings: Settings) -> Bool {
     :undetermined(:too_little_on_time) => @on_seconds < settings.min_on_seconds
     :undetermined(:too_little_off_time) =>
       @on_seconds >= settings.min_on_seconds and @off_seconds < settings.min_off_seconds
-    :undetermined(:stuck_tank_probe | :stuck_gauge | :stuck_air_probe) => true
+    :undetermined(:stuck_tank_probe | :stuck_gauge | :stuck_air_probe | :stuck_power_meter) => true
     else => @verdict.is_called_for(@estimate, settings)
   }
 }

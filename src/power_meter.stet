@@ -1,7 +1,8 @@
 // Decides whether the power meter is stuck. A compressor can really hold one reading, so this goes
 // by the one rule that README.md gives.
 
-import ./readings { Sample }
+import ./model
+import ./readings { Sample, is_in_order }
 import ./settings { Settings }
 
 // Whether one day's readable samples have a standstill, though the reading changes in at least 6,
@@ -56,4 +57,112 @@ spec fn is_on_step(readable: [Sample], at: Int, settings: Settings) -> Bool {
 
 spec fn on_seconds_at(readable: [Sample], at: Int, settings: Settings) -> Int {
   if is_on_step(readable, at, settings) { readable[at].time - readable[at - 1].time } else { 0 }
+}
+
+// A lively meter doesn't keep one reading by chance for both this many on steps and this long.
+const min_still_steps = 6
+const min_still_seconds = 30 * 60
+
+const min_lively_changes = 6
+
+pub fn is_stuck(readable: [Sample], settings: Settings) -> Bool {
+  proved require is_in_order(readable)
+
+  claim result == is_stuck_by_rule(readable, settings)
+
+  // Outside the standstills, an on step is a change between two runs, or a repeat within one.
+  var first = 0, has_standstill = false, changes = 0, repeats = 0
+  while first < readable.size {
+    decreases readable.size - first
+    invariant 0 <= first <= readable.size
+    invariant first == 0 or first == readable.size or is_change(readable, first)
+    invariant has_standstill == any last in 0..first {
+      any start in 0..last { is_standstill(readable, start, last, settings) }
+    }
+
+    invariant changes >= 0 and repeats >= 0 and changes + repeats <= first
+    invariant changes + repeats == on_steps_outside(readable, first, settings).size
+    invariant changes
+      == on_steps_outside(readable, first, settings).count(at => is_change(readable, at))
+
+    if first > 0 and is_on_between(readable[first - 1], readable[first], settings) { changes += 1 }
+    run = run_from(readable, first, settings)
+    if run.on_steps >= min_still_steps and run.on_seconds >= min_still_seconds {
+      has_standstill = true
+    } else {
+      repeats += run.on_steps
+    }
+
+    proof one_more_run(readable, first, run.last, settings)
+    first = run.last + 1
+  }
+
+  has_standstill and changes >= min_lively_changes and 5 * changes >= 4 * (changes + repeats)
+}
+
+// Consecutive samples that have one power reading.
+data Run { last: Int, on_steps: Int, on_seconds: Int }
+
+fn run_from(readable: [Sample], first: Int, settings: Settings) -> Run {
+  proved require is_in_order(readable) and 0 <= first < readable.size
+  proved require first == 0 or is_change(readable, first)
+
+  claim is_whole_run(readable, first, result.last)
+  claim result.on_steps
+    == range_list(first + 1, result.last + 1).count(at => is_on_step(readable, at, settings))
+  claim result.on_seconds
+    == range_list(first + 1, result.last + 1).sum(at => on_seconds_at(readable, at, settings))
+
+  var last = first, on_steps = 0, on_seconds = 0
+  while last + 1 < readable.size and readable[last + 1].watts == readable[last].watts {
+    invariant first <= last < readable.size
+    invariant every at in first + 1..=last { not is_change(readable, at) }
+    invariant on_steps
+      == range_list(first + 1, last + 1).count(at => is_on_step(readable, at, settings))
+    invariant on_seconds
+      == range_list(first + 1, last + 1).sum(at => on_seconds_at(readable, at, settings))
+    invariant 0 <= on_seconds <= readable[last].time - readable[first].time
+
+    (before, after) = (readable[last], readable[last + 1])
+    if is_on_between(before, after, settings) {
+      on_steps += 1
+      on_seconds += after.time - before.time
+    }
+
+    last += 1
+  }
+
+  Run { last, on_steps, on_seconds }
+}
+
+fn is_on_between(before: Sample, after: Sample, settings: Settings) -> Bool {
+  after.time - before.time <= settings.max_step_seconds
+    and model.is_running(before, settings)
+    and model.is_running(after, settings)
+}
+
+// Whole runs don't overlap, so no standstill holds the step into a run, and only the run itself can
+// hold the steps within it.
+proof fn one_more_run(readable: [Sample], first: Int, last: Int, settings: Settings) {
+  require is_whole_run(readable, first, last)
+
+  spec before = on_steps_outside(readable, first, settings)
+  spec after = on_steps_outside(readable, last + 1, settings)
+  spec changes = Int(is_on_step(readable, first, settings))
+  spec repeats = if is_standstill(readable, first, last, settings) {
+    0
+  } else {
+    range_list(first + 1, last + 1).count(at => is_on_step(readable, at, settings))
+  }
+
+  claim after.size == before.size + changes + repeats
+  claim after.count(at => is_change(readable, at))
+    == before.count(at => is_change(readable, at)) + changes
+
+  prove not is_in_standstill(readable, first, settings)
+  prove every at in first + 1..=last {
+    is_in_standstill(readable, at, settings) == is_standstill(readable, first, last, settings)
+  }
+
+  range_list_join(0, first + 1, last + 1)
 }

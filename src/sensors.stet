@@ -1,14 +1,15 @@
 // Looks for a sensor that's stuck at a believable value. A tank reading that stands still shows no
-// cooling, the leak scales with the air's temperature, and both estimates scale with the amount of
-// milk, so any of the three could make up a fault.
+// cooling, the leak scales with the air's temperature, the cooling strength with the power, and
+// both with the amount of milk, so any of the four could make up a fault.
 
 import ./model
+import ./power_meter
 import ./readings { Sample, is_in_order }
 import ./settings { Settings }
 import ./stretches { Stretch }
 import ./tank_probe
 
-pub type Sensor = tank_probe | level_gauge | air_probe
+pub type Sensor = tank_probe | level_gauge | air_probe | power_meter
 
 // Returns a sensor that was stuck during one day, given that day's stretches and readable samples.
 pub fn find_stuck(
@@ -27,10 +28,10 @@ pub fn find_stuck(
   }
 
   if is_air_constant(samples, stretches) or has_air_stopped(readable, settings) {
-    :air_probe
-  } else {
-    none
+    return :air_probe
   }
+
+  if power_meter.is_stuck(readable, settings) { :power_meter } else { none }
 }
 
 // A probe that rounds to whole degrees can really read the same for 4 or 5 hours around dawn.

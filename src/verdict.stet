@@ -83,6 +83,7 @@ pub fn judge(duty: Duty, stuck: Sensor?, estimate: Estimate?, settings: Settings
       some(:tank_probe) => result == :undetermined(:stuck_tank_probe)
       some(:level_gauge) => result == :undetermined(:stuck_gauge)
       some(:air_probe) => result == :undetermined(:stuck_air_probe)
+      some(:power_meter) => result == :undetermined(:stuck_power_meter)
       none => result.is_called_for(estimate, settings)
     }
   }
@@ -92,6 +93,7 @@ pub fn judge(duty: Duty, stuck: Sensor?, estimate: Estimate?, settings: Settings
     some(:tank_probe) => return :undetermined(:stuck_tank_probe)
     some(:level_gauge) => return :undetermined(:stuck_gauge)
     some(:air_probe) => return :undetermined(:stuck_air_probe)
+    some(:power_meter) => return :undetermined(:stuck_power_meter)
     none => {}
   }
 

@@ -74,6 +74,28 @@ hold 4 05:00 23:59 9.83 |
   expect_changes '2027-01-04   0.5  16.2        -       -  undetermined: too little time on' \
                  '2027-01-05   4.0  12.6      3.0     2.2  undetermined: stuck level gauge'
 
+# Prints the week with the power's reading held from one time on 1 January through another.
+#     hold_power FROM TO
+hold_power() {
+  ./simulate | awk -F, -v OFS=, -v from="$1" -v to="$2" '
+    function at(clock) {
+      split(clock, part, ":")
+      return 1798741800 + 3600 * part[1] + 60 * part[2]
+    }
+    $1 == at(from) { held = $5 }
+    NR > 1 && at(from) <= $1 && $1 <= at(to) { $5 = held }
+    { print }'
+}
+hold_power 08:30 09:00 |
+  expect_changes '2027-01-01   2.7  14.2      3.0     2.2  undetermined: stuck power meter'
+hold_power 08:30 08:59 | expect_changes
+hold_power 09:15 12:00 |
+  expect_changes '2027-01-01   5.5  11.5      3.5     0.7  undetermined: stuck power meter'
+hold_power 20:00 23:59 | expect_changes
+
+# A meter that's steady by nature is believed.
+./simulate | awk -F, -v OFS=, 'NR > 1 && $5 >= 50 { $5 = 708 } { print }' | expect_changes
+
 # A compressor that draws its power and removes no heat is blamed, if the probe works.
 ./simulate 1 0 |
   expect_changes '2027-01-01   9.0   8.0      3.0     0.0  WEAK COOLING' \

@@ -129,6 +129,7 @@ static const char *const doubt_names[] = {
   [chiller_Doubt_implausible] = "implausible",
   [chiller_Doubt_too_close_to_call] = "too close to call",
   [chiller_Doubt_stuck_tank_probe] = "stuck tank probe",
+  [chiller_Doubt_stuck_power_meter] = "stuck power meter",
 };
 
 static const char *const activity_names[] = {

@@ -13,6 +13,13 @@
     } \
   } while (0)
 
+// A caller may have stored these numbers.
+_Static_assert(chiller_Doubt_too_little_on_time == 0 && chiller_Doubt_too_little_off_time == 1 &&
+               chiller_Doubt_stuck_gauge == 2 && chiller_Doubt_stuck_air_probe == 3 &&
+               chiller_Doubt_poor_fit == 4 && chiller_Doubt_implausible == 5 &&
+               chiller_Doubt_too_close_to_call == 6 && chiller_Doubt_stuck_tank_probe == 7 &&
+               chiller_Doubt_stuck_power_meter == 8, "each reason keeps its number");
+
 enum { COUNT = 5 };
 
 static const int64_t times[COUNT] = {0, 60, 120, 180, 5000};
