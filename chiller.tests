@@ -394,6 +394,31 @@ test "a stuck power meter isn't taken for weak cooling" {
   expect verdicts(with_meter_held(samples, 9, 13)) == [:undetermined(:stuck_power_meter)]
 }
 
+test "in many villages, a meter that sticks at any hour gets nothing blamed, if it's been lively" {
+  samples = Village { ..varied_village(each(0..40)), days: 1 }.samples()
+  for from_hour in 0..24 {
+    for hours in [1, 4, 24] {
+      held = with_meter_held(samples, from_hour, from_hour + hours)
+      var changes = 0
+      for i in 1..held.size {
+        (before, after) = (held[i - 1].watts, held[i].watts)
+        if before >= 50.0 and after >= 50.0 and before != after { changes += 1 }
+      }
+
+      // README.md's limit is that a meter with fewer changes is believed.
+      if changes >= 6 { expect verdicts(held) is [:healthy | :undetermined(_)] }
+    }
+  }
+}
+
+test "in many villages, a working meter isn't called stuck, however it rounds" {
+  step = each(1.0, 5.0, 20.0, 100.0)
+  samples = varied_village(each(0..40))
+    .samples()
+    .map(sample => Sample { ..sample, watts: (sample.watts / step).round() * step })
+  expect not verdicts(samples).has(:undetermined(:stuck_power_meter))
+}
+
 test "a day with a stuck meter keeps its estimate and predictions" {
   report = report_on(with_meter_held(Village {}.samples(), 8, 12))
   expect report.days[0].verdict == :undetermined(:stuck_power_meter)
