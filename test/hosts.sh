@@ -116,6 +116,12 @@ expect_refusal 'time,\n0,4,30,100,7\000\000,4,30,100,700\n' "line 2 isn't a time
 expect_refusal 'time,\n9,4,30,100,0\n9,4,30,100,0\n' "line 3: the time isn't after the one before"
 expect_refusal 'time,\n1798741800000,4,30,100,0\n' "line 2: the time isn't between 1970 and 9999"
 
+# A level in percent isn't taken for liters.
+heading=time,tank_celsius,air_celsius,milk_liters,compressor_watts
+wrong_heading="the log has to begin with the heading \`$heading\`"
+in_percent=$(./simulate | awk -F, -v OFS=, '{ $4 = NR == 1 ? "milk_percent" : $4 / 2.5; print }')
+expect_refusal "$in_percent\n" "$wrong_heading"
+
 # A line is refused wherever a stray byte falls in it.
 for byte in '\\000' '\\032' '\\377'; do
   for at in $(seq 0 14); do
