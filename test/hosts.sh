@@ -101,32 +101,62 @@ hold_power 20:00 23:59 | expect_changes
   expect_changes '2027-01-01   9.0   8.0      3.0     0.0  WEAK COOLING' \
                  '2027-01-02   9.0   8.0      3.1     2.2  healthy'
 
-printf 'time,\r\n0,,30,100,0\r\n' | ./batch 3.0 2.2 predictions.csv > /dev/null
+heading=time,tank_celsius,air_celsius,milk_liters,compressor_watts
+printf "$heading\r\n0,,30,100,0\r\n" | ./batch 3.0 2.2 predictions.csv > /dev/null
 test "$(tail -n 1 predictions.csv)" = "0,0,unreadable,nan,nan"
+
+# The heading may end in any way that a sample may.
+for ending in '\r' '\r\r'; do
+  ./simulate | awk -v ending="$ending" '{ print $0 ending }' | expect_changes
+done
+for ending in '' '\r' '\n'; do
+  printf "$heading$ending" | ./batch 3.0 2.2 > changed.txt
+  head -n 1 days.txt | diff - changed.txt
+done
 
 expect_refusal() {
   status=0
-  printf "$1" | ./batch 3.0 2.2 2> error.txt || status=$?
+  printf "$1" | ./batch 3.0 2.2 unwritten.csv > printed.txt 2> error.txt || status=$?
+  diff /dev/null printed.txt
+  test ! -e unwritten.csv
   test "$status" = 1
   echo "batch: $2" | diff - error.txt
 }
-expect_refusal '0,4,30,100,0\n' 'the log has to begin with a heading, whose first column is `time`'
-expect_refusal 'time,\n0,4,30,100\n' "line 2 isn't a time and four readings"
-expect_refusal 'time,\n0,4,30,100,7\000\000,4,30,100,700\n' "line 2 isn't a time and four readings"
-expect_refusal 'time,\n9,4,30,100,0\n9,4,30,100,0\n' "line 3: the time isn't after the one before"
-expect_refusal 'time,\n1798741800000,4,30,100,0\n' "line 2: the time isn't between 1970 and 9999"
+expect_refusal "$heading\n0,4,30,100\n" "line 2 isn't a time and four readings"
+expect_refusal "$heading\n0,4,30,100,7\000\000,4,30,100,700\n" "line 2 isn't a time and four readings"
+expect_refusal "$heading\n9,4,30,100,0\n9,4,30,100,0\n" "line 3: the time isn't after the one before"
+expect_refusal "$heading\n1798741800000,4,30,100,0\n" "line 2: the time isn't between 1970 and 9999"
 
 # A level in percent isn't taken for liters.
-heading=time,tank_celsius,air_celsius,milk_liters,compressor_watts
 wrong_heading="the log has to begin with the heading \`$heading\`"
 in_percent=$(./simulate | awk -F, -v OFS=, '{ $4 = NR == 1 ? "milk_percent" : $4 / 2.5; print }')
 expect_refusal "$in_percent\n" "$wrong_heading"
+
+# Nor is any other heading accepted, or a log without one.
+expect_refusal '' "$wrong_heading"
+for line in time,tank_celsius,air_celsius,milk_percent,compressor_watts \
+            time,air_celsius,tank_celsius,milk_liters,compressor_watts \
+            "$heading,volts" "$heading " "$heading\r,volts" "\n$heading" time, 0,4,30,100,0; do
+  expect_refusal "$line\n60,4,30,100,0\n" "$wrong_heading"
+done
+
+# That goes for one with any character dropped or changed, and one that's cut short.
+for at in $(seq 0 $((${#heading} - 1))); do
+  for edit in './\1' './\1X' '.*/\1'; do
+    line=$(echo "$heading" | sed "s/^\(.\{$at\}\)$edit/")
+    expect_refusal "$line\n0,4,30,100,0\n" "$wrong_heading"
+  done
+done
 
 # A line is refused wherever a stray byte falls in it.
 for byte in '\\000' '\\032' '\\377'; do
   for at in $(seq 0 14); do
     line=$(echo 0,4,30,100,700 | sed "s/^.\{$at\}/&$byte/")
-    expect_refusal "time,\n$line\n" "line 2 isn't a time and four readings"
+    expect_refusal "$heading\n$line\n" "line 2 isn't a time and four readings"
+  done
+  for at in $(seq 0 ${#heading}); do
+    line=$(echo "$heading" | sed "s/^.\{$at\}/&$byte/")
+    expect_refusal "$line\n0,4,30,100,0\n" "$wrong_heading"
   done
 done
 
@@ -135,5 +165,5 @@ done
 for _ in $(seq 520); do tail -n +2 days.txt; done | cut -c42- | diff - verdicts.txt
 
 # This is the most days that a log can span.
-printf 'time,\n0,4,30,100,0\n253402300799,4,30,100,0\n' | ./batch 3.0 2.2 > days.txt
+printf "$heading\n0,4,30,100,0\n253402300799,4,30,100,0\n" | ./batch 3.0 2.2 > days.txt
 test "$(grep -c undetermined days.txt)" = 2932898
