@@ -2,8 +2,8 @@
 //
 //     batch HEALTHY_LEAK HEALTHY_COOLING [PREDICTIONS.csv] < LOG.csv
 //
-// After a heading, each line of the log is `time,tank_celsius,air_celsius,milk_liters,
-// compressor_watts`. The time is in seconds since 1970, and a missing reading is empty or `nan`.
+// The log begins with HEADING, and each line after that has those columns. The time is in seconds
+// since 1970, and a missing reading is empty or `nan`.
 #include <errno.h>
 #include <inttypes.h>
 #include <math.h>
@@ -13,6 +13,8 @@
 #include <string.h>
 #include <time.h>
 #include "chiller.h"
+
+static const char HEADING[] = "time,tank_celsius,air_celsius,milk_liters,compressor_watts";
 
 enum { TANK, AIR, LITERS, WATTS, COLUMNS };
 
@@ -47,6 +49,14 @@ static void make_room(Log *log) {
   }
 }
 
+// Whether the line has only its ending left, from `rest` up to `end`.
+static bool is_line_ending(const char *rest, const char *end) { return rest + strspn(rest, "\r\n") == end; }
+
+static bool is_heading(const char *line, size_t length) {
+  size_t size = strlen(HEADING);
+  return strncmp(line, HEADING, size) == 0 && is_line_ending(line + size, line + length);
+}
+
 // Returns false if the line isn't a time and four readings.
 static bool add_sample(Log *log, char *line, size_t length) {
   make_room(log);
@@ -59,7 +69,7 @@ static bool add_sample(Log *log, char *line, size_t length) {
     double reading = strtod(field, &end);
     log->columns[i][log->size] = end == field ? NAN : reading;
   }
-  if (end + strspn(end, "\r\n") != line + length) return false;
+  if (!is_line_ending(end, line + length)) return false;
   log->size++;
   return true;
 }
@@ -71,10 +81,8 @@ static Log read_log(FILE *file) {
   Log log = {0};
   char *line = NULL;
   size_t room = 0;
-  if (getline(&line, &room, file) < 0 || strncmp(line, "time,", 5) != 0) {
-    quit("the log has to begin with a heading, whose first column is `time`");
-  }
-  ssize_t length;
+  ssize_t length = getline(&line, &room, file);
+  if (length < 0 || !is_heading(line, length)) quit("the log has to begin with the heading `%s`", HEADING);
   while ((length = getline(&line, &room, file)) >= 0) {
     if (!add_sample(&log, line, length)) {
       quit("line %" PRId64 " isn't a time and four readings", line_of(log.size));
