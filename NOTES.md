@@ -70,6 +70,12 @@
   day's quiet stretches, it keeps one reading for 30 minutes and 6 steps, though it changes in four
   fifths of its steps outside such standstills, and at least 12 times. Otherwise nothing can check
   it, and it's believed.
+- Whether the gauge *misses a large pouring* is judged on the samples of a pouring's stretch, with
+  the one just before it if that's readable, even across a gap or a midnight. Each is compared with
+  the first of them. The pouring is missed if no level differs by more than half `level_tolerance`,
+  up or down. It's large if some tank reading is higher by more than `temperature_tolerance` plus
+  what twice `level_tolerance` in milk at 38 C could bring. By the first sample's readings, that's
+  `2 * level_tolerance * 4048 * max(38 - tank, 0) / (tank_heat_capacity + 4048 * liters)` degrees.
 - The air probe counts as stuck on a day when it reads exactly the same throughout, or for 6 hours
   in a row. An hour is enough if it leaps more than 5 degrees to that reading or from it. Across a
   gap, a leap takes 3 degrees more for each hour. Gaps don't count toward the hours of one reading

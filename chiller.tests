@@ -380,6 +380,44 @@ test "a level gauge that's steady, or only rounds, isn't stuck" {
   expect verdicts(samples) == [:leaking]
 }
 
+// A log from midnight through `last_hour`, in which the tank and the air only flicker, and the
+// compressor runs through 01:30.
+fn flickering_log(step_minutes: Int, last_hour: Int) -> List<Sample> {
+  List.filled_by(60 * last_hour / step_minutes + 1, i => Sample {
+    time: new_year + 60 * step_minutes * i,
+    tank: if i % 2 == 0 { 4.0 } else { 4.01 },
+    air: if i % 2 == 0 { 30.0 } else { 30.1 },
+    liters: 100.0,
+    watts: if step_minutes * i <= 90 { 700.0 } else { 0.0 },
+  })
+}
+
+test "a change in the air's reading starts its 6 hours again, even across a gap" {
+  samples = flickering_log(15, 9)
+  before = samples[..4 * 4 + 1].map(sample => Sample { ..sample, air: 30.0 })
+  after = samples[5 * 4..].map(sample => Sample { ..sample, air: 31.0 })
+  expect verdicts(before + after) == [:undetermined(:implausible)]
+}
+
+test "the air's 6 hours go by the caller's longest step" {
+  var samples = flickering_log(30, 8)
+  for edit sample in samples {
+    sample.air = if sample.time <= new_year + 6 * 3600 { 30.0 } else { 31.0 }
+  }
+
+  expect verdicts(samples, Settings { ..usual, max_step_seconds: 1800 })
+    == [:undetermined(:stuck_air_probe)]
+}
+
+test "a gauge has noticed a pouring if it moves by more than half the caller's tolerance" {
+  (liters, is_stuck) =
+    each((104.0, true), (105.0, true), (105.1, false), (95.0, true), (94.9, false))
+  var samples = flickering_log(15, 8)
+  for edit sample in samples[6 * 4..] { (sample.tank, sample.liters) = (sample.tank + 9.0, liters) }
+  found = verdicts(samples, Settings { ..usual, level_tolerance: 10.0 })
+  expect (found == [:undetermined(:stuck_gauge)]) == is_stuck
+}
+
 // Holds the power's reading from one hour through another, counted from the log's first midnight.
 fn with_meter_held(take samples: List<Sample>, from_hour: Int, to_hour: Int) -> List<Sample> {
   first = samples.partition_point(sample => sample.time < new_year + 3600 * from_hour)

@@ -161,6 +161,13 @@ test stuck_after_pouring {
   9.0, 2.6 => none
 }
 
+test "how large a missed pouring has to be goes by the caller's tolerances" {
+  // Twenty liters of fresh milk would bring 6.33 degrees.
+  loose = Settings { ..usual, level_tolerance: 10.0, temperature_tolerance: 0.6 }
+  expect not has_missed(with_pouring(6.9, 0.0), loose)
+  expect has_missed(with_pouring(7.0, 0.0), loose)
+}
+
 test "a pouring that the gauge missed shows across a gap" {
   samples = with_pouring(9.0, 0.0)
   expect stuck_in(samples[..3] + samples[4..]) == :level_gauge
