@@ -1,31 +1,7 @@
 # Notes
 
 ## Open questions
-- **What counts as healthy?** SPEC.md gives no figures. The caller passes each chiller's healthy
-  leak and cooling strength. By default, a fault is 1.5 times that leak, or 0.7 times that strength.
-- **How much time is enough?** By default, 1 hour with the compressor on and 2 hours with it off,
-  counting only time in quiet stretches. So a compressor that has failed outright, or is so weak
-  that it never rests, gives undetermined days, as SPEC.md asks. The caller should look into a run
-  of those.
-- **Do any of the chillers store cold as ice?** The model takes it that the compressor cools the
-  milk directly. An ice bank would need a reading that the logs don't have.
-- **How steady are the real sensors?** The rules below for a stuck gauge and a stuck air probe were
-  set by simulation. An air probe that really reads the same for 6 hours, as a coarse one might in
-  the monsoon, gives undetermined days. A gauge that never flickers can hide warm milk, which breaks
-  rule 4. README.md lists the sensor faults that are known to. Real logs would settle the figures.
-- **Should a tank probe that comes free put the level gauge in doubt?** Its jump looks like a
-  pouring that the gauge missed. So a probe that comes free at midnight can leave the next day
-  undetermined with "stuck level gauge", which names the wrong sensor. So can one garbled tank
-  reading. Believing a gauge that still flickers would end that, but would miss a jammed float.
-- **Should a stuck power meter be a reason of its own?** Nothing checks for one, and it can get a
-  sound compressor blamed. The gauge's rule would suit it, but a compressor that really holds one
-  reading at full power would then never get a verdict. Do any?
-- **Should the stuck tank probe's rule cover one that flickers by 0.5 C?** Such a probe can get a
-  sound compressor blamed. Calling a fit implausible when both ranges reach zero ended that in
-  simulation, but with a coarse probe it also hid seven in eight of a dead compressor's verdicts.
-- **Is the balance between false alarms and missed days right?** The ranges lean toward sending
-  nobody. In simulation, a leak of 7 W/K against a healthy 3 is named on 85% of days, and half the
-  cooling on 63%. Narrower ranges would name more, and blame some healthy chillers.
+None.
 
 ## Rules that must always hold
 1. Each sample is in exactly one stretch.
@@ -33,12 +9,19 @@
 3. A day without enough compressor-on and compressor-off time is reported as undetermined, and is
    never blamed on a fault.
 4. Nobody is sent to a healthy chiller: warm milk, hot weather and noisy sensors aren't faults.
+   README.md lists the known limits, such as a gauge that never flickers and so hides warm milk.
 5. A leak is reported as a leak, and weak refrigeration as weak refrigeration.
 6. No log, however damaged, crashes the batch job.
 7. A day whose tank probe is stuck, by README.md's rule, is never blamed on a fault, nor called
    healthy. No other day is given that reason.
+8. A day whose power meter is stuck, by README.md's rule, is never blamed on a fault, nor called
+   healthy. No other day is given that reason.
 
 ## Other rules
+- The caller passes each chiller's healthy leak and cooling strength. By default, a fault is more
+  than 1.5 times that leak, or less than 0.7 times that strength.
+- By default, a day needs 1 hour with the compressor on and 2 hours with it off, counting only time
+  in quiet stretches.
 - Days begin at local midnight, India's by default. A pouring that spans a midnight or a gap is
   reported as two stretches.
 - A log whose times repeat or go backward is refused whole, with the sample's index.

@@ -7,7 +7,11 @@ the quiet stretches between them:
     (heat capacity of tank and milk) * (rate of warming)
         = leak * (air - tank) - cooling * (compressor watts, corrected for hot air)
 
-A visit takes a day, so a day that's in any doubt is *undetermined*, with the reason.
+The compressor is taken to cool the milk directly, since none of the chillers stores ice.
+
+A visit takes a day, so a day that's in any doubt is *undetermined*, with the reason. In simulation,
+a leak of 7 W/K against a healthy 3 is named on 85% of days, and half the cooling on 63%. Narrower
+ranges would name more, and blame some healthy chillers.
 
 ## Try it
 
@@ -28,6 +32,14 @@ of heat for each watt that it draws. The second day is a heat wave, with three t
     2027-01-05   4.0  12.9      3.0     2.2  healthy
     2027-01-06   6.0  10.9      3.0     1.3  WEAK COOLING
     2027-01-07   6.5  10.5      6.0     1.3  LEAKING AND WEAK COOLING
+
+The batch job's log has to begin with exactly this heading, which may end as a sample's line may,
+such as with a carriage return before its newline:
+
+    time,tank_celsius,air_celsius,milk_liters,compressor_watts
+
+With any other, or none, it prints no days and writes no predictions. It gives that heading on
+standard error, and exits with status 1.
 
 ## Call it
 
@@ -66,6 +78,8 @@ describes every field and setting, and src/settings.stet has the defaults.
   four with a fine probe.
 - A setting that's out of range aborts the process, as does a lack of memory. To get a status
   instead, call `chiller_try_diagnose`, as hosts/c/batch.c does.
+- Look into a run of days with too little time on or off. A compressor that never starts gives
+  those, as does one that's so weak that it never rests.
 - Log every minute or two if you can. With 10 or 15 minutes between samples, weak cooling is often
   too close to call. In simulated half-cloudy weather at 15 minutes, 4 healthy days in 3,000 were
   blamed.
@@ -92,15 +106,38 @@ fit was possible.
 A probe that sticks more briefly, or near or above the air's temperature, can still get a sound part
 blamed. One that stuck for 2 hours did so at 2 of 1,000 simulated healthy chillers.
 
+## A stuck power meter
+
+A compressor can really hold one reading, so one rule decides here too. It goes over each local
+day's readable samples, whatever their activity.
+
+- An *on step* is the time between two neighbors, if it's too short to be a gap and the compressor
+  is on at both.
+- A *standstill* is a whole run of consecutive samples with exactly the same power reading, which
+  holds at least 6 on steps that total at least 30 minutes. Gaps don't end a run.
+- The meter is stuck if the day has a standstill, and the reading changes in at least 6, and at
+  least four fifths, of the on steps outside all standstills. The steps into and out of a standstill
+  are outside it.
+
+Such a day is `undetermined: stuck power meter`, which is `chiller_Doubt_stuck_power_meter` in C.
+Only too little time and the other three stuck sensors come before that reason. The day keeps its
+times, and its estimate and predictions if a fit was possible.
+
+A meter that's steady by nature, or sticks before it has shown enough changes, is believed, and can
+still get a sound part blamed. One that stuck for half an hour to 12 hours, while it showed the
+compressor on, did so at 2 of 1,000 simulated healthy chillers.
+
 ## Other sensor faults
 
 A day is also undetermined if its level gauge or air probe sticks, all day or partway through.
-NOTES.md has those rules. Where one run or rest of the compressor disagrees with the others, as when
-a sensor is briefly wrong, the ranges widen to cover both. Some faults still get a sound part blamed
-in simulated villages:
+NOTES.md has those rules. On `stuck level gauge`, check both the gauge and the tank probe: a probe
+that comes free, or gives one garbled reading, can look like a pouring that the gauge missed. An air
+probe that really reads the same for 6 hours, as a coarse one might in the monsoon, counts as stuck.
 
-- A power meter that sticks while it shows the compressor on. Nothing checks for that. Held for half
-  an hour to 12 hours, it got 24 of 1,000 healthy chillers blamed.
+Where one run or rest of the compressor disagrees with the others, as when a sensor is briefly
+wrong, the ranges widen to cover both. Some faults still get a sound part blamed in simulated
+villages:
+
 - A few wrong readings, if the rest of the day can't contradict them. Three of 65,535 W got 2 of
   1,000 blamed.
 - A sensor that's out of calibration. Both estimates scale with the level, so a gauge that reads
@@ -111,7 +148,8 @@ in simulated villages:
   liters and a `level_tolerance` of 10, 1 day in 3,000 was, and with the default tolerance, 28. A
   gauge that's as steady as that can also stick between pourings without being noticed.
 - A dead tank probe that flickers between two readings 0.5 C apart. With a `temperature_tolerance`
-  of 0.6, 23 days in 3,000 were, and with the default, a third of them.
+  of 0.6, 23 days in 3,000 were, and with the default, a third of them. It looks much like a dead
+  compressor, and finding one of those matters more.
 
 ## What's proved
 
@@ -138,6 +176,9 @@ These hold for every log and every valid setting.
   reading and go on by that day's estimate. The arithmetic of a step is only tested.
 - A day whose tank probe is stuck by the rule above is never blamed on a fault, nor called healthy.
   It's given that reason unless its time on or off is too short, and no other day is.
+- A day whose power meter is stuck by the rule above is never blamed on a fault, nor called healthy.
+  It's given that reason, or else too little time or another stuck sensor, and no other day is given
+  it. That a stuck level gauge or air probe comes first is only tested.
 - A part is blamed only if the whole range of its estimate is past the limit, so never while its
   healthy figure is in that range. A day is healthy only if both ranges are wholly within theirs.
   With the same values and misfit, wider ranges never add a blame or make a day healthy.
@@ -156,8 +197,9 @@ The settings' ranges are checked on every call.
 - That real faults are found and named rightly, and that trickles of warm milk, heat waves, clouds
   and damaged samples aren't taken for faults.
 - That a tank probe that rounds to 0.5 C, a fine one that only flickers, a noisy level gauge, a
-  gauge or air probe that sticks at any hour, and any sensor that's wrong for up to an hour aren't
-  either, apart from the limits above.
+  gauge, air probe or power meter that sticks at any hour, and any sensor that's wrong for up to an
+  hour aren't either, apart from the limits above.
+- That a working power meter isn't called stuck, even if it rounds to 100 W.
 - The C programs in hosts/c, which test/hosts.sh builds and runs.
 
 It hasn't been tried on a real chiller's log.
