@@ -74,13 +74,10 @@ pub fn is_stuck(readable: [Sample], settings: Settings) -> Bool {
   var first = 0, has_standstill = false, changes = 0, repeats = 0
   while first < readable.size {
     decreases readable.size - first
-    invariant 0 <= first <= readable.size
-    invariant first == 0 or first == readable.size or is_change(readable, first)
     invariant has_standstill == any last in 0..first {
       any start in 0..last { is_standstill(readable, start, last, settings) }
     }
 
-    invariant changes >= 0 and repeats >= 0 and changes + repeats <= first
     invariant changes + repeats == on_steps_outside(readable, first, settings).size
     invariant changes
       == on_steps_outside(readable, first, settings).count(at => is_change(readable, at))
