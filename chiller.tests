@@ -598,3 +598,11 @@ test "any sensor that's wrong for up to an hour, at any time of day, gets no sou
     }
   }
 }
+
+test "each day has its own quiet time and warm time, with or without a verdict" {
+  warm = flickering_log(15, 9)
+    .map(sample => Sample { ..sample, time: sample.time + 2 * 86_400, tank: 20.0, watts: 0.0 })
+  days = report_on(flickering_log(15, 8) + warm).days
+  expect days.map(day => day.quiet_seconds) == [8 * 3600, 0, 9 * 3600]
+  expect days.map(day => day.warm_seconds) == [0, 0, 9 * 3600]
+}

@@ -10,6 +10,7 @@ import ./settings { Settings }
 import ./stretches { Stretch, quiet_parts, tile }
 import ./tank_probe
 import ./verdict { Verdict }
+import ./warmth
 
 pub data Day {
   // Its local midnight, in seconds since 1970 in UTC.
@@ -24,6 +25,10 @@ pub data Day {
   // There's none if either of those times is too short, or if no fit was possible.
   estimate: Estimate?,
   verdict: Verdict,
+  // All the time in its quiet stretches, including the steps in which the compressor switched.
+  quiet_seconds: Int,
+  // The part of that time between two tank readings that are both above `warm_celsius`.
+  warm_seconds: Int,
 }
 
 spec fn Day.has(self, sample: Sample) -> Bool { @start <= sample.time < @start + 86_400 }
@@ -181,6 +186,7 @@ fn assess(
   has_enough_time = verdict.lack_of_time(spent, settings) is none
   estimate = if has_enough_time { fit.estimate(quiet_parts(samples, own), settings) } else { none }
   stuck = sensors.find_stuck(samples, own, readable_between(start, end, samples), settings)
+  milk = warmth.measure(samples, own, settings)
   Day {
     start,
     first_stretch,
@@ -189,6 +195,8 @@ fn assess(
     off_seconds: spent.off_seconds,
     estimate,
     verdict: verdict.judge(spent, stuck, estimate, settings),
+    quiet_seconds: milk.quiet_seconds,
+    warm_seconds: milk.warm_seconds,
   }
 }
 

@@ -1,6 +1,7 @@
 // What the caller knows about one chiller and its sensors.
 
 pub type Positive = F64 where it > 0.0 and it.is_finite(), "must be finite and above zero"
+pub type Celsius = F64 where it.is_finite(), "must be finite"
 pub type Seconds = Int where it > 0, "must be at least 1 second"
 pub type Fraction = F64 where 0.0 <= it <= 1.0, "must be from 0 to 1"
 pub type LeakRatio = F64 where it >= 1.0 and it.is_finite(), "must be finite and at least 1"
@@ -41,4 +42,6 @@ pub data Settings {
   max_step_seconds: Seconds = 900,
   // How far local time is ahead of UTC. Days begin at local midnight. The default is India's.
   utc_offset_seconds: UtcOffset = 19_800,
+  // Milk is warm when the tank reads more than this.
+  warm_celsius: Celsius = 10.0,
 }

@@ -57,6 +57,7 @@ static void test_report(void) {
   chiller_Day day = answer.ok.days.data[0];
   EXPECT(day.start == -19800 && day.first_stretch == 0 && day.end_stretch == 4);
   EXPECT(day.on_seconds == 0 && day.off_seconds == 60 && !day.estimate.is_some);
+  EXPECT(day.quiet_seconds == 60 && day.warm_seconds == 0);
   EXPECT(day.verdict.kind == chiller_Verdict_undetermined);
   EXPECT(day.verdict.undetermined == chiller_Doubt_too_little_on_time);
 
@@ -88,17 +89,25 @@ static void test_bad_logs(void) {
   EXPECT(answer.failed.time_out_of_order == 3);
 }
 
-static void test_bad_setting(void) {
-  chiller_Settings settings = usual_settings();
-  settings.level_tolerance = NAN;
-  chiller_ReportOrBadLog answer;
-  EXPECT(chiller_try_diagnose(NULL, &short_log, &settings, &answer) != chiller_RETURNED);
-  EXPECT(strstr(chiller_stopped(), "Positive"));
+#define EXPECT_OUT_OF_RANGE(setting, value, range) \
+  do { \
+    chiller_Settings settings = usual_settings(); \
+    settings.setting = value; \
+    chiller_ReportOrBadLog answer; \
+    EXPECT(chiller_try_diagnose(NULL, &short_log, &settings, &answer) != chiller_RETURNED); \
+    EXPECT(strstr(chiller_stopped(), range)); \
+  } while (0)
+
+static void test_bad_settings(void) {
+  EXPECT_OUT_OF_RANGE(level_tolerance, NAN, "Positive");
+  EXPECT_OUT_OF_RANGE(warm_celsius, NAN, "Celsius");
+  EXPECT_OUT_OF_RANGE(warm_celsius, INFINITY, "Celsius");
+  EXPECT_OUT_OF_RANGE(warm_celsius, -INFINITY, "Celsius");
 }
 
 int main(void) {
   test_report();
   test_empty_log();
   test_bad_logs();
-  test_bad_setting();
+  test_bad_settings();
 }
