@@ -606,3 +606,10 @@ test "each day has its own quiet time and warm time, with or without a verdict" 
   expect days.map(day => day.quiet_seconds) == [8 * 3600, 0, 9 * 3600]
   expect days.map(day => day.warm_seconds) == [0, 0, 9 * 3600]
 }
+
+test "a day says that its tank probe is stuck, even if its verdict is too little time" {
+  samples = Village {}.samples()
+  settings = Settings { ..usual, min_on_seconds: each(3600, 36_000) }
+  expect report_on(with_probe_held(samples, 8, 24), settings).days[0].is_tank_probe_stuck
+  expect not report_on(with_meter_held(samples, 8, 12), settings).days[0].is_tank_probe_stuck
+}

@@ -29,6 +29,8 @@ pub data Day {
   quiet_seconds: Int,
   // The part of that time between two tank readings that are both above `warm_celsius`.
   warm_seconds: Int,
+  // The verdict doesn't show this on a day with too little time on or off.
+  is_tank_probe_stuck: Bool,
 }
 
 spec fn Day.has(self, sample: Sample) -> Bool { @start <= sample.time < @start + 86_400 }
@@ -197,6 +199,7 @@ fn assess(
     verdict: verdict.judge(spent, stuck, estimate, settings),
     quiet_seconds: milk.quiet_seconds,
     warm_seconds: milk.warm_seconds,
+    is_tank_probe_stuck: stuck == :tank_probe,
   }
 }
 

@@ -44,4 +44,6 @@ pub data Settings {
   utc_offset_seconds: UtcOffset = 19_800,
   // Milk is warm when the tank reads more than this.
   warm_celsius: Celsius = 10.0,
+  // A day counts toward `milk_left_warm` if its quiet stretches have this much time with warm milk.
+  long_warm_seconds: Seconds = 28_800,
 }

@@ -101,10 +101,7 @@ pub fn judge(duty: Duty, stuck: Sensor?, estimate: Estimate?, settings: Settings
   if not found.misfit <= settings.temperature_tolerance { return :undetermined(:poor_fit) }
   if is_implausible(found, settings) { return :undetermined(:implausible) }
 
-  combine(
-    insulation(found.leak, settings.healthy_leak * settings.max_leak_ratio),
-    refrigeration(found.cooling, settings.healthy_cooling * settings.min_cooling_ratio),
-  )
+  combine(insulation(found, settings), refrigeration(found, settings))
 }
 
 // No chiller does this many times better than a healthy one.
@@ -117,13 +114,15 @@ fn is_implausible(estimate: Estimate, settings: Settings) -> Bool {
     or estimate.cooling.value > settings.healthy_cooling * implausible_ratio
 }
 
-type Condition = sound | faulty | unclear
+pub type Condition = sound | faulty | unclear
 
-fn insulation(leak: Measurement, limit: F64) -> Condition {
+pub fn insulation(estimate: Estimate, settings: Settings) -> Condition {
+  (leak, limit) = (estimate.leak, settings.healthy_leak * settings.max_leak_ratio)
   if leak.low > limit { :faulty } else if leak.high <= limit { :sound } else { :unclear }
 }
 
-fn refrigeration(cooling: Measurement, limit: F64) -> Condition {
+pub fn refrigeration(estimate: Estimate, settings: Settings) -> Condition {
+  (cooling, limit) = (estimate.cooling, settings.healthy_cooling * settings.min_cooling_ratio)
   if cooling.high < limit { :faulty } else if cooling.low >= limit { :sound } else { :unclear }
 }
 

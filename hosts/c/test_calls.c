@@ -103,6 +103,7 @@ static void test_bad_settings(void) {
   EXPECT_OUT_OF_RANGE(warm_celsius, NAN, "Celsius");
   EXPECT_OUT_OF_RANGE(warm_celsius, INFINITY, "Celsius");
   EXPECT_OUT_OF_RANGE(warm_celsius, -INFINITY, "Celsius");
+  EXPECT_OUT_OF_RANGE(long_warm_seconds, 0, "Seconds");
 }
 
 int main(void) {
