@@ -3,6 +3,7 @@
 pub type Positive = F64 where it > 0.0 and it.is_finite(), "must be finite and above zero"
 pub type Celsius = F64 where it.is_finite(), "must be finite"
 pub type Seconds = Int where it > 0, "must be at least 1 second"
+pub type DayCount = Int where it > 0, "must be at least 1 day"
 pub type Fraction = F64 where 0.0 <= it <= 1.0, "must be from 0 to 1"
 pub type LeakRatio = F64 where it >= 1.0 and it.is_finite(), "must be finite and at least 1"
 pub type UtcOffset = Int where -86_400 < it < 86_400, "must be less than a day"
