@@ -5,6 +5,7 @@
 must not panic
 
 import ./src/days { Day }
+import ./src/findings { Finding }
 import ./src/movements { is_undisturbed }
 import ./src/prediction
 import ./src/readings { BadLog, Readings }
@@ -19,6 +20,8 @@ pub data Report {
   // The model's tank temperature at each sample of a fitted stretch, which is a quiet one in a day
   // that has an estimate. It's NaN at the other samples.
   predicted_celsius: List<F64>,
+  // What has lasted from day to day, in order of the day it opened and then of its kind.
+  findings: List<Finding>,
 }
 
 // Returns settings that suit a village chiller of a few hundred liters, to use or to adjust.
@@ -136,5 +139,10 @@ export fn diagnose(log: Readings, chiller: Settings) -> Report fails BadLog {
   all_stretches = stretches.cut(samples, chiller)
   all_days = days.assess_all(samples, all_stretches, chiller)
   predicted_celsius = prediction.predict(samples, all_stretches, all_days, chiller)
-  Report { stretches: all_stretches, days: all_days, predicted_celsius }
+  Report {
+    stretches: all_stretches,
+    days: all_days,
+    predicted_celsius,
+    findings: findings.list_all(all_days, chiller),
+  }
 }

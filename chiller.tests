@@ -1,5 +1,6 @@
 import math { tau }
 import random
+import ./src/evidence { FindingKind }
 import ./src/readings { Sample }
 import ./src/verdict { Verdict }
 import ./src/village { Village, new_year }
@@ -612,4 +613,28 @@ test "a day says that its tank probe is stuck, even if its verdict is too little
   settings = Settings { ..usual, min_on_seconds: each(3600, 36_000) }
   expect report_on(with_probe_held(samples, 8, 24), settings).days[0].is_tank_probe_stuck
   expect not report_on(with_meter_held(samples, 8, 12), settings).days[0].is_tank_probe_stuck
+}
+
+test "the default settings for findings stay as they are" {
+  expect usual.warm_celsius == 10.0 and usual.long_warm_seconds == 8 * 3600
+  expect usual.confirm_days == 3 and usual.clear_days == 2
+}
+
+test "a dead compressor leaves the milk warm and the days without a verdict, and blames no part" {
+  found = report_on(Village { powered: (0.0, 0.0), days: 8 }.samples()).findings
+  expect found.map(finding => (finding.kind, finding.opened))
+    == [(:milk_left_warm, 2), (:no_verdict, 6)]
+  expect found.all(finding => finding.since == 0 and finding.last_seen == 7)
+  expect found.all(finding => finding.cleared is none)
+}
+
+test "in many villages, a fortnight's fault is mostly found, and a sound part never is" {
+  (leak, cooling, truth) =
+    each((7.0, 2.2, FindingKind.leaking), (3.0, 1.1, FindingKind.weak_cooling))
+  found = List
+    .filled_by(20, seed => Village { ..varied_village(seed), leak, cooling, days: 14 })
+    .flat_map(village => report_on(village.samples()).findings)
+    .filter(finding => finding.kind is not :milk_left_warm | :no_verdict)
+  expect found.all(finding => finding.kind == truth and finding.cleared is none)
+  expect found.size > 10
 }

@@ -47,4 +47,8 @@ pub data Settings {
   warm_celsius: Celsius = 10.0,
   // A day counts toward `milk_left_warm` if its quiet stretches have this much time with warm milk.
   long_warm_seconds: Seconds = 28_800,
+  // A finding opens when it has this many days for it. `no_verdict` always takes 7.
+  confirm_days: DayCount = 3,
+  // It clears after this many days against it, with no day for between them. `no_verdict` takes 1.
+  clear_days: DayCount = 2,
 }

@@ -69,7 +69,7 @@ static void test_empty_log(void) {
   chiller_Settings settings = usual_settings();
   chiller_ReportOrBadLog answer = chiller_diagnose(&(chiller_Readings){0}, &settings);
   EXPECT(answer.kind == chiller_ReportOrBadLog_ok && answer.ok.stretches.size == 0);
-  EXPECT(answer.ok.days.size == 0);
+  EXPECT(answer.ok.days.size == 0 && answer.ok.findings.size == 0);
   chiller_drop_Report(&answer.ok);
 }
 
@@ -104,6 +104,8 @@ static void test_bad_settings(void) {
   EXPECT_OUT_OF_RANGE(warm_celsius, INFINITY, "Celsius");
   EXPECT_OUT_OF_RANGE(warm_celsius, -INFINITY, "Celsius");
   EXPECT_OUT_OF_RANGE(long_warm_seconds, 0, "Seconds");
+  EXPECT_OUT_OF_RANGE(confirm_days, 0, "DayCount");
+  EXPECT_OUT_OF_RANGE(clear_days, 0, "DayCount");
 }
 
 int main(void) {
