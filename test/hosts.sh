@@ -115,12 +115,14 @@ for ending in '' '\r' '\n'; do
 done
 
 expect_refusal() {
-  status=0
-  printf "$1" | ./batch 3.0 2.2 unwritten.csv > printed.txt 2> error.txt || status=$?
-  diff /dev/null printed.txt
-  test ! -e unwritten.csv
-  test "$status" = 1
-  echo "batch: $2" | diff - error.txt
+  for option in '' --findings; do
+    status=0
+    printf "$1" | ./batch $option 3.0 2.2 unwritten.csv > printed.txt 2> error.txt || status=$?
+    diff /dev/null printed.txt
+    test ! -e unwritten.csv
+    test "$status" = 1
+    echo "batch: $2" | diff - error.txt
+  done
 }
 expect_refusal "$heading\n0,4,30,100\n" "line 2 isn't a time and four readings"
 expect_refusal "$heading\n0,4,30,100,7\000\000,4,30,100,700\n" "line 2 isn't a time and four readings"
@@ -160,6 +162,82 @@ for byte in '\\000' '\\032' '\\377'; do
   done
 done
 
+# Prints these days of the sample week, one after another from 1 January. Day 0 has no samples.
+days() {
+  ./simulate | awk -F, -v OFS=, -v days="$*" '
+    NR == 1 { print; next }
+    { day = int(($1 - 1798741800) / 86400) + 1; lines[day, ++size[day]] = $0 }
+    END {
+      count = split(days, wanted, " ")
+      for (at = 1; at <= count; at++) for (i = 1; i <= size[wanted[at]]; i++) {
+        $0 = lines[wanted[at], i]
+        $1 = sprintf("%.0f", $1 + 86400 * (at - wanted[at]))
+        print
+      }
+    }'
+}
+
+# Holds one column's reading from one time through another, on each day from FIRST_DAY of January.
+#     hold_daily COLUMN FROM TO FIRST_DAY
+hold_daily() {
+  awk -F, -v OFS=, -v column="$1" -v from="$2" -v to="$3" -v first_day="$4" '
+    function at(clock) {
+      split(clock, part, ":")
+      return 3600 * part[1] + 60 * part[2]
+    }
+    NR > 1 && $1 >= 1798741800 + 86400 * (first_day - 1) {
+      second = ($1 - 1798741800) % 86400
+      if (second == at(from)) held = $column
+      if (at(from) <= second && second <= at(to)) $column = held
+    }
+    { print }'
+}
+
+# Expects a log to have exactly these findings.
+expect_findings() {
+  ./batch --findings 3.0 2.2 > findings.txt
+  printf '%s\n' finding,since,opened,last_seen,cleared,days,median "$@" | diff - findings.txt
+}
+
+# The week's faults are too brief to be findings.
+./simulate | expect_findings 'milk left warm,2027-01-02,2027-01-04,2027-01-04,2027-01-06,3,10.9'
+
+# One healthy day doesn't clear a finding.
+days 6 6 0 7 1 6 1 1 | expect_findings 'weak cooling,2027-01-01,2027-01-04,2027-01-06,2027-01-08,4,1.3'
+
+# Six silent days are passed over, and seven start the count again.
+days 7 7 0 0 0 0 0 0 7 |
+  expect_findings 'leaking,2027-01-01,2027-01-09,2027-01-09,,3,6.0' \
+                  'weak cooling,2027-01-01,2027-01-09,2027-01-09,,3,1.3'
+days 7 7 0 0 0 0 0 0 0 7 | expect_findings 'no verdict,2027-01-03,2027-01-09,2027-01-09,2027-01-10,7,'
+
+# Days of weak cooling show that the insulation is sound.
+days 7 7 7 6 6 7 |
+  expect_findings 'leaking,2027-01-01,2027-01-03,2027-01-03,2027-01-05,3,6.0' \
+                  'weak cooling,2027-01-01,2027-01-03,2027-01-06,,6,1.3'
+
+# The compressor hardly runs, and no part is blamed.
+days 4 4 4 4 4 4 4 |
+  expect_findings 'milk left warm,2027-01-01,2027-01-03,2027-01-07,,7,11.8' \
+                  'no verdict,2027-01-01,2027-01-07,2027-01-07,,7,'
+
+# With a stuck meter, estimates that look healthy clear nothing.
+days 6 6 6 1 1 1 | hold_daily 5 08:30 09:00 4 |
+  expect_findings 'weak cooling,2027-01-01,2027-01-03,2027-01-03,,3,1.3' \
+                  'stuck power meter,2027-01-04,2027-01-06,2027-01-06,,3,'
+
+# A probe that's stuck at a warm reading isn't warm milk. The other sensors have findings too.
+days 1 1 1 | hold_daily 2 08:00 23:59 1 | expect_findings 'stuck tank probe,2027-01-01,2027-01-03,2027-01-03,,3,'
+days 1 1 1 | hold_daily 3 08:00 23:59 1 | expect_findings 'stuck air probe,2027-01-01,2027-01-03,2027-01-03,,3,'
+days 1 1 1 | hold_daily 4 10:00 12:00 1 | expect_findings 'stuck level gauge,2027-01-01,2027-01-03,2027-01-03,,3,'
+
+echo "$heading" | expect_findings
+
+# The option makes no difference to the predictions.
+./simulate | ./batch 3.0 2.2 predictions.csv > /dev/null
+./simulate | ./batch --findings 3.0 2.2 with_option.csv > /dev/null
+diff predictions.csv with_option.csv
+
 # Ten years of samples a minute apart get the same verdicts every week.
 ./simulate 520 | ./batch 3.0 2.2 | tail -n +2 | cut -c42- > verdicts.txt
 for _ in $(seq 520); do tail -n +2 days.txt; done | cut -c42- | diff - verdicts.txt
@@ -167,3 +245,5 @@ for _ in $(seq 520); do tail -n +2 days.txt; done | cut -c42- | diff - verdicts.
 # This is the most days that a log can span.
 printf "$heading\n0,4,30,100,0\n253402300799,4,30,100,0\n" | ./batch 3.0 2.2 > days.txt
 test "$(grep -c undetermined days.txt)" = 2932898
+printf "$heading\n0,4,30,100,0\n253402300799,4,30,100,0\n" |
+  expect_findings 'no verdict,1970-01-01,1970-01-07,10000-01-01,,2932898,'

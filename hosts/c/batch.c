@@ -1,6 +1,7 @@
-// A small batch job, which reads one chiller's log and prints a line for each day.
+// A small batch job, which reads one chiller's log and prints a line for each day, or with
+// --findings for each finding.
 //
-//     batch HEALTHY_LEAK HEALTHY_COOLING [PREDICTIONS.csv] < LOG.csv
+//     batch [--findings] HEALTHY_LEAK HEALTHY_COOLING [PREDICTIONS.csv] < LOG.csv
 //
 // The log begins with HEADING, and each line after that has those columns. The time is in seconds
 // since 1970, and a missing reading is empty or `nan`.
@@ -148,11 +149,27 @@ static const char *const activity_names[] = {
   [chiller_Activity_unreadable] = "unreadable",
 };
 
-static void print_day(const chiller_Day *day, const chiller_Settings *settings) {
+static const char *const finding_names[] = {
+  [chiller_FindingKind_leaking] = "leaking",
+  [chiller_FindingKind_weak_cooling] = "weak cooling",
+  [chiller_FindingKind_milk_left_warm] = "milk left warm",
+  [chiller_FindingKind_stuck_tank_probe] = "stuck tank probe",
+  [chiller_FindingKind_stuck_level_gauge] = "stuck level gauge",
+  [chiller_FindingKind_stuck_air_probe] = "stuck air probe",
+  [chiller_FindingKind_stuck_power_meter] = "stuck power meter",
+  [chiller_FindingKind_no_verdict] = "no verdict",
+};
+
+static void print_date(const chiller_Day *day, const chiller_Settings *settings) {
   char date[32];
   time_t midnight = day->start + settings->utc_offset_seconds;
   strftime(date, sizeof date, "%Y-%m-%d", gmtime(&midnight));
-  printf("%s %5.1f %5.1f ", date, day->on_seconds / 3600.0, day->off_seconds / 3600.0);
+  fputs(date, stdout);
+}
+
+static void print_day(const chiller_Day *day, const chiller_Settings *settings) {
+  print_date(day, settings);
+  printf(" %5.1f %5.1f ", day->on_seconds / 3600.0, day->off_seconds / 3600.0);
 
   const chiller_Estimate *estimate = &day->estimate.value;
   if (day->estimate.is_some) printf("%8.1f %7.1f", estimate->leak.value, estimate->cooling.value);
@@ -161,6 +178,31 @@ static void print_day(const chiller_Day *day, const chiller_Settings *settings) 
   printf("  %s", verdict_names[day->verdict.kind]);
   if (day->verdict.kind == chiller_Verdict_undetermined) printf(": %s", doubt_names[day->verdict.undetermined]);
   putchar('\n');
+}
+
+static void print_days(const chiller_Report *report, const chiller_Settings *settings) {
+  puts("day         on h off h leak W/K cooling  verdict");
+  for (size_t i = 0; i < report->days.size; i++) print_day(&report->days.data[i], settings);
+}
+
+static void print_finding(const chiller_Finding *finding, const chiller_Day *days, const chiller_Settings *settings) {
+  printf("%s,", finding_names[finding->kind]);
+  const int64_t dated[] = {finding->since, finding->opened, finding->last_seen};
+  for (size_t i = 0; i < sizeof dated / sizeof *dated; i++) {
+    print_date(&days[dated[i]], settings);
+    putchar(',');
+  }
+  if (finding->cleared.is_some) print_date(&days[finding->cleared.value], settings);
+  printf(",%" PRId64 ",", finding->days_for);
+  if (finding->median.is_some) printf("%.1f", finding->median.value);
+  putchar('\n');
+}
+
+static void print_findings(const chiller_Report *report, const chiller_Settings *settings) {
+  puts("finding,since,opened,last_seen,cleared,days,median");
+  for (size_t i = 0; i < report->findings.size; i++) {
+    print_finding(&report->findings.data[i], report->days.data, settings);
+  }
 }
 
 static void write_predictions(const char *path, const Log *log, const chiller_Report *report) {
@@ -185,13 +227,15 @@ static double positive_number(const char *text) {
 }
 
 int main(int argc, char **argv) {
-  if (argc != 3 && argc != 4) quit("usage: batch HEALTHY_LEAK HEALTHY_COOLING [PREDICTIONS.csv] < LOG.csv");
+  bool wants_findings = argc > 1 && strcmp(argv[1], "--findings") == 0;
+  if (wants_findings) argc--, argv++;
+  if (argc != 3 && argc != 4) quit("usage: batch [--findings] HEALTHY_LEAK HEALTHY_COOLING [PREDICTIONS.csv] < LOG.csv");
   chiller_Settings settings = chiller_default_settings(positive_number(argv[1]), positive_number(argv[2]));
   Log log = read_log(stdin);
   chiller_Report report = diagnose(&log, &settings);
 
-  puts("day         on h off h leak W/K cooling  verdict");
-  for (size_t i = 0; i < report.days.size; i++) print_day(&report.days.data[i], &settings);
+  if (wants_findings) print_findings(&report, &settings);
+  else print_days(&report, &settings);
   if (fflush(stdout) != 0 || ferror(stdout)) quit("can't print the days: %s", strerror(errno));
   if (argc == 4) write_predictions(argv[3], &log, &report);
 
