@@ -12,11 +12,11 @@ compile() {
 }
 
 compile test_calls
-"$work/test_calls"
-
 compile batch
 cc -O2 -Wall -Wextra -Werror hosts/c/simulate.c -lm -o "$work/simulate"
 cd "$work"
+
+./simulate | ./test_calls
 
 # The estimates are the figures that simulate.c was given.
 ./simulate | ./batch 3.0 2.2 predictions.csv > days.txt

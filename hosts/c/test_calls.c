@@ -1,4 +1,7 @@
 // Tests what crosses between C and the library: reports, refusals, and who frees what.
+//
+//     simulate | test_calls
+#include <inttypes.h>
 #include <math.h>
 #include <stdio.h>
 #include <stdlib.h>
@@ -108,9 +111,110 @@ static void test_bad_settings(void) {
   EXPECT_OUT_OF_RANGE(clear_days, 0, "DayCount");
 }
 
+// Local midnight in India, on 1 January 2027.
+static const int64_t NEW_YEAR = 1798741800;
+
+enum { DAY = 86400, MAX_SAMPLES = 8 * 1440 };
+
+typedef struct { int64_t time; double tank, air, liters, watts; } Sample;
+typedef struct { Sample samples[MAX_SAMPLES]; size_t size; } Log;
+
+static Log week;
+
+static void read_week(void) {
+  EXPECT(scanf("%*s") == 0);
+  Sample s;
+  while (scanf("%" SCNd64 ",%lf,%lf,%lf,%lf", &s.time, &s.tank, &s.air, &s.liters, &s.watts) == 5) {
+    EXPECT(week.size < MAX_SAMPLES);
+    week.samples[week.size++] = s;
+  }
+}
+
+// Each digit is a day of the sample week, or 0 for a day with no samples. The log lasts until the
+// next call.
+static Log *log_of(const char *days) {
+  static Log log;
+  log.size = 0;
+  for (int at = 0; days[at]; at++) {
+    for (size_t i = 0; i < week.size; i++) {
+      Sample sample = week.samples[i];
+      int day = (sample.time - NEW_YEAR) / DAY;
+      if (day != days[at] - '1') continue;
+      sample.time += DAY * (at - day);
+      EXPECT(log.size < MAX_SAMPLES);
+      log.samples[log.size++] = sample;
+    }
+  }
+  return &log;
+}
+
+static chiller_Report report_on(const Log *log, chiller_Settings settings) {
+  static int64_t times[MAX_SAMPLES];
+  static double tank[MAX_SAMPLES], air[MAX_SAMPLES], liters[MAX_SAMPLES], watts[MAX_SAMPLES];
+  size_t n = log->size;
+  for (size_t i = 0; i < n; i++) {
+    Sample s = log->samples[i];
+    times[i] = s.time, tank[i] = s.tank, air[i] = s.air, liters[i] = s.liters, watts[i] = s.watts;
+  }
+  chiller_Readings readings = {{times, n}, {tank, n}, {air, n}, {liters, n}, {watts, n}};
+  chiller_ReportOrBadLog answer = chiller_diagnose(&readings, &settings);
+  EXPECT(answer.kind == chiller_ReportOrBadLog_ok);
+  return answer.ok;
+}
+
+static void test_warm_times(void) {
+  const int64_t expected[7] = {3300, 39180, 31200, 42300, 26820, 11100, 20460};
+  chiller_Report report = report_on(&week, usual_settings());
+  EXPECT(report.days.size == 7);
+  for (int i = 0; i < 7; i++) EXPECT(report.days.data[i].warm_seconds == expected[i]);
+  chiller_drop_Report(&report);
+}
+
+// Whether the finding opened on its first day for, and cleared on the day after its last.
+static bool is_prompt(chiller_Finding finding, chiller_FindingKind kind, int64_t first, int64_t last,
+                      int64_t days_for, double median) {
+  return finding.kind == kind && finding.since == first && finding.opened == first && finding.last_seen == last &&
+         finding.cleared.is_some && finding.cleared.value == last + 1 && finding.days_for == days_for &&
+         finding.median.is_some && fabs(finding.median.value - median) < 0.05;
+}
+
+static void test_one_day_to_open_and_clear(void) {
+  chiller_Settings settings = usual_settings();
+  settings.confirm_days = settings.clear_days = 1;
+  chiller_Report report = report_on(log_of("66071611"), settings);
+  EXPECT(report.findings.size == 3);
+  EXPECT(is_prompt(report.findings.data[0], chiller_FindingKind_weak_cooling, 0, 3, 3, 1.3));
+  EXPECT(is_prompt(report.findings.data[1], chiller_FindingKind_leaking, 3, 3, 1, 6.0));
+  EXPECT(is_prompt(report.findings.data[2], chiller_FindingKind_weak_cooling, 5, 5, 1, 1.3));
+  chiller_drop_Report(&report);
+}
+
+// The probe reads warm from 08:00 each day, but it's stuck, though no verdict says so.
+static void test_stuck_probe_with_too_little_time(void) {
+  Log *log = log_of("111");
+  for (size_t i = 0; i < log->size; i++) {
+    if ((log->samples[i].time - NEW_YEAR) % DAY >= 8 * 3600) log->samples[i].tank = 11.87;
+  }
+  chiller_Settings settings = usual_settings();
+  settings.min_on_seconds = 36000;
+  chiller_Report report = report_on(log, settings);
+  EXPECT(report.days.size == 3 && report.findings.size == 0);
+  for (int i = 0; i < 3; i++) {
+    chiller_Day day = report.days.data[i];
+    EXPECT(day.warm_seconds == 40500 && day.verdict.kind == chiller_Verdict_undetermined);
+    EXPECT(day.verdict.undetermined == chiller_Doubt_too_little_on_time);
+  }
+  chiller_drop_Report(&report);
+}
+
 int main(void) {
   test_report();
   test_empty_log();
   test_bad_logs();
   test_bad_settings();
+
+  read_week();
+  test_warm_times();
+  test_one_day_to_open_and_clear();
+  test_stuck_probe_with_too_little_time();
 }
