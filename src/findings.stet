@@ -42,9 +42,13 @@ fn list_kind(days: [Day], kind: FindingKind, settings: Settings) -> List<Finding
 
 fn describe(episode: Episode, kind: FindingKind, days: [Day], settings: Settings) -> Finding {
   Episode { since, opened, last_seen, cleared } = episode
-  counted = days[since..last_seen + 1].filter(day => evidence.of(day, kind, settings) == :day_for)
-  median = median_of(counted.filter_map(day => figure(day, kind)))
-  Finding { kind, since, opened, last_seen, cleared, days_for: counted.size, median }
+  own = days[since..last_seen + 1]
+  days_for = own.count(day => evidence.of(day, kind, settings) == :day_for)
+  figures = own.filter_map(day => {
+    if evidence.of(day, kind, settings) == :day_for { figure(day, kind) } else { none }
+  })
+
+  Finding { kind, since, opened, last_seen, cleared, days_for, median: median_of(figures) }
 }
 
 // The number that says how bad a day was, if its kind of finding has one.
