@@ -135,6 +135,12 @@ export fn diagnose(log: Readings, chiller: Settings) -> Report fails BadLog {
     }
   }
 
+  // Each day's quiet and warm times are those of its own stretches, and it says whether its tank
+  // probe is stuck, whatever its verdict.
+  claim if succeeds {
+    every day in result.days { day.tells_warmth(log.samples(), result.stretches, chiller) }
+  }
+
   samples = log.samples()
   all_stretches = stretches.cut(samples, chiller)
   all_days = days.assess_all(samples, all_stretches, chiller)

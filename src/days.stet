@@ -125,6 +125,22 @@ pub spec fn Day.is_fitted_to_quiet(
     and identical(@estimate, fit.estimate(quiet, settings))
 }
 
+// Whether the day takes its quiet and warm times from its own stretches, and says truly whether its
+// tank probe is stuck.
+pub spec fn Day.tells_warmth(
+  self,
+  samples: [Sample],
+  stretches: [Stretch],
+  settings: Settings,
+) -> Bool {
+  if not @first_stretch <= @end_stretch <= stretches.size { return false }
+
+  own = stretches[@first_stretch..@end_stretch]
+  @quiet_seconds == warmth.quiet_time(samples, own)
+    and @warm_seconds == warmth.time_above(settings.warm_celsius, samples, own)
+    and @is_tank_probe_stuck == @has_stuck_tank_probe(samples, settings)
+}
+
 pub fn assess_all(samples: [Sample], stretches: [Stretch], settings: Settings) -> List<Day> {
   proved require is_in_order(samples) and tile(stretches, 0, samples.size)
   proved require every stretch in stretches { stretch.is_sound(samples, settings) }
@@ -133,6 +149,7 @@ pub fn assess_all(samples: [Sample], stretches: [Stretch], settings: Settings) -
   claim every day in result { day.is_sound(samples, stretches, settings) }
   claim every day in result { day.is_fitted_to_quiet(samples, stretches, settings) }
   claim every day in result { day.is_decided(settings) }
+  claim every day in result { day.tells_warmth(samples, stretches, settings) }
   claim every j in 0..result.size {
     every i in 0..j { result[i].end_stretch <= result[j].first_stretch }
   }
@@ -169,6 +186,7 @@ fn assess(
   claim result.is_sound(samples, stretches, settings)
   claim result.is_fitted_to_quiet(samples, stretches, settings)
   claim result.is_decided(settings)
+  claim result.tells_warmth(samples, stretches, settings)
   claim every i, stretch in stretches {
     (i < result.first_stretch) == (samples[stretch.first].time < result.start)
       and (i < result.end_stretch) == (samples[stretch.first].time < result.start + 86_400)
