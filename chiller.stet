@@ -5,6 +5,7 @@
 must not panic
 
 import ./src/days { Day }
+import ./src/evidence { FindingKind }
 import ./src/findings { Finding }
 import ./src/movements { is_undisturbed }
 import ./src/prediction
@@ -140,6 +141,19 @@ export fn diagnose(log: Readings, chiller: Settings) -> Report fails BadLog {
   claim if succeeds {
     every day in result.days { day.tells_warmth(log.samples(), result.stretches, chiller) }
   }
+
+  // The findings are exactly those that the days call for, in order.
+  claim if succeeds {
+    every finding in result.findings { finding.is_sound(result.days, chiller) }
+  }
+
+  claim if succeeds {
+    every kind: FindingKind {
+      findings.miss_nothing(result.findings, kind, result.days, chiller)
+    }
+  }
+
+  claim if succeeds { findings.are_in_order(result.findings) }
 
   samples = log.samples()
   all_stretches = stretches.cut(samples, chiller)

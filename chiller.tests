@@ -1,6 +1,5 @@
 import math { tau }
 import random
-import ./src/evidence { FindingKind }
 import ./src/readings { Sample }
 import ./src/verdict { Verdict }
 import ./src/village { Village, new_year }

@@ -19,7 +19,54 @@ pub type FindingKind =
 
 pub type Evidence = day_for | day_against | silent
 
+// README.md's rule for what a day says. Claims use this and not `of`, so that a slip in the code
+// can't change them too.
+pub spec fn by_rule(day: Day, kind: FindingKind, settings: Settings) -> Evidence {
+  if is_for(day, kind, settings) { return :day_for }
+  if is_against(day, kind, settings) { :day_against } else { :silent }
+}
+
+spec fn is_for(day: Day, kind: FindingKind, settings: Settings) -> Bool {
+  match kind {
+    :leaking => day.verdict is :leaking | :leaking_and_weak
+    :weak_cooling => day.verdict is :weak_cooling | :leaking_and_weak
+    :milk_left_warm => shows_milk(day, settings) and day.warm_seconds >= settings.long_warm_seconds
+    :stuck_tank_probe => day.verdict == :undetermined(:stuck_tank_probe)
+    :stuck_level_gauge => day.verdict == :undetermined(:stuck_gauge)
+    :stuck_air_probe => day.verdict == :undetermined(:stuck_air_probe)
+    :stuck_power_meter => day.verdict == :undetermined(:stuck_power_meter)
+    :no_verdict => day.verdict is :undetermined(_)
+  }
+}
+
+// Whether a day that isn't for the kind is against it.
+spec fn is_against(day: Day, kind: FindingKind, settings: Settings) -> Bool {
+  max_leak = settings.healthy_leak * settings.max_leak_ratio
+  min_cooling = settings.healthy_cooling * settings.min_cooling_ratio
+  judged = day.verdict is :healthy | :leaking | :weak_cooling | :leaking_and_weak
+    or day.verdict == :undetermined(:too_close_to_call)
+  match kind {
+    :leaking => judged
+      and day.estimate is some(found)
+      and not found.leak.low > max_leak
+      and found.leak.high <= max_leak
+    :weak_cooling => judged
+      and day.estimate is some(found)
+      and not found.cooling.high < min_cooling
+      and found.cooling.low >= min_cooling
+    :milk_left_warm => shows_milk(day, settings)
+    :stuck_tank_probe | :stuck_level_gauge | :stuck_air_probe | :stuck_power_meter => judged
+    :no_verdict => true
+  }
+}
+
+spec fn shows_milk(day: Day, settings: Settings) -> Bool {
+  not day.is_tank_probe_stuck and day.quiet_seconds >= settings.long_warm_seconds
+}
+
 pub fn of(day: Day, kind: FindingKind, settings: Settings) -> Evidence {
+  claim result == by_rule(day, kind, settings)
+
   match kind {
     :leaking => weigh(day.verdict.blames_insulation(), shows_sound_insulation(day, settings))
     :weak_cooling =>
