@@ -7,6 +7,7 @@ must not panic
 import ./src/days { Day }
 import ./src/evidence { FindingKind }
 import ./src/findings { Finding }
+import ./src/harms
 import ./src/movements { is_undisturbed }
 import ./src/prediction
 import ./src/readings { BadLog, Readings }
@@ -154,6 +155,21 @@ export fn diagnose(log: Readings, chiller: Settings) -> Report fails BadLog {
   }
 
   claim if succeeds { findings.are_in_order(result.findings) }
+
+  // Nobody is sent to a part that too few days blame, or called off by days that can't be trusted.
+  claim if succeeds {
+    every finding in result.findings {
+      harms.rests_on_blame(finding, result.days, chiller)
+        and harms.clears_on_trusted_days(finding, result.days, chiller)
+    }
+  }
+
+  // No lasting trouble is dropped.
+  claim if succeeds {
+    every kind: FindingKind {
+      harms.keep_lasting_trouble(result.findings, kind, result.days, chiller)
+    }
+  }
 
   samples = log.samples()
   all_stretches = stretches.cut(samples, chiller)

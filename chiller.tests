@@ -637,3 +637,9 @@ test "in many villages, a fortnight's fault is mostly found, and a sound part ne
   expect found.all(finding => finding.kind == truth and finding.cleared is none)
   expect found.size > 10
 }
+
+test "a compressor that draws its power and removes no heat is found weak, with the milk warm" {
+  found = report_on(Village { cooling: 0.0, days: 4 }.samples()).findings
+  expect found.map(finding => finding.kind) == [:weak_cooling, :milk_left_warm]
+  expect found[0].median is some(cooling) and cooling.abs() < 0.05
+}
