@@ -70,20 +70,5 @@ None.
 - The stuck probe's 5 degrees allow a billionth of a degree for rounding, so that readings such as
   3.2 and 8.2 count as 5 apart.
 - Predictions start from each stretch's first tank reading, and use none of the later ones.
-- A day's *warm time* is the time between neighbors in its quiet stretches whose tank readings are
-  both above `warm_celsius`. Its *quiet time* is the same total, whatever the readings.
-- For each kind of finding, a day is *for*, *against* or otherwise *silent*. A *judged* day is
-  healthy, blamed on a fault, or too close to call.
-  - `leaking` and `weak cooling`: for if the verdict blames the part, and against if the day is
-    judged and the part's whole range is within its limit.
-  - `milk left warm`: silent if the tank probe is stuck by its rule, whatever the verdict, or the
-    quiet time is under `long_warm_seconds`. Otherwise for if the warm time is at least that long,
-    and against if not. It blames no part.
-  - Each stuck sensor: for if that's the day's reason, and against if the day is judged.
-  - `no verdict`: for if the day is undetermined, and otherwise against.
-- A finding opens when its count of days for reaches `confirm_days`. Until then, a day against, or 7
-  silent days in a row, puts the count back to zero. It clears when `clear_days` days against have
-  come with no day for between them. `no verdict` always takes 7 days to open and 1 to clear.
-- Findings are listed by the day they opened, and then by kind. The first three kinds give the
-  median, over their days for, of the leak, the cooling strength or the warm hours.
-- With `--findings` as its first argument, the batch job prints the findings in place of the days.
+- Findings follow README.md's rules. The batch job rounds a median as it does a day's figures, so
+  one that's exactly halfway goes to the even digit, and 8.25 hours is printed as 8.2.

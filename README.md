@@ -11,7 +11,8 @@ The compressor is taken to cool the milk directly, since none of the chillers st
 
 A visit takes a day, so a day that's in any doubt is *undetermined*, with the reason. In simulation,
 a leak of 7 W/K against a healthy 3 is named on 85% of days, and half the cooling on 63%. Narrower
-ranges would name more, and blame some healthy chillers.
+ranges would name more, and blame some healthy chillers. Nor is one blamed day worth a visit, so the
+report also lists *findings*: what has lasted, since when, and whether it's over.
 
 ## Try it
 
@@ -67,8 +68,8 @@ int count_faulty_days(size_t n, const int64_t *times, const double *tank, const 
 }
 ```
 
-The report has the `stretches`, the `days` and a `predicted_celsius` for each sample. chiller.h
-describes every field and setting, and src/settings.stet has the defaults.
+The report has the `stretches`, the `days`, a `predicted_celsius` for each sample, and the
+`findings`. chiller.h describes every field and setting, and src/settings.stet has the defaults.
 
 - Take a chiller's two healthy figures from its estimates just after a service. The estimates don't
   depend much on the figures that you pass, so a rough guess will do for that first run.
@@ -79,7 +80,7 @@ describes every field and setting, and src/settings.stet has the defaults.
 - A setting that's out of range aborts the process, as does a lack of memory. To get a status
   instead, call `chiller_try_diagnose`, as hosts/c/batch.c does.
 - Look into a run of days with too little time on or off. A compressor that never starts gives
-  those, as does one that's so weak that it never rests.
+  those, as does one that's so weak that it never rests. A week of them is a `no verdict` finding.
 - Log every minute or two if you can. With 10 or 15 minutes between samples, weak cooling is often
   too close to call. In simulated half-cloudy weather at 15 minutes, 4 healthy days in 3,000 were
   blamed.
@@ -87,6 +88,60 @@ describes every field and setting, and src/settings.stet has the defaults.
   simulated healthy days in 24,000 were blamed.
 
 The batch job takes about 2 s and 430 MB for ten years of samples a minute apart.
+
+## Findings
+
+With `--findings` as its first argument, the batch job prints the findings in place of the days:
+
+    dist/simulate | dist/batch --findings 3.0 2.2
+
+    finding,since,opened,last_seen,cleared,days,median
+    milk left warm,2027-01-02,2027-01-04,2027-01-04,2027-01-06,3,10.9
+
+So the milk was left warm on 3 days, first on 2 January and last on the 4th, typically for 10.9
+hours. That became a finding on the 4th, and was over by the 6th. The week's faults are too brief to
+be findings.
+
+- An empty `cleared` means that the finding is still open at the end of the log. Look at `last_seen`
+  too, since days that can't tell leave it open however many there are.
+- `days` is the number of days for it. The `median` over those days is of the leak in W/K, the
+  cooling strength, or the warm time in hours. The other kinds have none.
+- Findings are listed by the day they opened, and then in the order of the table below. The batch
+  job's dates are local. In C, each is an index into the report's `days`.
+- **Findings cover only the log that's given.** Nothing is kept between calls, so older trouble
+  seems to begin with the log, and a log that's too short has no findings, however bad its days. To
+  follow a finding, pass a log that reaches back to its `since`.
+
+A dead compressor never runs, so its days have too little time on, and no part is blamed. It shows
+as `milk left warm` after 3 days, joined by `no verdict` after 7. Don't wait for the second. Too
+much milk or too little sun also leaves milk warm, so look at those days' time on: it's long with
+too much milk, and none in sunny weather points to the compressor or its supply. A compressor that
+draws its power and removes no heat shows as `weak cooling` with a median near 0, if it also rests
+for long enough.
+
+For each kind of finding, a day is *for*, *against*, or otherwise *silent*. A *judged* day is one
+that's healthy, blamed on a fault, or too close to call.
+
+| Kind | A day is for it if | Or else against it if |
+|-|-|-|
+| `leaking` | the insulation is blamed | it's judged, and the leak's whole range is within its limit |
+| `weak cooling` | the refrigeration is blamed | the same, for the cooling strength |
+| `milk left warm` | its warm time is at least `long_warm_seconds` | its quiet time is at least that |
+| `stuck tank probe`, `stuck level gauge`, `stuck air probe`, `stuck power meter` | that's its reason | it's judged |
+| `no verdict` | it's undetermined, even for having no samples | it has any other verdict |
+
+A day's *warm time* is the time between neighbors in its quiet stretches whose tank readings are
+both above `warm_celsius`. Its *quiet time* is the same total, whatever the readings. The defaults
+are 10 C and 8 hours. A day whose tank probe is stuck by the rule below is silent on warm milk,
+whatever its verdict. That rule needs the compressor to work, so under a dead one the probe is
+believed.
+
+- A finding opens on the day when its count of days for reaches `confirm_days`, by default 3. Until
+  then, a day against, or 7 silent days in a row, puts the count back to zero.
+- It clears on the day when `clear_days` days against, by default 2, have come with no day for
+  between them. Silent days are passed over. Counting then starts from zero, and a return is a new
+  finding.
+- `no verdict` always takes 7 days to open and 1 to clear.
 
 ## A stuck tank probe
 
@@ -185,6 +240,15 @@ These hold for every log and every valid setting.
 - Such a fault is always named, and such a day always called healthy, unless the day has too little
   time, a stuck sensor, or a fit that's missing, poor or implausible. Whether the level gauge or the
   air probe is stuck is only tested, so the proofs would let either reason be given wrongly.
+- Each day's quiet time and warm time are exactly those of its own quiet stretches, and it says
+  truly whether its tank probe is stuck, whatever its verdict.
+- The findings are exactly those that the rules above give for the report's days, with the right
+  dates and numbers of days. None is missed or listed twice, and they're in order of opening. Their
+  medians, and which kind comes before which, are only tested.
+- A part's finding opens only on `confirm_days` days that blame that part. It clears only on
+  `clear_days` days, after its last day for, that have enough time, no stuck sensor, and a fit
+  that's neither poor nor implausible.
+- Enough consecutive days for always leave a finding open, and only days against clear it.
 
 The settings' ranges are checked on every call.
 
@@ -200,6 +264,7 @@ The settings' ranges are checked on every call.
   gauge, air probe or power meter that sticks at any hour, and any sensor that's wrong for up to an
   hour aren't either, apart from the limits above.
 - That a working power meter isn't called stuck, even if it rounds to 100 W.
+- That a lasting fault mostly becomes a finding, and that a dead compressor shows as described.
 - The C programs in hosts/c, which test/hosts.sh builds and runs.
 
 It hasn't been tried on a real chiller's log.
