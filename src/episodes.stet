@@ -93,15 +93,8 @@ pub fn find(days: [Evidence], to_open: DayCount, to_clear: DayCount) -> List<Epi
   var episodes = List<Episode>(), from: Size = 0
   while find_opening(days, from, to_open) is some((since, opened)) {
     decreases days.size - from
-    invariant from <= days.size and episodes.size <= from
-    invariant episodes.is_empty() == (from == 0)
     invariant from == 0 or (from < days.size and days[from] == :day_against)
-    invariant every episode in episodes { episode.opens_rightly(days, to_open) }
-    invariant every episode in episodes { episode.clears_rightly(days, to_clear) }
     invariant every episode in episodes { episode.cleared is some(day) and day <= from }
-    invariant every j in 0..episodes.size {
-      every i in 0..j { episodes[i].cleared is some(day) and day < episodes[j].since }
-    }
 
     invariant every last in 0..from {
       every first in 0..=last {
@@ -141,12 +134,10 @@ fn find_opening(days: [Evidence], from: Size, to_open: DayCount) -> (Size, Size)
     invariant at - silent_days == from or days[at - silent_days - 1] != :silent
     invariant if count > 0 { silent_days < 7 and is_run(days, since, at) }
     invariant if count > 0 { count == count_of(:day_for, days, since, at) }
+
+    // No run that reaches this day began before the one that's being counted.
     invariant every first in from..at {
       if is_run(days, first, at) { count > 0 and since <= first }
-    }
-
-    invariant every last in from..at {
-      every first in from..=last { not confirm(days, first, last, to_open) }
     }
 
     match days[at] {
@@ -175,11 +166,7 @@ fn find_clearing(days: [Evidence], opened: Size, to_clear: DayCount) -> (Size, S
   var last_seen = opened, count = 0
   for at in opened + 1..days.size {
     invariant opened <= last_seen < at and days[last_seen] == :day_for
-    invariant every i in last_seen + 1..at { days[i] != :day_for }
     invariant count == count_of(:day_against, days, last_seen + 1, at) and count < to_clear
-    invariant every last in opened..at {
-      every first in opened..=last { not refute(days, first, last, to_clear) }
-    }
 
     match days[at] {
       :day_for => (last_seen, count) = (at, 0)

@@ -49,11 +49,10 @@ pub proof fn parts_are_judged_fairly(finding: Finding, days: [Day], settings: Se
   claim clears_on_trusted_days(finding, days, settings)
 
   if finding.kind is :leaking | :weak_cooling {
+    // The days that opened it blame the part, and those that cleared it can be trusted.
     only_trusted_days_count(finding.kind, days, finding.since, finding.opened + 1, settings)
     if finding.cleared is some(cleared) {
       only_trusted_days_count(finding.kind, days, finding.last_seen + 1, cleared + 1, settings)
-      prove record_of(finding.kind, days, settings)[cleared]
-        == evidence.by_rule(days[cleared], finding.kind, settings)
     }
   }
 }
@@ -75,10 +74,7 @@ proof fn only_trusted_days_count(
   claim episodes.count_of(:day_against, record, from, to)
     <= days[from..to].count(day => is_trusted(day))
 
-  if from < to {
-    only_trusted_days_count(kind, days, from, to - 1, settings)
-    prove record[to - 1] == evidence.by_rule(days[to - 1], kind, settings)
-  }
+  if from < to { only_trusted_days_count(kind, days, from, to - 1, settings) }
 }
 
 // Whether a finding of the kind is open on each day that ends enough consecutive days for.
@@ -127,6 +123,5 @@ pub proof fn no_trouble_is_dropped(
     }
   } by {
     prove every i in last + 1 - to_open..=last { record[i] == :day_for }
-    prove episodes.confirm(record, last + 1 - to_open, last, to_open)
   }
 }

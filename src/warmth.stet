@@ -69,7 +69,6 @@ fn warm_seconds_in(samples: [Sample], stretch: Stretch, settings: Settings) -> I
   var seconds = 0
   for i in stretch.first + 1..stretch.end {
     invariant seconds == steps_above(settings.warm_celsius, samples, stretch.first, i)
-    invariant 0 <= seconds <= samples[i - 1].time - samples[stretch.first].time
 
     (before, after) = (samples[i - 1], samples[i])
     if before.tank > settings.warm_celsius and after.tank > settings.warm_celsius {
