@@ -113,11 +113,11 @@ be findings.
   follow a finding, pass a log that reaches back to its `since`.
 
 A dead compressor never runs, so its days have too little time on, and no part is blamed. It shows
-as `milk left warm` after 3 days, joined by `no verdict` after 7. Don't wait for the second. Too
-much milk or too little sun also leaves milk warm, so look at those days' time on: it's long with
-too much milk, and none in sunny weather points to the compressor or its supply. A compressor that
-draws its power and removes no heat shows as `weak cooling` with a median near 0, if it also rests
-for long enough.
+as `milk left warm` after 3 days, joined by `no verdict` after 7. Don't wait for the second, though
+it's the only sign if the tank is mostly empty. Too much milk or too little sun also leaves milk
+warm, so look at those days' time on: it's long with too much milk, and none in sunny weather points
+to the compressor or its supply. A compressor that draws its power and removes no heat shows as
+`weak cooling` with a median near 0, if it also rests for long enough.
 
 For each kind of finding, a day is *for*, *against*, or otherwise *silent*. A *judged* day is one
 that's healthy, blamed on a fault, or too close to call.
