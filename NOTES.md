@@ -20,6 +20,8 @@ None.
    stuck sensor, or a poor or implausible fit never open or clear one.
 10. No lasting trouble is dropped: enough consecutive days for always leave a finding open, and only
     days against clear it.
+11. Only a lone bad reading, by README.md's rule, is filled in. A good reading is never replaced, a
+    log with no lone bad reading is judged as it was logged, and the caller's log is never changed.
 
 ## Other rules
 - The caller passes each chiller's healthy leak and cooling strength. By default, a fault is more
@@ -29,8 +31,10 @@ None.
 - Days begin at local midnight, India's by default. A pouring that spans a midnight or a gap is
   reported as two stretches.
 - A log whose times repeat or go backward is refused whole, with the sample's index.
-- A sample is unreadable if a reading is NaN, a temperature is outside -40 to 80 C, or the level or
-  the power is outside -50 to 1,000,000. The rest of the log is still used.
+- A reading is bad if it's NaN, a temperature outside -40 to 80 C, or a level or a power outside -50
+  to 1,000,000. A lone bad reading is filled in, even if a neighbor is across a gap or a midnight.
+  Any other makes its sample unreadable. The rest of the log is still used.
+- A sample that was filled in counts as readable in every rule, including those for stuck sensors.
 - A pouring is a rise in level of more than `level_tolerance`, however slow, or a rise in
   temperature that ten times the healthy leak couldn't explain, and an emptying is such a fall in
   level. A level is compared with each readable one since milk last moved. A temperature is compared
