@@ -1,5 +1,6 @@
 import math { tau }
 import random
+import ./src/activity { Activity }
 import ./src/readings { Sample }
 import ./src/verdict { Verdict }
 import ./src/village { Village, new_year }
@@ -87,13 +88,21 @@ test "unreadable samples don't end a flat run or its work, and don't lengthen it
   var samples = Village {}.samples()
   (first, last) = (6 * 30, 9 * 30)
   for i in first..=last {
-    samples[i].tank = if i % 2 == 0 { 6.01 } else { 85.0 }
+    samples[i].tank = 6.01
+    if i % 2 == 1 { (samples[i].tank, samples[i].air) = (85.0, 85.0) }
   }
 
   expect verdicts(samples) == [:undetermined(:stuck_tank_probe)]
 
   samples[each(first, last)].liters = F64.nan()
   expect verdicts(samples) == [:healthy]
+}
+
+test "a reading that's filled in doesn't end a flat run" {
+  var samples = with_probe_held(Village {}.samples(), 6, 9)
+  column = each(Column.all)
+  for i in 6 * 30 + 1..9 * 30 by 2 { overwrite(edit samples[i], column, F64.nan()) }
+  expect verdicts(samples) == [:undetermined(:stuck_tank_probe)]
 }
 
 test "midnight ends a flat run" {
@@ -470,7 +479,7 @@ test "a meter's standstill counts during a pouring, and unreadable samples don't
   var samples = Village {}.samples()
   (first, last) = (7 * 30 + 10, 7 * 30 + 25)
   for edit sample in samples[first..last + 1] { sample.watts = 700.0 }
-  samples[first + 7].watts = F64.nan()
+  for edit sample in samples[first + 7..first + 9] { sample.watts = F64.nan() }
   report = report_on(samples)
   expect report.stretches.all(stretch => {
     stretch.activity != :quiet or stretch.end <= first or last < stretch.first
@@ -478,8 +487,20 @@ test "a meter's standstill counts during a pouring, and unreadable samples don't
 
   expect report.days[0].verdict == :undetermined(:stuck_power_meter)
 
-  samples[each(first, last)].tank = 85.0
+  // The run's end still counts if it's filled in, and doesn't if it's unreadable.
+  end = each(first, last)
+  samples[end].tank = 85.0
+  expect verdicts(samples) == [:undetermined(:stuck_power_meter)]
+
+  samples[end].air = 85.0
   expect verdicts(samples) == [:healthy]
+}
+
+test "a reading that's filled in doesn't end a meter's standstill" {
+  var samples = with_meter_held(Village {}.samples(), 8, 12)
+  column = each(Column.all)
+  for i in 8 * 30 + 1..12 * 30 by 2 { overwrite(edit samples[i], column, F64.nan()) }
+  expect verdicts(samples) == [:undetermined(:stuck_power_meter)]
 }
 
 test "midnight ends a meter's standstill" {
@@ -642,4 +663,59 @@ test "a compressor that draws its power and removes no heat is found weak, with 
   found = report_on(Village { cooling: 0.0, days: 4 }.samples()).findings
   expect found.map(finding => finding.kind) == [:weak_cooling, :milk_left_warm]
   expect found[0].median is some(cooling) and cooling.abs() < 0.05
+}
+
+// Samples a minute apart from noon, which differ only in one column.
+fn noon_log(column: Column, logged: [F64]) -> List<Sample> {
+  List.filled_by(logged.size, i => {
+    time = new_year + 12 * 3600 + 60 * i
+    var sample = Sample { time, tank: 4.0, air: 30.0, liters: 100.0, watts: 8.0 }
+    overwrite(edit sample, column, logged[i])
+    sample
+  })
+}
+
+// Each stretch's activity and number of samples.
+fn outline(samples: [Sample]) -> List<(Activity, Int)> {
+  report_on(samples).stretches.map(stretch => (stretch.activity, stretch.end - stretch.first))
+}
+
+const missing = F64.nan()
+
+test "a tank reading that's filled in counts toward the quiet time, and the warm time if it's warm" {
+  (middle, warm_seconds) = each((60, 60), (180, 0))
+  var samples = noon_log(:tank, [10.2, missing, 9.8])
+  (samples[1].time, samples[2].time) = (samples[0].time + middle, samples[0].time + 240)
+  expect outline(samples) == [(:quiet, 3)]
+
+  day = report_on(samples).days[0]
+  expect day.quiet_seconds == 240 and day.warm_seconds == warm_seconds
+}
+
+test "a power reading that's filled in counts toward the time on" {
+  samples = noon_log(:watts, [700.0, missing, 700.0])
+  expect outline(samples) == [(:quiet, 3)]
+  expect report_on(samples).days[0].on_seconds == 120
+}
+
+test "a level that's filled in can be nearly empty" {
+  expect outline(noon_log(:liters, [10.0, -999.0, 10.0])) == [(:nearly_empty, 3)]
+}
+
+test "bad readings that aren't lone stay unreadable" {
+  expect outline(noon_log(:air, [30.0, missing, missing, 30.0]))
+    == [(:quiet, 1), (:unreadable, 2), (:quiet, 1)]
+  expect outline(noon_log(:air, [missing, 30.0, 30.0, missing]))
+    == [(:unreadable, 1), (:quiet, 2), (:unreadable, 1)]
+
+  var samples = noon_log(:air, [30.0, missing, 30.0])
+  samples[1].watts = missing
+  expect outline(samples) == [(:quiet, 1), (:unreadable, 1), (:quiet, 1)]
+}
+
+test "a reading is filled in across a gap or a midnight, which still ends its stretch" {
+  var samples = noon_log(:air, [30.0, missing, 30.0])
+  times = each([0, 60, 961], [-120, -60, 0])
+  for i, time in times { samples[i].time = new_year + time }
+  expect outline(samples) == [(:quiet, 2), (:quiet, 1)]
 }

@@ -1,5 +1,7 @@
 // Checks the arrays that the caller supplies, and turns them into samples.
 
+import ./filling
+
 // One chiller's log. The arrays have one item for each sample, oldest first. A reading that's
 // missing can be NaN.
 pub data Readings {
@@ -56,7 +58,14 @@ pub spec fn is_in_order(samples: [Sample]) -> Bool {
   }
 }
 
+// The samples that the library judges, which have their lone bad readings filled in.
 pub fn Readings.samples(self) -> List<Sample> fails BadLog {
+  var samples = @as_logged()
+  filling.fill_in(edit samples)
+  samples
+}
+
+pub fn Readings.as_logged(self) -> List<Sample> fails BadLog {
   claim succeeds == @is_well_formed()
   claim if fails problem { @has(problem) }
   claim if succeeds { result.size == @times.size and is_in_order(result) }
@@ -97,9 +106,7 @@ pub spec fn Sample.is_damaged(self) -> Bool {
     or (any amount in [@liters, @watts] { amount < -50.0 or amount > 1_000_000.0 })
 }
 
-// Whether working sensors could have given this sample. The temperatures leave out -127 and 85,
-// which common probes report when they're unplugged or reset. An empty tank's gauge and an idle
-// power meter may read a little below zero.
+// Whether working sensors could have given this sample.
 pub fn Sample.is_readable(self) -> Bool {
   claim result == not @is_damaged()
 
@@ -113,8 +120,14 @@ pub fn Sample.is_readable(self) -> Bool {
     and 0.0 <= @watts <= 20_000.0
   claim if is_ordinary { result }
 
-  -40.0 <= @tank <= 80.0
-    and -40.0 <= @air <= 80.0
-    and -50.0 <= @liters <= 1e6
-    and -50.0 <= @watts <= 1e6
+  is_good_celsius(@tank)
+    and is_good_celsius(@air)
+    and is_good_amount(@liters)
+    and is_good_amount(@watts)
 }
+
+// This leaves out -127 and 85, which common probes report when they're unplugged or reset.
+pub fn is_good_celsius(reading: F64) -> Bool { -40.0 <= reading <= 80.0 }
+
+// An empty tank's gauge and an idle power meter may read a little below zero.
+pub fn is_good_amount(reading: F64) -> Bool { -50.0 <= reading <= 1e6 }

@@ -27,7 +27,7 @@ enum { COUNT = 5 };
 
 static const int64_t times[COUNT] = {0, 60, 120, 180, 5000};
 static const double tank[COUNT] = {4, NAN, 4, 4, 12};
-static const double air[COUNT] = {30, 30, 30, 30, 30};
+static const double air[COUNT] = {30, NAN, 30, 30, 30};
 static const double liters[COUNT] = {100, 100, 100, 100, 150};
 static const double watts[COUNT] = {0};
 static const chiller_Readings short_log = {
