@@ -233,6 +233,26 @@ days 1 1 1 | hold_daily 4 10:00 12:00 1 | expect_findings 'stuck level gauge,202
 
 echo "$heading" | expect_findings
 
+# Expects a log to have the week's 56 stretches, days and finding, and leaves its predictions.csv.
+expect_whole_week() {
+  cat > damaged.csv
+  expect_changes < damaged.csv
+  expect_findings 'milk left warm,2027-01-02,2027-01-04,2027-01-04,2027-01-06,3,10.9' < damaged.csv
+  ./batch 3.0 2.2 predictions.csv < damaged.csv > /dev/null
+  test "$(tail -n 1 predictions.csv | cut -d, -f2)" = 55
+  cut -d, -f1-3 predictions.csv | diff stretches.txt -
+}
+./simulate | ./batch 3.0 2.2 predictions.csv > /dev/null
+cut -d, -f1-3 predictions.csv > stretches.txt
+
+# The air's reading is missing at 00:05, and every ten minutes after that.
+drop_air() { awk -F, -v OFS=, 'NR > 1 && ($1 - 1798741800) % 600 == 300 { $3 = "" } { print }'; }
+./simulate | drop_air | expect_whole_week
+
+# The predictions file shows a tank reading that was filled in as it was logged.
+./simulate | awk -F, -v OFS=, '$1 == 1798777800 { $2 = 85 } { print }' | expect_whole_week
+grep -qx 1798777800,3,quiet,85.00,3.28 predictions.csv
+
 # The option makes no difference to the predictions.
 ./simulate | ./batch 3.0 2.2 predictions.csv > /dev/null
 ./simulate | ./batch --findings 3.0 2.2 with_option.csv > /dev/null
@@ -241,6 +261,7 @@ diff predictions.csv with_option.csv
 # Ten years of samples a minute apart get the same verdicts every week.
 ./simulate 520 | ./batch 3.0 2.2 | tail -n +2 | cut -c42- > verdicts.txt
 for _ in $(seq 520); do tail -n +2 days.txt; done | cut -c42- | diff - verdicts.txt
+./simulate 520 | drop_air | ./batch 3.0 2.2 | tail -n +2 | cut -c42- | diff verdicts.txt -
 
 # This is the most days that a log can span.
 printf "$heading\n0,4,30,100,0\n253402300799,4,30,100,0\n" | ./batch 3.0 2.2 > days.txt

@@ -159,6 +159,12 @@ static chiller_Report report_on(const Log *log, chiller_Settings settings) {
   chiller_Readings readings = {{times, n}, {tank, n}, {air, n}, {liters, n}, {watts, n}};
   chiller_ReportOrBadLog answer = chiller_diagnose(&readings, &settings);
   EXPECT(answer.kind == chiller_ReportOrBadLog_ok);
+
+  // The caller's log is never changed.
+  for (size_t i = 0; i < n; i++) {
+    Sample kept = {times[i], tank[i], air[i], liters[i], watts[i]};
+    EXPECT(memcmp(&kept, &log->samples[i], sizeof kept) == 0);
+  }
   return answer.ok;
 }
 
@@ -207,6 +213,23 @@ static void test_stuck_probe_with_too_little_time(void) {
   chiller_drop_Report(&report);
 }
 
+// The tank reads 85 at 10:00 on the first day, and each other sensor drops a reading on the second.
+static void test_lone_bad_readings(void) {
+  Log *log = log_of("1234567");
+  for (size_t i = 0; i < log->size; i++) {
+    Sample *sample = &log->samples[i];
+    if (sample->time == NEW_YEAR + 10 * 3600) sample->tank = 85;
+    if (sample->time == NEW_YEAR + DAY + 10 * 3600) sample->air = NAN;
+    if (sample->time == NEW_YEAR + DAY + 11 * 3600) sample->liters = NAN;
+    if (sample->time == NEW_YEAR + DAY + 12 * 3600) sample->watts = NAN;
+  }
+  chiller_Report report = report_on(log, usual_settings());
+  EXPECT(report.stretches.size == 56);
+  chiller_Day day = report.days.data[0];
+  EXPECT(day.verdict.kind == chiller_Verdict_healthy && day.on_seconds == 9720 && day.off_seconds == 51180);
+  chiller_drop_Report(&report);
+}
+
 int main(void) {
   test_report();
   test_empty_log();
@@ -217,4 +240,5 @@ int main(void) {
   test_warm_times();
   test_one_day_to_open_and_clear();
   test_stuck_probe_with_too_little_time();
+  test_lone_bad_readings();
 }
