@@ -38,9 +38,9 @@ None.
 - A pouring is a rise in level of more than `level_tolerance`, however slow, or a rise in
   temperature that ten times the healthy leak couldn't explain, and an emptying is such a fall in
   level. A level is compared with each readable one since milk last moved. A temperature is compared
-  with the last readable one, allows `temperature_tolerance`, and only counts with `min_liters` of
-  milk. The stretch reaches `settle_seconds` before and after the sample at which the movement
-  shows.
+  with the last readable one, and if that was filled in, with the one before it too. It allows
+  `temperature_tolerance`, and only counts with `min_liters` of milk. The stretch reaches
+  `settle_seconds` before and after the sample at which the movement shows.
 - The fit leaves out the first `lag_seconds` of each quiet stretch and after each switch of the
   compressor, and any lone power reading of more than twice its neighbors'. That time still counts
   toward the day's time on and off.

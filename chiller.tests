@@ -1,7 +1,7 @@
 import math { tau }
 import random
 import ./src/activity { Activity }
-import ./src/readings { Sample }
+import ./src/readings { Column, Sample }
 import ./src/verdict { Verdict }
 import ./src/village { Village, new_year }
 
@@ -529,8 +529,6 @@ test "a stuck power meter comes after too little time and the other sensors" {
     == [:undetermined(:stuck_air_probe)]
 }
 
-type Column = tank | air | liters | watts
-
 fn overwrite(edit sample: Sample, column: Column, value: F64) {
   match column {
     :tank => sample.tank = value
@@ -718,4 +716,14 @@ test "a reading is filled in across a gap or a midnight, which still ends its st
   times = each([0, 60, 961], [-120, -60, 0])
   for i, time in times { samples[i].time = new_year + time }
   expect outline(samples) == [(:quiet, 2), (:quiet, 1)]
+}
+
+test "a tank reading that's filled in doesn't split a pouring into two rises that a leak explains" {
+  (after, activity) = each((4.5, Activity.quiet), (4.6, Activity.pouring), (9.0, Activity.pouring))
+  expect outline(noon_log(:tank, [4.0, missing, after])) == [(activity, 3)]
+}
+
+test "a level that's filled in doesn't hide a pouring or an emptying" {
+  (after, activity) = each((106.0, Activity.pouring), (94.0, Activity.emptying))
+  expect outline(noon_log(:liters, [100.0, missing, after])) == [(activity, 3)]
 }

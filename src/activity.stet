@@ -84,7 +84,7 @@ fn find_movements(samples: [Sample], settings: Settings) -> List<Activity> {
       at,
       settings,
     )
-    if movement(range, previous, sample, settings) is some(activity) {
+    if movement(range, previous, samples, at, settings) is some(activity) {
       activities.push(activity)
       range = LevelRange { low: sample.liters, high: sample.liters }
     } else {
@@ -128,14 +128,27 @@ proof fn movement_is_right(
     identical(previous, samples[last_undamaged(samples, at)]) and range.spans(samples, since, at)
   }
 
-  claim movement(range, previous, samples[at], settings)
+  claim movement(range, previous, samples, at, settings)
     == movement_since(samples, since, at, settings)
 }
 
-fn movement(range: LevelRange, previous: Sample, sample: Sample, settings: Settings) -> Activity? {
+fn movement(
+  range: LevelRange,
+  previous: Sample,
+  samples: [Sample],
+  at: Size,
+  settings: Settings,
+) -> Activity? {
+  proved require at < samples.size
+
+  sample = samples[at]
   if sample.liters - range.low > settings.level_tolerance { return :pouring }
   if range.high - sample.liters > settings.level_tolerance { return :emptying }
-  if has_jumped(previous, sample, settings) { :pouring } else { none }
+  if has_jumped(previous, sample, settings) { return :pouring }
+
+  // A tank reading that was filled in splits a jump in two, and each part may be too small to show.
+  follows_filled = at >= 2 and samples[at - 1].filled_in == :tank
+  if follows_filled and has_jumped(samples[at - 2], sample, settings) { :pouring } else { none }
 }
 
 // Ruined insulation is taken to leak at most this many times as much as sound insulation.

@@ -18,17 +18,18 @@ fn bad_readings(sample: Sample) -> Int {
     + [sample.liters, sample.watts].count(amount => not is_good_amount(amount))
 }
 
+// Replaces the sample's one bad reading.
 fn filled(before: Sample, sample: Sample, after: Sample) -> Sample {
   share = F64(sample.time - before.time) / F64(after.time - before.time)
-  var mended = sample
-  if not is_good_celsius(sample.tank) { mended.tank = between(before.tank, after.tank, share) }
-  if not is_good_celsius(sample.air) { mended.air = between(before.air, after.air, share) }
-  if not is_good_amount(sample.liters) {
-    mended.liters = between(before.liters, after.liters, share)
+  if not is_good_celsius(sample.tank) {
+    Sample { ..sample, tank: between(before.tank, after.tank, share), filled_in: :tank }
+  } else if not is_good_celsius(sample.air) {
+    Sample { ..sample, air: between(before.air, after.air, share), filled_in: :air }
+  } else if not is_good_amount(sample.liters) {
+    Sample { ..sample, liters: between(before.liters, after.liters, share), filled_in: :liters }
+  } else {
+    Sample { ..sample, watts: between(before.watts, after.watts, share), filled_in: :watts }
   }
-
-  if not is_good_amount(sample.watts) { mended.watts = between(before.watts, after.watts, share) }
-  mended
 }
 
 // Unlike a weighted mean, this is exact between equal readings, so a stuck sensor still looks

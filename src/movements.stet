@@ -75,6 +75,8 @@ pub spec fn movement_since(
   if has_risen { return :pouring }
   if has_fallen { return :emptying }
 
+  if is_split_rise(samples, at, settings) { return :pouring }
+
   previous = last_undamaged(samples, at)
   if previous >= 0 and is_too_fast_for_leak(samples[previous], samples[at], settings) {
     :pouring
@@ -101,6 +103,13 @@ pub spec fn is_too_fast_for_leak(before: Sample, after: Sample, settings: Settin
   after.tank - before.tank > joules / joules_per_degree + settings.temperature_tolerance
 }
 
+// Whether the tank warmed that fast between `at` and the logged reading before a filled-in one.
+spec fn is_split_rise(samples: [Sample], at: Int, settings: Settings) -> Bool {
+  2 <= at < samples.size
+    and samples[at - 1].filled_in == :tank
+    and is_too_fast_for_leak(samples[at - 2], samples[at], settings)
+}
+
 // Whether the sensors show nothing but milk left alone, in the samples `from..to`.
 pub spec fn is_undisturbed(samples: [Sample], from: Int, to: Int, settings: Settings) -> Bool {
   0 <= from <= to <= samples.size
@@ -115,6 +124,7 @@ pub spec fn is_undisturbed(samples: [Sample], from: Int, to: Int, settings: Sett
     and (every i in from + 1..to {
       not is_too_fast_for_leak(samples[i - 1], samples[i], settings)
     })
+    and (every i in from + 2..to { not is_split_rise(samples, i, settings) })
 }
 
 // Whether milk plainly moved between two neighboring samples.

@@ -21,7 +21,17 @@ const last_time = 253_402_300_799
 
 pub type Time = Int where 0 <= it <= last_time
 
-pub data Sample { time: Time, tank: F64, air: F64, liters: F64, watts: F64 }
+pub type Column = tank | air | liters | watts
+
+pub data Sample {
+  time: Time,
+  tank: F64,
+  air: F64,
+  liters: F64,
+  watts: F64,
+  // The reading that came from the sample's neighbors, and not from its sensor.
+  filled_in: Column? = none,
+}
 
 pub fn Readings.has_equal_sizes(self) -> Bool {
   [@tank_celsius.size, @air_celsius.size, @milk_liters.size, @compressor_watts.size].all(
