@@ -42,7 +42,8 @@ None.
   `temperature_tolerance`, and only counts with `min_liters` of milk. The stretch reaches
   `settle_seconds` before and after the sample at which the movement shows.
 - The fit leaves out the first `lag_seconds` of each quiet stretch and after each switch of the
-  compressor, and any lone power reading of more than twice its neighbors'. That time still counts
+  compressor, and any lone power reading of more than twice its neighbors'. Those are its nearest
+  logged ones, and a power reading that's filled in from it is left out too. That time still counts
   toward the day's time on and off.
 - The tank probe is taken to round to the median step that its reading takes in the day's quiet
   stretches. The ranges allow for that, so a coarse probe is more often too close to call.

@@ -580,6 +580,18 @@ test "a spike in the power reading isn't taken for weak cooling" {
   expect verdicts(damaged_day(damages)) == [:healthy]
 }
 
+test "a spike in the power reading is left out, with a reading that's filled in from it" {
+  (watts, offset) = (each(2000.0, 7000.0, 65_535.0), each(-1, 1))
+  var samples = Village {}.samples()
+  for at in 20..samples.size - 1 by 20 {
+    (samples[at].watts, samples[at + offset].watts) = (watts, F64.nan())
+  }
+
+  report = report_on(samples)
+  expect report.stretches.all(stretch => stretch.activity != :unreadable)
+  expect report.days[0].verdict == :healthy
+}
+
 test "three garbled power readings in a row aren't taken for weak cooling" {
   var samples = Village { ..varied_village(4), days: 2 }.samples()
   first = samples.partition_point(sample => sample.time < new_year + 26 * 3600)

@@ -107,8 +107,10 @@ fn between_spikes(quiet: [Sample], settings: Settings) -> List<[Sample]> {
 
   var parts = List<[Sample]>(), first = 0
   for i, sample in quiet {
-    neighbors = max(quiet.get(i - 1)?.watts else 0.0, quiet.get(i + 1)?.watts else 0.0)
-    if model.is_running(sample, settings) and sample.watts > spike_ratio * neighbors {
+    // A power reading that was filled in from a spike is part of it.
+    is_from_spike = sample.filled_in == :watts
+      and (is_spike(quiet, i - 1, settings) or is_spike(quiet, i + 1, settings))
+    if is_from_spike or is_spike(quiet, i, settings) {
       parts.push(quiet[first..i])
       first = i + 1
     }
@@ -116,6 +118,18 @@ fn between_spikes(quiet: [Sample], settings: Settings) -> List<[Sample]> {
 
   parts.push(quiet[first..])
   parts
+}
+
+fn is_spike(quiet: [Sample], at: Int, settings: Settings) -> Bool {
+  sample = quiet.get(at) else return false
+  neighbors = max(logged_watts(quiet, at - 1, at - 2), logged_watts(quiet, at + 1, at + 2))
+  model.is_running(sample, settings) and sample.watts > spike_ratio * neighbors
+}
+
+// The power at `near`, or at `far` if that was filled in. There's none outside the stretch.
+fn logged_watts(quiet: [Sample], near: Int, far: Int) -> F64 {
+  neighbor = quiet.get(near) else return 0.0
+  if neighbor.filled_in == :watts { quiet.get(far)?.watts else 0.0 } else { neighbor.watts }
 }
 
 fn spells_of(quiet: [Sample], settings: Settings) -> List<[Sample]> {
