@@ -47,6 +47,8 @@ None.
   toward the day's time on and off.
 - The tank probe is taken to round to the median step that its reading takes in the day's quiet
   stretches. The ranges allow for that, so a coarse probe is more often too close to call.
+- The cooling's range allows for pauses of the compressor between logged power readings, so it's
+  wider where many were filled in.
 - The ranges allow for warm milk that the level gauge's scatter could hide. So with a noisy gauge, a
   fault has to be larger to be named.
 - A *spell* is a part of a quiet stretch in which the compressor stays on, or stays off. The day is

@@ -739,3 +739,20 @@ test "a level that's filled in doesn't hide a pouring or an emptying" {
   (after, activity) = each((106.0, Activity.pouring), (94.0, Activity.emptying))
   expect outline(noon_log(:liters, [100.0, missing, after])) == [(activity, 3)]
 }
+
+// Drops the last of each `period` readings from one column.
+fn with_drops(take samples: List<Sample>, column: Column, period: Int) -> List<Sample> {
+  for i in period - 1..samples.size by period { overwrite(edit samples[i], column, missing) }
+  samples
+}
+
+test "clouds that a filled-in power reading hides aren't taken for weak cooling" {
+  village = Village {
+    ..varied_village(each(3, 6, 8, 12, 20, 22, 24)),
+    cloudiness: 0.5,
+    step_seconds: 900,
+  }
+
+  found = verdicts(with_drops(village.samples(), :watts, 2))
+  expect found.all(verdict => verdict is :healthy | :undetermined(_))
+}

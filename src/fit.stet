@@ -30,7 +30,14 @@ pub data Estimate {
 //
 // `trickle` is the part of `tank` that's due to warm milk, if each small change in the level is
 // real. `rounding` is how far the probe's rounding may have moved `tank`, either way.
-type Point { tank: F64, warming: F64, chilling: F64, trickle: F64, rounding: F64 }
+type Point {
+  tank: F64,
+  warming: F64,
+  chilling: F64,
+  trickle: F64,
+  rounding: F64,
+  is_power_logged: Bool,
+}
 
 // Whether these consecutive samples cross no gap, pouring, emptying or unreadable sample.
 pub spec fn is_fittable(part: [Sample], settings: Settings) -> Bool {
@@ -210,7 +217,8 @@ fn points_of(spell: [Sample], resolution: F64, settings: Settings) -> List<Point
     }
 
     trickle = model.heat_of_pouring(sample.liters, mean_tank) / capacity
-    points.push(Point { tank: sample.tank, warming, chilling, trickle, rounding })
+    is_power_logged = sample.filled_in != :watts
+    points.push(Point { tank: sample.tank, warming, chilling, trickle, rounding, is_power_logged })
   }
 
   centered(points)
@@ -228,6 +236,7 @@ fn centered(points: [Point]) -> List<Point> {
     chilling: point.chilling - chilling,
     trickle: point.trickle - trickle,
     rounding: point.rounding,
+    is_power_logged: point.is_power_logged,
   })
 }
 
@@ -356,9 +365,12 @@ const unseen_pauses_per_stop = 2.0
 // as a part of its running time. One that's seen to stop every few samples may also stop unseen.
 // Each spell counts as much as it does in the fit.
 fn unseen_pauses(spells: [List<Point>]) -> F64 {
-  paused = spells.sum(
-    points => points.sum(point => point.chilling * point.chilling) / F64(points.size - 1)
-  )
+  paused = spells.sum(points => {
+    // A reading that was filled in couldn't have shown a pause, so it doesn't add a step.
+    steps = max(points.count(point => point.is_power_logged) - 1, 1)
+    points.sum(point => point.chilling * point.chilling) / F64(steps)
+  })
+
   unseen_pauses_per_stop * paused / total(spells, point => point.chilling * point.chilling)
 }
 
