@@ -45,8 +45,8 @@ None.
   compressor, and any lone power reading of more than twice its neighbors'. Those are its nearest
   logged ones, and a power reading that's filled in from it is left out too. That time still counts
   toward the day's time on and off.
-- The tank probe is taken to round to the median step that its reading takes in the day's quiet
-  stretches. The ranges allow for that, so a coarse probe is more often too close to call.
+- The tank probe is taken to round to the median step that its logged reading takes in the day's
+  quiet stretches. The ranges allow for that, so a coarse probe is more often too close to call.
 - The cooling's range allows for pauses of the compressor between logged power readings, so it's
   wider where many were filled in.
 - The ranges allow for warm milk that the level gauge's scatter could hide. So with a noisy gauge, a

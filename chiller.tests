@@ -756,3 +756,9 @@ test "clouds that a filled-in power reading hides aren't taken for weak cooling"
   found = verdicts(with_drops(village.samples(), :watts, 2))
   expect found.all(verdict => verdict is :healthy | :undetermined(_))
 }
+
+test "a coarse probe isn't taken for a finer one when its readings are filled in" {
+  village = Village { ..varied_village(each(354, 776)), resolution: 0.5 }
+  found = verdicts(with_drops(village.samples(), :tank, each(2, 3)), coarse)
+  expect found.all(verdict => verdict is :healthy | :undetermined(_))
+}

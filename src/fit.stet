@@ -171,13 +171,18 @@ fn without_lag(spell: [Sample], settings: Settings) -> [Sample] {
 }
 
 // The step that the tank's probe rounds to, or 0 if its reading never moves. It's the median change
-// and not the smallest, since a reading that was garbled or filled in can fall between two steps.
+// and not the smallest, since a garbled reading can fall between two steps. So does one that was
+// filled in, and there may be many of those, so they're passed over.
 fn probe_resolution(quiet: [[Sample]]) -> F64 {
   var changes = List<F64>()
   for part in quiet {
-    for i in 1..part.size {
-      change = (part[i].tank - part[i - 1].tank).abs()
+    var last_logged: F64? = none
+    for sample in part {
+      if sample.filled_in == :tank { continue }
+
+      change = (sample.tank - (last_logged else sample.tank)).abs()
       if change > 0.0 { changes.push(change) }
+      last_logged = sample.tank
     }
   }
 
