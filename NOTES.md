@@ -67,8 +67,9 @@ None.
 - Whether the gauge *misses a large pouring* is judged on the samples of a pouring's stretch, with
   the one just before it if that's readable, even across a gap or a midnight. Each is compared with
   the first of them. The pouring is missed if no level differs by more than half `level_tolerance`,
-  up or down. It's large if some tank reading is higher by more than `temperature_tolerance` plus
-  what twice `level_tolerance` in milk at 38 C could bring. By the first sample's readings, that's
+  up or down. It's large if some logged tank reading is higher by more than `temperature_tolerance`
+  plus what twice `level_tolerance` in milk at 38 C could bring. By the first sample's readings,
+  that's
   `2 * level_tolerance * 4048 * max(38 - tank, 0) / (tank_heat_capacity + 4048 * liters)` degrees.
 - The air probe counts as stuck on a day when it reads exactly the same throughout, or for 6 hours
   in a row. An hour is enough if it leaps more than 5 degrees to that reading or from it. Across a

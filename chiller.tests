@@ -762,3 +762,28 @@ test "a coarse probe isn't taken for a finer one when its readings are filled in
   found = verdicts(with_drops(village.samples(), :tank, each(2, 3)), coarse)
   expect found.all(verdict => verdict is :healthy | :undetermined(_))
 }
+
+test "a tank reading that's filled in from a later pouring doesn't put the gauge in doubt" {
+  var samples = flickering_log(15, 9)
+  for edit sample in samples[8 * 4..] {
+    (sample.time, sample.tank, sample.liters) = (sample.time + 900, sample.tank + 20.0, 300.0)
+  }
+
+  samples[8 * 4 - 1].tank = missing
+  expect verdicts(samples) == [:undetermined(:implausible)]
+
+  for edit sample in samples { sample.liters = 100.0 }
+  expect verdicts(samples) == [:undetermined(:stuck_gauge)]
+}
+
+test "in many villages, a sensor that drops lone readings gets no wrong verdict, and costs few" {
+  (leak, cooling, truth) =
+    each((3.0, 2.2, Verdict.healthy), (7.0, 2.2, Verdict.leaking), (3.0, 1.1, Verdict.weak_cooling))
+  logs = List.filled_by(20, seed => Village { ..varied_village(seed), leak, cooling }.samples())
+  undamaged = logs.flat_map(log => verdicts(log)).count(verdict => verdict == truth)
+  for column in Column.all {
+    found = logs.flat_map(log => verdicts(with_drops(log, column, 5)))
+    expect found.all(verdict => verdict == truth or verdict is :undetermined(_))
+    expect found.count(verdict => verdict == truth) > undamaged * 3 / 4
+  }
+}

@@ -134,5 +134,11 @@ fn has_missed(pouring: [Sample], settings: Settings) -> Bool {
   // A working gauge can miss its tolerance in milk, so it takes twice that to doubt it.
   excusable_heat = model.heat_of_pouring(2.0 * settings.level_tolerance, start.tank)
   excusable_rise = excusable_heat / model.heat_capacity(start.liters, settings)
-  pouring.any(sample => sample.tank - start.tank > excusable_rise + settings.temperature_tolerance)
+
+  // A reading that was filled in may show part of a pouring that came after it, beyond a gap or a
+  // midnight, which the gauge couldn't have noticed yet.
+  pouring.any(sample => {
+    sample.filled_in != :tank
+      and sample.tank - start.tank > excusable_rise + settings.temperature_tolerance
+  })
 }
