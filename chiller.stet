@@ -6,6 +6,7 @@ must not panic
 
 import ./src/days { Day }
 import ./src/evidence { FindingKind }
+import ./src/filling
 import ./src/findings { Finding }
 import ./src/harms
 import ./src/movements { is_undisturbed }
@@ -36,6 +37,12 @@ export fn diagnose(log: Readings, chiller: Settings) -> Report fails BadLog {
   claim succeeds == log.is_well_formed()
   claim if fails problem { log.has(problem) }
   claim if succeeds { result.predicted_celsius.size == log.times.size }
+
+  // The claims below are about `log.samples()`. Those are as logged, except that each lone bad
+  // reading is filled in.
+  claim if succeeds {
+    every at, sample in log.samples() { filling.is_right(sample, log.as_logged(), at) }
+  }
 
   // Each sample is in exactly one stretch.
   claim if succeeds {

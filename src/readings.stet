@@ -70,6 +70,13 @@ pub spec fn is_in_order(samples: [Sample]) -> Bool {
 
 // The samples that the library judges, which have their lone bad readings filled in.
 pub fn Readings.samples(self) -> List<Sample> fails BadLog {
+  claim succeeds == @is_well_formed()
+  claim if fails problem { @has(problem) }
+  claim if succeeds { result.size == @times.size and is_in_order(result) }
+  claim if succeeds {
+    every at, sample in result { filling.is_right(sample, @as_logged(), at) }
+  }
+
   var samples = @as_logged()
   filling.fill_in(edit samples)
   samples
@@ -86,6 +93,7 @@ pub fn Readings.as_logged(self) -> List<Sample> fails BadLog {
         and identical(sample.air, @air_celsius[i])
         and identical(sample.liters, @milk_liters[i])
         and identical(sample.watts, @compressor_watts[i])
+        and sample.filled_in is none
     }
   }
 
