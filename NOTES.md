@@ -1,7 +1,10 @@
 # Notes
 
 ## Open questions
-None.
+- Should a power reading that was filled in count toward the meter's changes? It does, since its
+  sample is readable. So a meter that's steady by nature, and drops the readings at six starts or
+  stops in a day, can be called stuck. With every other reading missing, that took 2 of the sample
+  week's days, and with every fifth, none.
 
 ## Rules that must always hold
 1. Each sample is in exactly one stretch.
@@ -69,8 +72,8 @@ None.
   the first of them. The pouring is missed if no level differs by more than half `level_tolerance`,
   up or down. It's large if some logged tank reading is higher by more than `temperature_tolerance`
   plus what twice `level_tolerance` in milk at 38 C could bring. By the first sample's readings,
-  that's
-  `2 * level_tolerance * 4048 * max(38 - tank, 0) / (tank_heat_capacity + 4048 * liters)` degrees.
+  that's `2 * level_tolerance * 4048 * max(38 - tank, 0) / (tank_heat_capacity + 4048 * liters)`
+  degrees.
 - The air probe counts as stuck on a day when it reads exactly the same throughout, or for 6 hours
   in a row. An hour is enough if it leaps more than 5 degrees to that reading or from it. Across a
   gap, a leap takes 3 degrees more for each hour. Gaps don't count toward the hours of one reading

@@ -87,7 +87,32 @@ The report has the `stretches`, the `days`, a `predicted_celsius` for each sampl
 - A steady trickle of warm milk leaves most days too close to call. With up to 8 liters an hour, 2
   simulated healthy days in 24,000 were blamed.
 
-The batch job takes about 2 s and 430 MB for ten years of samples a minute apart.
+The batch job takes about 2 s and 470 MB for ten years of samples a minute apart.
+
+## Bad readings
+
+A reading is *bad* if it's missing, or out of range: -40 to 80 C for a temperature, and -50 to
+1,000,000 for the level and the power. It's *lone* if its sample's other three readings are good,
+and the samples just before and just after it have four good readings each, as logged.
+
+A lone bad reading from any sensor is filled in, on the straight line between those two neighbors'
+readings, by time. So tank readings of 10.2, none and 9.8, at 0, 60 and 240 seconds, give 10.1.
+Between equal readings, it's exactly that reading. Its sample is then readable, in every rule below,
+and counts toward the day's times, fit and predictions like any other. A gap or a midnight beside it
+still ends its stretch.
+
+These stay unreadable, and cut their stretch:
+
+- a sample with two or more bad readings;
+- unreadable samples that are next to each other;
+- a log's first or last sample, if it has a bad reading.
+
+Your arrays are never changed, and the predictions file shows the tank's reading as it was logged.
+
+Filling in doesn't smooth away what the logged readings show. Tank readings of 4.0, none and 4.6, a
+minute apart, are a pouring, though two rises of 0.3 wouldn't be. A spike in power is left out of
+the fit along with a reading that's filled in from it, and the ranges allow for a coarse probe and
+for unseen pauses by the logged readings alone.
 
 ## Findings
 
@@ -182,6 +207,9 @@ A meter that's steady by nature, or sticks before it has shown enough changes, i
 still get a sound part blamed. One that stuck for half an hour to 12 hours, while it showed the
 compressor on, did so at 2 of 1,000 simulated healthy chillers.
 
+A reading that's filled in as the compressor starts or stops can count as a change. So a steady
+meter that drops six of those in a day may be called stuck.
+
 ## Other sensor faults
 
 A day is also undetermined if its level gauge or air probe sticks, all day or partway through.
@@ -208,19 +236,22 @@ villages:
 
 ## What's proved
 
-These hold for every log and every valid setting.
+These hold for every log and every valid setting. From the third on, they're about the samples after
+filling in.
 
 - A log is refused exactly when its arrays differ in size, or its times don't rise or aren't between
   1970 and 9999. The reason that's given is true, of the sample that it names. Any other log gets a
   report. The call ends, and can't crash unless memory runs out.
+- Every lone bad reading is filled in by the rule above, and its sample is then readable. No other
+  reading is replaced, so a log with no lone bad reading is judged just as it was logged.
 - Each sample is in exactly one stretch. No stretch crosses a gap or a local midnight, and one ends
   only there, where the activity changes, or where the log does.
 - Unreadable samples, pourings and emptyings are the ones that NOTES.md defines. A sample is quiet
   exactly when it's readable, has at least `min_liters`, and is more than `settle_seconds` from
   every sample at which a pouring or an emptying shows. One that's near both may be called either.
 - In a quiet stretch, no two levels differ by more than `level_tolerance`, and the temperature never
-  rises too fast for a leak. A log that's like that throughout, and is readable and has enough milk,
-  is all quiet.
+  rises too fast for a leak, from one sample to the next or across a tank reading that was filled
+  in. A log that's like that throughout, and is readable and has enough milk, is all quiet.
 - Every day from the first sample's to the last's is reported. Its time on and time off are exactly
   those of its own quiet stretches. If either is too short, the day is undetermined and has no
   estimate.
@@ -263,8 +294,10 @@ The settings' ranges are checked on every call.
 - That a tank probe that rounds to 0.5 C, a fine one that only flickers, a noisy level gauge, a
   gauge, air probe or power meter that sticks at any hour, and any sensor that's wrong for up to an
   hour aren't either, apart from the limits above.
+- That readings that were filled in aren't taken for faults, and cost few days their verdict.
 - That a working power meter isn't called stuck, even if it rounds to 100 W.
 - That a lasting fault mostly becomes a finding, and that a dead compressor shows as described.
-- The C programs in hosts/c, which test/hosts.sh builds and runs.
+- The C programs in hosts/c, which test/hosts.sh builds and runs, and that a C caller's arrays are
+  left unchanged.
 
 It hasn't been tried on a real chiller's log.

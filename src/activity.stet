@@ -17,7 +17,7 @@ pub type Activity =
   | emptying
   // There was too little milk for the tank's temperature to mean much.
   | nearly_empty
-  // A reading was missing or impossible.
+  // A reading was missing or impossible, and wasn't a lone one that could be filled in.
   | unreadable
 
 // The range of the levels that were read since milk last moved. Each new level is compared with

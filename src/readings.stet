@@ -3,7 +3,7 @@
 import ./filling
 
 // One chiller's log. The arrays have one item for each sample, oldest first. A reading that's
-// missing can be NaN.
+// missing can be NaN. A lone one is filled in from its neighbors, without changing the arrays.
 pub data Readings {
   // Seconds since 1970, in UTC.
   times: [Int],
