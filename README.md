@@ -236,8 +236,17 @@ villages:
 
 ## What's proved
 
-These hold for every log and every valid setting. From the third on, they're about the samples after
-filling in.
+The rules below hold for every log and every valid setting. From the third on, they're about the
+samples after filling in. Three gaps apply throughout:
+
+- A *pouring* or an *emptying* is one that the readings show, by the rule in NOTES.md. Milk that
+  moves too little to show can still be in a fitted stretch.
+- A verdict is proved to follow from its estimate's ranges. That the true figure is in its range is
+  only tested, so it isn't proved that a sound part is never blamed, or that a fault is found.
+- Finding a stuck level gauge or air probe is only tested. The proofs would allow a working one to
+  be called stuck, or a stuck one to be missed, and its day blamed or called healthy.
+
+The rules:
 
 - A log is refused exactly when its arrays differ in size, or its times don't rise or aren't between
   1970 and 9999. The reason that's given is true, of the sample that it names. Any other log gets a
@@ -249,17 +258,18 @@ filling in.
 - Unreadable samples, pourings and emptyings are the ones that NOTES.md defines. A sample is quiet
   exactly when it's readable, has at least `min_liters`, and is more than `settle_seconds` from
   every sample at which a pouring or an emptying shows. One that's near both may be called either.
-- In a quiet stretch, no two levels differ by more than `level_tolerance`, and the temperature never
-  rises too fast for a leak, from one sample to the next or across a tank reading that was filled
-  in. A log that's like that throughout, and is readable and has enough milk, is all quiet.
+- In a quiet stretch, no two levels differ by more than `level_tolerance`. Nor does the tank warm by
+  more than ten times the healthy leak could explain, plus `temperature_tolerance`, from one sample
+  to the next or across a tank reading that was filled in. A log that's like that throughout, and is
+  readable and has enough milk, is all quiet.
 - Every day from the first sample's to the last's is reported. Its time on and time off are exactly
   those of its own quiet stretches. If either is too short, the day is undetermined and has no
   estimate.
-- Any other day has the fit of its own quiet stretches and no other samples, whatever its verdict.
-  So no fitted stretch crosses a pouring, an emptying, a gap or an unreadable sample. Whether a fit
-  is possible, and what it comes to, are only tested.
-- Predictions are NaN outside the fitted stretches. In each of those, they start from its first tank
-  reading and go on by that day's estimate. The arithmetic of a step is only tested.
+- A day with enough time is fitted to its own quiet stretches and no other samples, whatever its
+  verdict. So no fitted stretch crosses a pouring, an emptying, a gap or an unreadable sample.
+  Whether a fit is possible, and what it comes to, are only tested.
+- Predictions are NaN outside the fitted stretches. In each fitted stretch, they start from its
+  first tank reading and go on by that day's estimate. How accurate they are is only tested.
 - A day whose tank probe is stuck by the rule above is never blamed on a fault, nor called healthy.
   It's given that reason unless its time on or off is too short, and no other day is.
 - A day whose power meter is stuck by the rule above is never blamed on a fault, nor called healthy.
@@ -267,19 +277,20 @@ filling in.
   it. That a stuck level gauge or air probe comes first is only tested.
 - A part is blamed only if the whole range of its estimate is past the limit, so never while its
   healthy figure is in that range. A day is healthy only if both ranges are wholly within theirs.
-  With the same values and misfit, wider ranges never add a blame or make a day healthy.
-- Such a fault is always named, and such a day always called healthy, unless the day has too little
-  time, a stuck sensor, or a fit that's missing, poor or implausible. Whether the level gauge or the
-  air probe is stuck is only tested, so the proofs would let either reason be given wrongly.
+  Widening a range, with nothing else changed, never gets a part blamed or a day called healthy.
+- A part whose whole range is past its limit is always blamed, and a day with both ranges within
+  their limits is always healthy. The exceptions are days with too little time, a stuck sensor, or a
+  fit that's missing, poor or implausible.
 - Each day's quiet time and warm time are exactly those of its own quiet stretches, and it says
   truly whether its tank probe is stuck, whatever its verdict.
 - The findings are exactly those that the rules above give for the report's days, with the right
   dates and numbers of days. None is missed or listed twice, and they're in order of opening. Their
   medians, and which kind comes before which, are only tested.
-- A part's finding opens only on `confirm_days` days that blame that part. It clears only on
-  `clear_days` days, after its last day for, that have enough time, no stuck sensor, and a fit
-  that's neither poor nor implausible.
-- Enough consecutive days for always leave a finding open, and only days against clear it.
+- A `leaking` or `weak cooling` finding opens only once `confirm_days` days have blamed that part.
+  It clears only after `clear_days` judged days since the part was last blamed. Days with too little
+  time, a stuck sensor, or a poor or implausible fit don't count toward that.
+- If enough days in a row are *for* a finding, by the table above, it's open on the last of them.
+  Only days *against* it can clear it.
 
 The settings' ranges are checked on every call.
 
