@@ -86,3 +86,85 @@ They don't name these:
   thermostat's band of 1 C or less.
 - A blank last line, or one that's cut short before its last comma, makes the batch job refuse the
   whole log. And if the predictions' path is the log's own, the log is overwritten without a word.
+
+## 8 January 2027, a second look
+
+I looked where the review above didn't, from C, with a simulator of my own: over 320,000 days of
+small and large tanks, winter air, washing, compressors whose speed follows the sun, samples from 1
+second to 30 minutes apart, and loggers that average or repeat their readings. I also tried 30,000
+sets of extreme settings, 8 threads at once with refused calls among them, reports that are freed on
+another thread, and a year of samples a second apart (25 s and 3 GB, with the simulator). Nothing
+crashed, leaked memory or was slow.
+
+The commands use `alike` from above. These bugs are in addition to its four.
+
+### Bugs, worst first
+
+1. **A logger that repeats its last readings sends someone to a healthy chiller.** It reads its
+   sensors every 15 minutes, and writes a line each minute. The weather is cloudy.
+
+       alike 'static int sun; if (minute % 5 == 0) sun = noise(1) > 0.3; day.hours_of_power *= sun;' |
+         awk -F, 'NR % 15 == 2 { r = substr($0, 11) } NR > 1 { $0 = $1 r } 1' |
+         dist/batch --findings 3.0 2.2
+
+   - Right: no part is blamed, by rule 4 in NOTES.md. The repeated lines add nothing, and without
+     them (`awk 'NR == 1 || NR % 15 == 2'`) no day is blamed. README.md advises logging every minute
+     or two, and its known limits don't have this.
+   - Seen: `weak cooling,2027-01-03,2027-01-06,2027-01-06,,3,0.9`. The true strength is 2.2. Over 52
+     weeks, 234 of the 364 days are `WEAK COOLING`, against none without the repeats. With readings
+     every 10 minutes, 74 are.
+
+2. **A very bad leak is reported as a stuck level gauge.** It leaks 40 W/K, as with the lid off, and
+   is logged every 15 minutes. Every sensor works.
+
+       alike 'day.leak = 40;' | awk 'NR == 1 || NR % 15 == 0' | dist/batch --findings 3.0 2.2
+
+   - Right: a `leaking` finding, by rule 5, as the same week gives when it's logged each minute.
+     At least, no finding against the gauge, which shows every pouring and emptying.
+   - Seen: `stuck level gauge,2027-01-01,2027-01-03,2027-01-07,,7,`, with `milk left warm` and
+     `no verdict`, and no `leaking`. Each day's own estimate is from 39.0 to 40.8 W/K. At 50 W/K,
+     samples 5 minutes apart do it too. This may follow NOTES.md's wording for a pouring and a
+     missed one, but then those rules break rule 5, and README.md doesn't warn of it.
+
+3. **A leak is called healthy if the logger smooths a coarse probe's readings.** The probe rounds to
+   0.5 C, and the logger keeps a running average of about 2 minutes. The tank holds 500 to 700
+   liters, in winter air of 6 to 18 C, and leaks twice its healthy figure.
+
+       alike 'day.leak = 6; day.mean_air = 12; if (!minute) liters = 600; if (h == 14) liters = 560;' |
+         awk -F, -v OFS=, 'NR > 1 { p += (int($2 * 2 + 0.5) / 2 - p) * (NR > 2 ? 0.4 : 1)
+           $2 = sprintf("%.2f", p) } 1' | dist/batch 3.0 2.2
+
+   - Right: `LEAKING`, as with a fine probe, or undetermined, as with the same coarse readings
+     unsmoothed. That's rule 5, and chiller.h says that the true value is very likely in the range.
+   - Seen: 1 to 3 January are `healthy`, with leaks of 2.4, 2.8 and 2.7. README.md's
+     `temperature_tolerance` of 0.6 doesn't help. With that, 83 of 1,000 such days in my simulator
+     were healthy, and 264 had a range without the true leak. Unsmoothed, none was or had.
+
+4. **Two unreadable samples in a pouring get a working gauge called stuck, and hide a leak.** 100
+   liters go in at 07:00, and the tank's probe lags by 2 minutes. The level is missing at 07:01 and
+   07:02, as when milk splashes. Missing air readings do the same.
+
+       alike 'day.leak = 6; day.liters_per_can = minute % 60 ? 0 : 100;' |
+         awk -F, -v OFS=, 'NR > 1 { $2 = p += ($2 - p) * (NR > 2 ? 0.4 : 1) }
+           ($1 + 19800) % 86400 == 25260 || ($1 + 19800) % 86400 == 25320 { $4 = "" } 1' |
+         dist/batch --findings 3.0 2.2
+
+   - Right: `leaking,2027-01-01,2027-01-03,2027-01-07,,7,6.0`, as with nothing missing. The gauge
+     missed no pouring: it reads about 100 at 07:00 and 200 at 07:03. The quiet stretches and the
+     estimates are the same either way.
+   - Seen: `stuck level gauge,2027-01-01,2027-01-03,2027-01-07,,7,` and `no verdict`, and no
+     `leaking`. As in bug 2, NOTES.md's wording for a missed pouring allows this, so it would have
+     to change too.
+
+### For the owner to decide
+
+- README.md names a gauge that's stuck from the start of the day, with 11 days in 3,000 blamed. It's
+  far worse in a fuller tank. With one stuck at 500 liters, in a tank that held 500 to about 700,
+  231 of 1,000 healthy days were `WEAK COOLING`, and that opened a finding. Logging more often made
+  it worse: 359 with samples 10 seconds apart, and none of 200 with them 5 minutes apart.
+- The review above found it rare that a compressor which switches in step with the log is blamed.
+  On a timer it's usual. One that ran for 6 minutes in every 10, and was logged every 10, was
+  `WEAK COOLING` on 158 of 200 healthy days.
+- A weak compressor that only runs for 6 or 7 minutes at a time, as when its overload trips, is
+  never named, even at half strength and logged each minute. It shows only as `milk left warm` and
+  `no verdict`. README.md doesn't say so.
