@@ -14,6 +14,7 @@ compile() {
 compile test_calls
 compile batch
 cc -O2 -Wall -Wextra -Werror hosts/c/simulate.c -lm -o "$work/simulate"
+cp hosts/c/simulate.c "$work"
 cd "$work"
 
 ./simulate | ./test_calls
@@ -257,6 +258,25 @@ grep -qx 1798777800,3,quiet,85.00,3.28 predictions.csv
 ./simulate | ./batch 3.0 2.2 predictions.csv > /dev/null
 ./simulate | ./batch --findings 3.0 2.2 with_option.csv > /dev/null
 diff predictions.csv with_option.csv
+
+# Prints weeks in which every day is like the sample week's healthy first day, after a line of C.
+#     plain_weeks COUNT [C]
+plain_weeks() {
+  sed "s|Day day = week.*|Day day = week[0]; int h = minute % 1440 / 60; $2|" simulate.c |
+    cc -x c - -lm -o plain
+  ./plain "$1"
+}
+
+# Expects a log to have this many days, and all of their verdicts to match a pattern.
+#     expect_verdicts COUNT PATTERN
+expect_verdicts() {
+  ./batch 3.0 2.2 | tail -n +2 | cut -c42- > found.txt
+  grep -Evx "$2" found.txt | diff /dev/null -
+  test "$(wc -l < found.txt)" -eq "$1"
+}
+
+# The lid is ajar in working hours.
+plain_weeks 1 'if (h >= 7) if (h < 21) day.leak = 20;' | expect_verdicts 7 'LEAKING|undetermined: .*'
 
 # Ten years of samples a minute apart get the same verdicts every week.
 ./simulate 520 | ./batch 3.0 2.2 | tail -n +2 | cut -c42- > verdicts.txt
