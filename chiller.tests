@@ -228,6 +228,38 @@ test "in many villages, a part that's sound is never blamed, and most days get t
   expect found.count(verdict => verdict == truth) > found.size / 2
 }
 
+test "in many villages, a leak that some hours show isn't called healthy, or weak cooling" {
+  (leak, ajar_leak) = each((3.0, 10.0), (3.0, 20.0), (3.0, 30.0), (6.0, 25.0))
+  var shown = 0
+  for seed in 0..300 {
+    var rng = random.new(seed + 1000)
+    hours = rng.between(4, 16)
+    from = rng.between(0, 24 - hours)
+    ajar = (F64(from), F64(from + hours))
+    samples = Village { ..varied_village(seed), leak, ajar, ajar_leak, days: 1 }.samples()
+    alone = samples.filter(sample => 0 <= sample.time - new_year - 3600 * from < 3600 * hours)
+    if verdicts(alone) == [:leaking] {
+      expect verdicts(samples) is [:leaking | :undetermined(_)]
+      shown += 1
+    }
+  }
+
+  expect shown > 75
+}
+
+// These hours can't be judged alone, since the compressor has no power in them.
+test "a bad leak for any two hours of the night isn't called healthy" {
+  from = each(0.0, 0.5, 1.25, 2.0, 3.5, 4.0, 21.0, 21.5, 22.0)
+  village = Village {
+    ajar: (from, from + 2.0),
+    ajar_leak: each(10.0, 20.0),
+    liters: each(150.0, 800.0),
+    step_seconds: each(60, 600),
+  }
+
+  expect verdicts(village.samples()) is [:leaking | :undetermined(_)]
+}
+
 test "a brisk trickle of warm milk, read by a working gauge, isn't a leak" {
   village = Village { ..varied_village(142), trickle: 6.0, days: 1 }
   expect verdicts(village.samples()) == [:undetermined(:too_close_to_call)]

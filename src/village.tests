@@ -10,6 +10,9 @@ pub const new_year = 1_798_741_800
 
 pub data Village {
   leak: F64 = 3.0,
+  // From the first of these hours to the second, the lid is ajar, and the leak is `ajar_leak`.
+  ajar: (F64, F64) = (0.0, 0.0),
+  ajar_leak: F64 = 20.0,
   cooling: F64 = 2.2,
   mean_air: F64 = 30.0,
   // The tank begins with this much cold milk.
@@ -64,7 +67,8 @@ pub fn Village.samples(self) -> List<Sample> {
     }
 
     removed = @cooling * watts * 0.98.pow(air - 32.0)
-    joules = (@leak * (air - tank) - removed) * F64(tick) + 4050.0 * poured * (35.0 - tank)
+    leak = if @ajar.0 <= hour < @ajar.1 { @ajar_leak } else { @leak }
+    joules = (leak * (air - tank) - removed) * F64(tick) + 4050.0 * poured * (35.0 - tank)
     liters += poured
     tank += joules / (30_000.0 + 4050.0 * liters)
     probe += (tank - probe) * F64(tick) / 120.0
