@@ -25,6 +25,7 @@
     days against clear it.
 11. Only a lone bad reading, by README.md's rule, is filled in. A good reading is never replaced, a
     log with no lone bad reading is judged as it was logged, and the caller's log is never changed.
+12. A day whose log plainly shows a bad leak for hours is never called healthy.
 
 ## Other rules
 - The caller passes each chiller's healthy leak and cooling strength. By default, a fault is more
@@ -57,6 +58,11 @@
 - A *spell* is a part of a quiet stretch in which the compressor stays on, or stays off. The day is
   fitted again without each spell that has over a fifth of the weight of its kind, unless it's the
   only one. If such a fit's range leaves out the day's value, the day's range takes it in.
+- Each 2, 4, 6, 8 and 12 hours of a day, from the start of any hour, are also fitted alone. They
+  *plainly show a leak* if it's above both the limit and 1.1 times the day's leak, by the value from
+  their rests alone, and by the whole range from their rests and runs together. The top of the day's
+  range for the leak then reaches the top of theirs, and the top of the cooling's rises by what that
+  leak would hide in the day's runs. Those hours never get a part blamed by themselves.
 - A day that's undetermined for any reason but time keeps its estimate and predictions, if a fit was
   possible, so that a person can look at them.
 - If one part is clearly at fault and the other is too close to call, the verdict names the first.

@@ -89,6 +89,17 @@ The report has the `stretches`, the `days`, a `predicted_celsius` for each sampl
 
 The batch job takes about 2 s and 470 MB for ten years of samples a minute apart.
 
+## A leak for part of the day
+
+A lid that's only ajar by day hardly moves the day's estimate, which rests mostly on the night. So
+each few hours are also fitted alone. If they plainly leak more than the limit, the day isn't called
+healthy, and the cooling's range allows for that leak. Such a day is usually too close to call, and
+a week of them is a `no verdict` finding, with a range for the leak that reaches far above its value.
+
+It takes rests of the compressor to show a leak. One that only comes while the compressor runs, or
+keeps it from resting for more than a few minutes, looks just like less cooling. That day may be
+called healthy, or `WEAK COOLING` with a sound compressor, so have the mechanic ask about the lid.
+
 ## Bad readings
 
 A reading is *bad* if it's missing, or out of range: -40 to 80 C for a temperature, and -50 to
@@ -305,6 +316,7 @@ The settings' ranges are checked on every call.
 - That a tank probe that rounds to 0.5 C, a fine one that only flickers, a noisy level gauge, a
   gauge, air probe or power meter that sticks at any hour, and any sensor that's wrong for up to an
   hour aren't either, apart from the limits above.
+- That a leak that some hours plainly show isn't called healthy, or weak cooling.
 - That readings that were filled in aren't taken for faults, and cost few days their verdict.
 - That a working power meter isn't called stuck, even if it rounds to 100 W.
 - That a lasting fault mostly becomes a finding, and that a dead compressor shows as described.

@@ -4,9 +4,10 @@
 // *spell*, in which the compressor stays on or stays off, has a starting temperature of its own.
 // So it doesn't matter just when, between two samples, the compressor switched.
 
+import ./calendar { day_of, start_of }
 import ./model
 import ./movements { is_undisturbed }
-import ./readings { Sample }
+import ./readings { Sample, Time }
 import ./settings { Settings }
 
 // The true value is very likely from `low` to `high`. That range is three standard errors each way,
@@ -31,11 +32,12 @@ pub data Estimate {
 // `trickle` is the part of `tank` that's due to warm milk, if each small change in the level is
 // real. `rounding` is how far the probe's rounding may have moved `tank`, either way.
 type Point {
+  time: Time,
   tank: F64,
   warming: F64,
   chilling: F64,
   trickle: F64,
-  rounding: F64,
+  rounding: F64 = 0.0,
   is_power_logged: Bool,
 }
 
@@ -60,7 +62,15 @@ pub fn estimate(quiet: [[Sample]], settings: Settings) -> Estimate? {
     }
   }
 
-  cross_checked(try solve(spells, settings), spells, settings)
+  normal = try Normal.of(spells)
+  var found = cross_checked(try solve(normal, spells, settings), spells, settings)
+  if worst_passing_leak(found.leak.value, spells, resolution, settings) is some(worst) {
+    // That leak may have lasted through the runs too, where it would pass for weak cooling.
+    found.leak.high = max(found.leak.high, worst)
+    found.cooling.high += max(normal.cooling_to_offset(worst - found.leak.value), 0.0)
+  }
+
+  found
 }
 
 // Fits the day again without each heavy spell, and widens a range where the rest disagree with it.
@@ -73,7 +83,9 @@ fn cross_checked(whole: Estimate, spells: [List<Point>], settings: Settings) -> 
   off_weight = weights.sum(weight => weight.off)
   for i, weight in weights {
     if is_heavy(weight.on, on_weight) or is_heavy(weight.off, off_weight) {
-      rest = solve(spells[..i] + spells[i + 1..], settings) else continue
+      others = spells[..i] + spells[i + 1..]
+      normal = Normal.of(others) else continue
+      rest = solve(normal, others, settings) else continue
       checked.leak.allow_for(rest.leak)
       checked.cooling.allow_for(rest.cooling)
     }
@@ -101,6 +113,76 @@ fn is_heavy(weight: F64, whole: F64) -> Bool { heavy_share * whole < weight < wh
 fn Measurement.allow_for(edit self, other: Measurement) {
   if other.low <= @value <= other.high { return }
   (@low, @high) = (min(@low, other.low), max(@high, other.high))
+}
+
+// A window of each of these lengths, in hours, begins at every hour of the day.
+const window_hours: List<Int> = [2, 4, 6, 8, 12]
+
+// On a day that leaks throughout, half the windows leak a little more than the whole, and fitting
+// those would only take time.
+const min_passing_ratio = 1.1
+
+// Fits each window of the day alone, and returns the most that the leak may be in those that
+// plainly leak more than both the limit and the whole day. A lid that's only ajar by day hardly
+// moves the day's leak, since the night's long rests outweigh the short ones.
+fn worst_passing_leak(
+  whole_day: F64,
+  spells: [List<Point>],
+  resolution: F64,
+  settings: Settings,
+) -> F64? {
+  first = try (try spells.first()).first()
+  midnight = start_of(day_of(first.time, settings), settings)
+  usual = max(min_passing_ratio * whole_day, settings.healthy_leak * settings.max_leak_ratio)
+  rests = spells.filter(points => is_rest(points))
+  var leaks = List<F64>()
+  for hours in window_hours {
+    for hour in 0..=24 - hours {
+      (from, to) = (midnight + 3600 * hour, midnight + 3600 * (hour + hours))
+
+      // The runs can firm up what the rests show, but can't tell a leak from weak cooling alone.
+      if not leak_at_rest(within(rests, from, to)) > usual { continue }
+
+      window = within(spells, from, to).map(points => centered(points, resolution))
+      normal = Normal.of(window) else Normal.of_rests(window) else continue
+      alone = solve(normal, window, settings) else continue
+      if alone.leak.low > usual { leaks.push(alone.leak.high) }
+    }
+  }
+
+  leaks.max()
+}
+
+fn is_rest(points: [Point]) -> Bool { points.all(point => point.chilling == 0.0) }
+
+// The parts of the spells from one time through another, where those have two points or more.
+fn within(spells: [List<Point>], from: Int, to: Int) -> List<[Point]> {
+  var parts = List<[Point]>()
+  for points in spells {
+    later = points[points.partition_point(point => point.time < from)..]
+    part = later[..later.partition_point(point => point.time <= to)]
+    if part.size >= 2 { parts.push(part) }
+  }
+
+  parts
+}
+
+// The leak that best explains these parts of rests, which needn't be centered. It's NaN for none.
+fn leak_at_rest(parts: [[Point]]) -> F64 {
+  var products = 0.0, squares = 0.0
+  for part in parts {
+    var tank = 0.0, warming = 0.0
+    for point in part {
+      (tank, warming) = (tank + point.tank, warming + point.warming)
+      products += point.tank * point.warming
+      squares += point.warming * point.warming
+    }
+
+    products -= tank * warming / F64(part.size)
+    squares -= warming * warming / F64(part.size)
+  }
+
+  products / squares
 }
 
 // A power reading of more than this many times its neighbors' is a glitch or a motor's starting
@@ -192,10 +274,10 @@ fn probe_resolution(quiet: [[Sample]]) -> F64 {
 
 // The part of a probe's rounding that doesn't average out over a spell. It's half a step if the
 // reading hardly moves, and the errors cancel as it takes more steps.
-fn lasting_rounding(spell: [Sample], resolution: F64) -> F64 {
+fn lasting_rounding(points: [Point], resolution: F64) -> F64 {
   var coldest = F64.infinity(), warmest = -F64.infinity()
-  for sample in spell {
-    (coldest, warmest) = (min(coldest, sample.tank), max(warmest, sample.tank))
+  for point in points {
+    (coldest, warmest) = (min(coldest, point.tank), max(warmest, point.tank))
   }
 
   span = warmest - coldest
@@ -208,7 +290,6 @@ fn points_of(spell: [Sample], resolution: F64, settings: Settings) -> List<Point
   proved require is_fittable(spell, settings)
 
   capacity = model.mean_heat_capacity(spell, settings)
-  rounding = lasting_rounding(spell, resolution)
   mean_tank = spell.sum(sample => sample.tank) / F64(spell.size)
   var points = List<Point>(), warming = 0.0, chilling = 0.0
   for i, sample in spell {
@@ -223,24 +304,34 @@ fn points_of(spell: [Sample], resolution: F64, settings: Settings) -> List<Point
 
     trickle = model.heat_of_pouring(sample.liters, mean_tank) / capacity
     is_power_logged = sample.filled_in != :watts
-    points.push(Point { tank: sample.tank, warming, chilling, trickle, rounding, is_power_logged })
+    points.push(Point {
+      time: sample.time,
+      tank: sample.tank,
+      warming,
+      chilling,
+      trickle,
+      is_power_logged,
+    })
   }
 
-  centered(points)
+  centered(points, resolution)
 }
 
-fn centered(points: [Point]) -> List<Point> {
+// Measures the points from their means, and works out their rounding.
+fn centered(points: [Point], resolution: F64) -> List<Point> {
+  rounding = lasting_rounding(points, resolution)
   count = F64(points.size)
   tank = points.sum(point => point.tank) / count
   warming = points.sum(point => point.warming) / count
   chilling = points.sum(point => point.chilling) / count
   trickle = points.sum(point => point.trickle) / count
   points.map(point => Point {
+    time: point.time,
     tank: point.tank - tank,
     warming: point.warming - warming,
     chilling: point.chilling - chilling,
     trickle: point.trickle - trickle,
-    rounding: point.rounding,
+    rounding,
     is_power_logged: point.is_power_logged,
   })
 }
@@ -265,6 +356,18 @@ fn Normal.of(spells: [List<Point>]) -> Normal? {
 
   Normal { warming_squares, chilling_squares, overlap, determinant }
 }
+
+// For spells that are all rests, which show only the leak. The cooling strength has no effect on
+// them, so any weight will do for it, and what it comes to means nothing.
+fn Normal.of_rests(spells: [List<Point>]) -> Normal? {
+  if not spells.all(points => is_rest(points)) { return none }
+
+  warming_squares = total(spells, point => point.warming * point.warming)
+  Normal { warming_squares, chilling_squares: 1.0, overlap: 0.0, determinant: warming_squares }
+}
+
+// How much stronger the cooling has to be, to explain the same runs with this much more leak.
+fn Normal.cooling_to_offset(self, leak: F64) -> F64 { -leak * @overlap / @chilling_squares }
 
 // Returns the leak and the cooling strength that best explain a temperature, by Cramer's rule.
 fn Normal.explain(self, spells: [List<Point>], temperature: fn(Point) -> F64) -> (F64, F64) {
@@ -313,12 +416,11 @@ fn Normal.gauge_errors(self, spells: [List<Point>], leak: F64, cooling: F64) -> 
 
 const standard_errors_in_margin = 3.0
 
-fn solve(spells: [List<Point>], settings: Settings) -> Estimate? {
+fn solve(normal: Normal, spells: [List<Point>], settings: Settings) -> Estimate? {
   // Each spell spends one point on its starting temperature, and two go to the unknowns.
   freedom = spells.sum(points => F64(points.size - 1)) - 2.0
   if freedom < 1.0 { return none }
 
-  normal = try Normal.of(spells)
   (leak, cooling) = normal.explain(spells, point => point.tank)
   residuals = spells.flat_map(points => {
     points.map(point => point.tank - leak * point.warming - cooling * point.chilling)

@@ -175,6 +175,15 @@ test "where one spell disagrees with the rest, the value stays and the range tak
   expect found.cooling.low < 2.0 / 1.1 and found.cooling.high > 2.0
 }
 
+test "a leak that passes leaves the values alone, and the ranges reach what it could explain" {
+  usual_day = fit_all(Village {}.samples()) else panic("no estimate")
+  expect usual_day.leak.high < 3.5 and usual_day.cooling.high < 2.5
+
+  found = fit_all(Village { ajar: (7.0, 21.0) }.samples()) else panic("no estimate")
+  expect found.leak.value < 4.5 and found.leak.high > 20.0
+  expect found.cooling.value < 1.9 and found.cooling.high > 2.2
+}
+
 test "a spell is checked against the rest if it has over a fifth of the weight, but not all" {
   expect not is_heavy(2.0, 10.0) and is_heavy(2.1, 10.0)
   expect is_heavy(9.9, 10.0) and not is_heavy(10.0, 10.0)
