@@ -278,6 +278,25 @@ expect_verdicts() {
 # The lid is ajar in working hours.
 plain_weeks 1 'if (h >= 7) if (h < 21) day.leak = 20;' | expect_verdicts 7 'LEAKING|undetermined: .*'
 
+# In a cloudy year, the logger only reads its sensors for every tenth or fifteenth line.
+plain_weeks 52 'static int sun; if (minute % 5 == 0) sun = noise(1) > 0.3; day.hours_of_power *= sun;' > cloudy.csv
+for period in 10 15; do
+  awk -F, -v period="$period" 'NR % period == 2 { held = substr($0, 11) } NR > 1 { $0 = $1 held } { print }' \
+    cloudy.csv > repeated.csv
+  expect_verdicts 364 'healthy|undetermined: .*' < repeated.csv
+  ./batch --findings 3.0 2.2 < repeated.csv > findings.txt
+  grep -E '^(leaking|weak cooling),' findings.txt | diff /dev/null -
+done
+
+# Coarse sensors repeat some lines by chance, which changes no verdict or finding.
+./simulate | awk -F, -v OFS=, 'NR > 1 {
+  $2 = sprintf("%.1f", $2); $3 = sprintf("%.0f", $3); $4 = sprintf("%.0f", $4); $5 = 100 * sprintf("%.0f", $5 / 100)
+} { print }' > rounded.csv
+test "$(cut -d, -f2- rounded.csv | uniq -d | wc -l)" -gt 100
+cut -c42- days.txt > verdicts.txt
+./batch 3.0 2.2 < rounded.csv | cut -c42- | diff verdicts.txt -
+expect_findings 'milk left warm,2027-01-02,2027-01-04,2027-01-04,2027-01-06,3,10.9' < rounded.csv
+
 # Ten years of samples a minute apart get the same verdicts every week.
 ./simulate 520 | ./batch 3.0 2.2 | tail -n +2 | cut -c42- > verdicts.txt
 for _ in $(seq 520); do tail -n +2 days.txt; done | cut -c42- | diff - verdicts.txt
