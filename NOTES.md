@@ -26,6 +26,7 @@
 11. Only a lone bad reading, by README.md's rule, is filled in. A good reading is never replaced, a
     log with no lone bad reading is judged as it was logged, and the caller's log is never changed.
 12. A day whose log plainly shows a bad leak for hours is never called healthy.
+13. Repeating a log's readings, without reading the sensors again, doesn't get a sound part blamed.
 
 ## Other rules
 - The caller passes each chiller's healthy leak and cooling strength. By default, a fault is more
@@ -49,6 +50,12 @@
   compressor, and any lone power reading of more than twice its neighbors'. Those are its nearest
   logged ones, and a power reading that's filled in from it is left out too. That time still counts
   toward the day's time on and off.
+- A line *repeats* the one before if their logged readings are all the same, and the fit leaves it
+  out. If the next line repeats it, so it does a quiet stretch's first line, and a line that was
+  filled in, in whose place the next one counts. A run of the compressor isn't fitted across
+  remaining lines that are more than `max_step_seconds` apart.
+- On a day with such lines, the healthy end of each range is a tenth further from its value. If
+  there's less than `min_on_seconds` on without them, the ranges reach the healthy figures.
 - The tank probe is taken to round to the median step that its logged reading takes in the day's
   quiet stretches. The ranges allow for that, so a coarse probe is more often too close to call.
 - The cooling's range allows for pauses of the compressor between logged power readings, so it's

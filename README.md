@@ -100,6 +100,26 @@ It takes rests of the compressor to show a leak. One that only comes while the c
 keeps it from resting for more than a few minutes, looks just like less cooling. That day may be
 called healthy, or `WEAK COOLING` with a sound compressor, so have the mechanic ask about the lid.
 
+## A logger that repeats itself
+
+Some loggers write a line each minute, but read their sensors less often. Each line is still a
+sample: it's in a stretch, counts toward the day's times, and gets a prediction. But the fit leaves
+out a line whose four readings are the same as the line before's. So expect about the verdicts that
+the fresh readings would get alone, with a few more too close to call. Writing more often doesn't
+help, and reading the sensors more often does. These limits are left:
+
+- Sensors that are read less often than `max_step_seconds` give no estimate, so the day is
+  undetermined, usually as a poor fit.
+- Many minutes' warming shows in one step. With a bad leak and little milk, that can look like a
+  pouring, and those hours aren't fitted. That can give `stuck level gauge`, or hide a leak that
+  only lasts part of the day, as if the compressor hadn't rested.
+- The level gauge and the power meter look steady by nature, so their standstills aren't noticed.
+- A line only counts as a repeat if all four readings are. A logger that reads the tank each minute
+  and the power every 15 can still get a sound compressor blamed in cloudy weather.
+- Coarse sensors can repeat a line by chance, and that's left out too. It mostly costs a few days in
+  100 their verdict. But if no sensor flickers and the tank probe rounds to 0.5 C, weak cooling is
+  named about half as often.
+
 ## Bad readings
 
 A reading is *bad* if it's missing, or out of range: -40 to 80 C for a temperature, and -50 to
@@ -310,7 +330,8 @@ The settings' ranges are checked on every call.
 - The estimates, their ranges and the predicted temperatures. They're compared with the model's
   exact solution, with the real scatter of noisy fits, and with two simulated chillers that share no
   code with the library.
-- What the fit leaves out within a quiet stretch: the probe's lag, and spikes in power.
+- What the fit leaves out within a quiet stretch: the probe's lag, spikes in power and repeated
+  lines, and that repeating a log's readings gets no sound part blamed.
 - That real faults are found and named rightly, and that trickles of warm milk, heat waves, clouds
   and damaged samples aren't taken for faults.
 - That a tank probe that rounds to 0.5 C, a fine one that only flickers, a noisy level gauge, a

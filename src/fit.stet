@@ -8,6 +8,7 @@ import ./calendar { day_of, start_of }
 import ./model
 import ./movements { is_undisturbed }
 import ./readings { Sample, Time }
+import ./repeats { is_drawn_from, without_repeats }
 import ./settings { Settings }
 
 // The true value is very likely from `low` to `high`. That range is three standard errors each way,
@@ -52,12 +53,17 @@ pub fn estimate(quiet: [[Sample]], settings: Settings) -> Estimate? {
   proved require every part in quiet { is_fittable(part, settings) }
 
   resolution = probe_resolution(quiet)
-  var spells = List<List<Point>>()
+  var spells = List<List<Point>>(), has_repeats = false, on_seconds = 0.0
   for stretch in quiet {
-    for part in between_spikes(stretch, settings) {
+    fresh = without_repeats(stretch)
+    if fresh.size < stretch.size { has_repeats = true }
+    for part in between_spikes(fresh, settings) {
       for spell in spells_of(part, settings) {
+        on_seconds += running_seconds(spell, settings)
         fitted = without_lag(spell, settings)
-        if fitted.size >= 2 { spells.push(points_of(fitted, resolution, settings)) }
+        if fitted.size >= 2 {
+          spells.push(points_of(fitted, proof_only(stretch), resolution, settings))
+        }
       }
     }
   }
@@ -70,7 +76,25 @@ pub fn estimate(quiet: [[Sample]], settings: Settings) -> Estimate? {
     found.cooling.high += max(normal.cooling_to_offset(worst - found.leak.value), 0.0)
   }
 
+  if has_repeats { found.allow_for_repeats(on_seconds, settings) }
   found
+}
+
+// Repeated lines blur where a stretch begins, so the fit may be a reading or two from the one that
+// the log would get without them. The ranges' healthy ends reach this much further, so that it
+// doesn't tip a close call into blame.
+const repeats_margin = 0.1
+
+// Keeps repeated lines from getting a part blamed. `on_seconds` is the time on without them.
+fn Estimate.allow_for_repeats(edit self, on_seconds: F64, settings: Settings) {
+  @leak.low -= repeats_margin * (@leak.value - @leak.low)
+  @cooling.high += repeats_margin * (@cooling.high - @cooling.value)
+
+  // Without them, this day wouldn't have been judged at all.
+  if on_seconds < F64(settings.min_on_seconds) {
+    @leak.low = min(@leak.low, settings.healthy_leak)
+    @cooling.high = max(@cooling.high, settings.healthy_cooling)
+  }
 }
 
 // Fits the day again without each heavy spell, and widens a range where the rest disagree with it.
@@ -190,9 +214,7 @@ fn leak_at_rest(parts: [[Point]]) -> F64 {
 const spike_ratio = 2.0
 
 fn between_spikes(quiet: [Sample], settings: Settings) -> List<[Sample]> {
-  claim if is_fittable(quiet, settings) {
-    every part in result { is_fittable(part, settings) }
-  }
+  claim every part in result { is_drawn_from(part, quiet) }
 
   var parts = List<[Sample]>(), first = 0
   for i, sample in quiet {
@@ -222,9 +244,7 @@ fn logged_watts(quiet: [Sample], near: Int, far: Int) -> F64 {
 }
 
 fn spells_of(quiet: [Sample], settings: Settings) -> List<[Sample]> {
-  claim if is_fittable(quiet, settings) {
-    every spell in result { is_fittable(spell, settings) }
-  }
+  claim every spell in result { is_drawn_from(spell, quiet) }
 
   var spells = List<[Sample]>(), first = 0, warmest = -F64.infinity()
   for i, sample in quiet {
@@ -232,7 +252,11 @@ fn spells_of(quiet: [Sample], settings: Settings) -> List<[Sample]> {
 
     // A short run can fall wholly between two samples, and show only as a drop in temperature.
     has_missed_run = not is_on and warmest - sample.tank > settings.temperature_tolerance
-    if is_on != model.is_running(quiet[first], settings) or has_missed_run {
+
+    // Without its repeated lines, a run can have a gap. A rest is kept whole, since coarse sensors
+    // can really read the same for that long while it lasts.
+    has_gap = is_on and i > 0 and sample.time - quiet[i - 1].time > settings.max_step_seconds
+    if is_on != model.is_running(quiet[first], settings) or has_missed_run or has_gap {
       spells.push(quiet[first..i])
       (first, warmest) = (i, sample.tank)
     }
@@ -244,9 +268,14 @@ fn spells_of(quiet: [Sample], settings: Settings) -> List<[Sample]> {
   spells
 }
 
+fn running_seconds(spell: [Sample], settings: Settings) -> F64 {
+  if spell.is_empty() or not model.is_running(spell[0], settings) { return 0.0 }
+  F64(spell[spell.size - 1].time - spell[0].time)
+}
+
 // Leaves out the start of a spell, when the probe is still following the spell before.
 fn without_lag(spell: [Sample], settings: Settings) -> [Sample] {
-  claim if is_fittable(spell, settings) { is_fittable(result, settings) }
+  claim is_drawn_from(result, spell)
 
   start = spell.first() else return spell
   spell[spell.partition_point(sample => sample.time - start.time < settings.lag_seconds)..]
@@ -284,10 +313,15 @@ fn lasting_rounding(points: [Point], resolution: F64) -> F64 {
   resolution / 2.0 * if span > resolution { resolution / span } else { 1.0 }
 }
 
-fn points_of(spell: [Sample], resolution: F64, settings: Settings) -> List<Point> {
+fn points_of(
+  spell: [Sample],
+  stretch: ProofOnly<[Sample]>,
+  resolution: F64,
+  settings: Settings,
+) -> List<Point> {
   // The model is integrated from each sample to the next, and that never crosses a pouring or a
   // gap.
-  proved require is_fittable(spell, settings)
+  proved require is_fittable(stretch, settings) and is_drawn_from(spell, stretch)
 
   capacity = model.mean_heat_capacity(spell, settings)
   mean_tank = spell.sum(sample => sample.tank) / F64(spell.size)

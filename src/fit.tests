@@ -161,6 +161,9 @@ test "a trickle spoils the values, and the ranges still hold the truth" {
 test "where a coarse probe stands still, the ranges reach the step that it could have hidden" {
   var curve = exact_curve().map(sample => Sample { ..sample, tank: 10.0 })
   curve[0].tank = 10.5
+
+  // The air flickers, so that these aren't repeated lines.
+  for i in 0..curve.size by 2 { curve[i].air += 1e-9 }
   found = fit_one(curve)
   joules_per_step = 0.5 * (30_000.0 + 200.0 * 4048.0)
   expect found.leak.high > joules_per_step / (114.0 * 60.0 * (32.0 - 10.0))
@@ -182,6 +185,32 @@ test "a leak that passes leaves the values alone, and the ranges reach what it c
   found = fit_all(Village { ajar: (7.0, 21.0) }.samples()) else panic("no estimate")
   expect found.leak.value < 4.5 and found.leak.high > 20.0
   expect found.cooling.value < 1.9 and found.cooling.high > 2.2
+}
+
+// The exact curve's readings from every few minutes, each on a line for every minute until the
+// next.
+fn repeated_curve(minutes: Int) -> List<Sample> {
+  require minutes > 0
+
+  curve = exact_curve()
+  curve.map(sample => Sample { ..curve[sample.time / 60 / minutes * minutes], time: sample.time })
+}
+
+test "repeated lines are left out of the fit" {
+  found = fit_one(repeated_curve(each(2, 10, 15)))
+  expect found.leak.value.is_near(4.0, 1e-4) and found.cooling.value.is_near(2.0, 1e-4)
+}
+
+test "the ranges reach the healthy figures if there's too little time on without the repeats" {
+  // The run's fresh readings are from 10 to 50 minutes, since the first line may not be one.
+  (min_on_seconds, is_short) = each((40 * 60, false), (40 * 60 + 1, true))
+  settings = Settings { healthy_leak: 1.0, healthy_cooling: 9.0, min_on_seconds }
+  found = estimate([repeated_curve(10)], settings) else panic("no estimate")
+  expect (found.leak.low <= 1.0) == is_short and (found.cooling.high >= 9.0) == is_short
+}
+
+test "a run isn't fitted across fresh readings that are a gap apart" {
+  expect estimate([repeated_curve(16)], usual) is none
 }
 
 test "a spell is checked against the rest if it has over a fifth of the weight, but not all" {

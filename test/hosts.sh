@@ -61,7 +61,7 @@ expect_changes() {
 hold 1 08:00 23:59 11.87 |
   expect_changes '2027-01-01   2.7  14.2      0.8     0.0  undetermined: stuck tank probe'
 hold 1 08:00 23:59 11.87 all |
-  expect_changes '2027-01-01  15.7   5.5      3.0     0.1  undetermined: stuck tank probe' \
+  expect_changes '2027-01-01  15.7   5.5      3.0     2.2  undetermined: stuck tank probe' \
                  '2027-01-02   8.8   7.8      3.0     2.2  healthy'
 hold 1 08:00 11:00 11.87 |
   expect_changes '2027-01-01   2.7  14.2      2.9     2.0  undetermined: stuck tank probe'
