@@ -297,6 +297,34 @@ cut -c42- days.txt > verdicts.txt
 ./batch 3.0 2.2 < rounded.csv | cut -c42- | diff verdicts.txt -
 expect_findings 'milk left warm,2027-01-02,2027-01-04,2027-01-04,2027-01-06,3,10.9' < rounded.csv
 
+# A dead air probe flickers between two readings.
+plain_weeks 1 | awk -F, -v OFS=, 'NR > 1 { $3 = 15 + NR % 2 / 10 } { print }' > flickering.csv
+expect_verdicts 7 'undetermined: stuck air probe' < flickering.csv
+expect_findings 'stuck air probe,2027-01-01,2027-01-03,2027-01-07,,7,' \
+                'no verdict,2027-01-01,2027-01-07,2027-01-07,,7,' < flickering.csv
+
+# Sets the air's readings from one time through another on one day of January, to two in turn.
+#     set_air DAY FROM TO CELSIUS [OTHER_CELSIUS]
+set_air() {
+  awk -F, -v OFS=, -v day="$1" -v from="$2" -v to="$3" -v one="$4" -v other="${5-$4}" '
+    function at(clock) {
+      split(clock, part, ":")
+      return 1798741800 + 86400 * (day - 1) + 3600 * part[1] + 60 * part[2]
+    }
+    NR > 1 && at(from) <= $1 && $1 <= at(to) { $3 = ($1 - at(from)) % 120 ? other : one }
+    { print }'
+}
+
+# Expects a log to have this verdict on one day of January.
+#     expect_day DAY VERDICT
+expect_day() {
+  ./batch 3.0 2.2 | grep "^2027-01-0$1" | cut -c42- > found.txt
+  echo "$2" | diff - found.txt
+}
+./simulate | set_air 1 09:00 15:00 30.0 30.25 | expect_day 1 'undetermined: stuck air probe'
+./simulate | set_air 1 09:00 14:59 30.0 30.25 | expect_day 1 healthy
+./simulate | set_air 1 09:00 15:00 30.0 30.3 | expect_day 1 healthy
+
 # Ten years of samples a minute apart get the same verdicts every week.
 ./simulate 520 | ./batch 3.0 2.2 | tail -n +2 | cut -c42- > verdicts.txt
 for _ in $(seq 520); do tail -n +2 days.txt; done | cut -c42- | diff - verdicts.txt
