@@ -130,7 +130,20 @@ export fn diagnose(log: Readings, chiller: Settings) -> Report fails BadLog {
     }
   }
 
-  // The same goes for a stuck power meter, which yields only to too little time and the other stuck
+  // The same goes for a stuck air probe, which yields only to too little time, a stuck tank probe
+  // and a stuck level gauge.
+  claim if succeeds {
+    every day in result.days {
+      if day.has_stuck_air_probe(log.samples(), chiller) {
+        day.verdict is :undetermined(:too_little_on_time | :too_little_off_time)
+          or day.verdict is :undetermined(:stuck_tank_probe | :stuck_gauge | :stuck_air_probe)
+      } else {
+        day.verdict != :undetermined(:stuck_air_probe)
+      }
+    }
+  }
+
+  // And for a stuck power meter, which yields only to too little time and the other stuck
   // sensors.
   claim if succeeds {
     every day in result.days {

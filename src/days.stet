@@ -1,5 +1,6 @@
 // Gives each local day an estimate and a verdict.
 
+import ./air_probe
 import ./calendar { day_of, start_of }
 import ./duty { quiet_seconds }
 import ./fit { Estimate }
@@ -42,6 +43,13 @@ pub spec fn Day.has_stuck_tank_probe(self, samples: [Sample], settings: Settings
   )
 }
 
+pub spec fn Day.has_stuck_air_probe(self, samples: [Sample], settings: Settings) -> Bool {
+  air_probe.is_stuck_by_rule(
+    samples.filter(sample => @has(sample) and not sample.is_damaged()),
+    settings,
+  )
+}
+
 pub spec fn Day.has_stuck_power_meter(self, samples: [Sample], settings: Settings) -> Bool {
   power_meter.is_stuck_by_rule(
     samples.filter(sample => @has(sample) and not sample.is_damaged()),
@@ -61,7 +69,7 @@ pub spec fn cover(days: [Day], samples: [Sample], settings: Settings) -> Bool {
 }
 
 // Whether the day has just the stretches that begin in it, takes its times on and off from those,
-// and has a verdict that those times, its tank and power readings and its estimate allow.
+// and has a verdict that those times, its tank, air and power readings and its estimate allow.
 pub spec fn Day.is_sound(
   self,
   samples: [Sample],
@@ -82,6 +90,11 @@ pub spec fn Day.is_sound(
     and (not is_short or @estimate is none)
     and (@verdict == :undetermined(:stuck_tank_probe))
       == (not is_short and @has_stuck_tank_probe(samples, settings))
+    and (if @has_stuck_air_probe(samples, settings) {
+      is_short or @verdict is :undetermined(:stuck_tank_probe | :stuck_gauge | :stuck_air_probe)
+    } else {
+      @verdict != :undetermined(:stuck_air_probe)
+    })
     and (if @has_stuck_power_meter(samples, settings) {
       is_short
         or @verdict
