@@ -27,6 +27,8 @@
     log with no lone bad reading is judged as it was logged, and the caller's log is never changed.
 12. A day whose log plainly shows a bad leak for hours is never called healthy.
 13. Repeating a log's readings, without reading the sensors again, doesn't get a sound part blamed.
+14. A day whose air probe is stuck, by the rules below, is never blamed on a fault, nor called
+    healthy. No other day is given that reason.
 
 ## Other rules
 - The caller passes each chiller's healthy leak and cooling strength. By default, a fault is more
@@ -87,12 +89,13 @@
   plus what twice `level_tolerance` in milk at 38 C could bring. By the first sample's readings,
   that's `2 * level_tolerance * 4048 * max(38 - tank, 0) / (tank_heat_capacity + 4048 * liters)`
   degrees.
-- The air probe counts as stuck on a day when it reads exactly the same throughout, or for 6 hours
-  in a row. An hour is enough if it leaps more than 5 degrees to that reading or from it. Across a
-  gap, a leap takes 3 degrees more for each hour. Gaps don't count toward the hours of one reading
-  or start them again, but midnight starts them again.
-- The stuck probe's 5 degrees allow a billionth of a degree for rounding, so that readings such as
-  3.2 and 8.2 count as 5 apart.
+- The air probe counts as stuck on a day when it reads exactly the same throughout, or when its
+  highest and lowest readings in some 6 hours in a row are at most 0.25 degrees apart. An hour of
+  one exact reading is enough if it leaps more than 5 degrees to that reading or from it. Across a
+  gap, a leap takes 3 degrees more for each hour. Unreadable samples are passed over. Gaps don't
+  count toward those hours or start them again, but midnight starts them again.
+- The stuck tank probe's 5 degrees and the air probe's 0.25 allow a billionth of a degree for
+  rounding, so that readings such as 3.2 and 8.2 count as 5 apart.
 - Predictions start from each stretch's first tank reading, and use none of the later ones.
 - Findings follow README.md's rules. The batch job rounds a median as it does a day's figures, so
   one that's exactly halfway goes to the even digit, and 8.25 hours is printed as 8.2.

@@ -246,7 +246,8 @@ meter that drops six of those in a day may be called stuck.
 A day is also undetermined if its level gauge or air probe sticks, all day or partway through.
 NOTES.md has those rules. On `stuck level gauge`, check both the gauge and the tank probe: a probe
 that comes free, or gives one garbled reading, can look like a pouring that the gauge missed. An air
-probe that really reads the same for 6 hours, as a coarse one might in the monsoon, counts as stuck.
+probe that really keeps within 0.25 degrees for 6 hours, as it might in the monsoon, counts as stuck.
+A dead one that flickers more widely or more briefly is believed, and can get a sound part blamed.
 
 Where one run or rest of the compressor disagrees with the others, as when a sensor is briefly
 wrong, the ranges widen to cover both. Some faults still get a sound part blamed in simulated
@@ -274,8 +275,8 @@ samples after filling in. Three gaps apply throughout:
   moves too little to show can still be in a fitted stretch.
 - A verdict is proved to follow from its estimate's ranges. That the true figure is in its range is
   only tested, so it isn't proved that a sound part is never blamed, or that a fault is found.
-- Finding a stuck level gauge or air probe is only tested. The proofs would allow a working one to
-  be called stuck, or a stuck one to be missed, and its day blamed or called healthy.
+- Finding a stuck level gauge is only tested. The proofs would allow a working one to be called
+  stuck, or a stuck one to be missed, and its day blamed or called healthy.
 
 The rules:
 
@@ -303,9 +304,12 @@ The rules:
   first tank reading and go on by that day's estimate. How accurate they are is only tested.
 - A day whose tank probe is stuck by the rule above is never blamed on a fault, nor called healthy.
   It's given that reason unless its time on or off is too short, and no other day is.
+- A day whose air probe is stuck by NOTES.md's rules is never blamed on a fault, nor called healthy.
+  It's given that reason, or else too little time or a stuck tank probe or level gauge, and no other
+  day is given it.
 - A day whose power meter is stuck by the rule above is never blamed on a fault, nor called healthy.
   It's given that reason, or else too little time or another stuck sensor, and no other day is given
-  it. That a stuck level gauge or air probe comes first is only tested.
+  it. That a stuck level gauge comes first is only tested.
 - A part is blamed only if the whole range of its estimate is past the limit, so never while its
   healthy figure is in that range. A day is healthy only if both ranges are wholly within theirs.
   Widening a range, with nothing else changed, never gets a part blamed or a day called healthy.

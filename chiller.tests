@@ -369,6 +369,14 @@ test "in many villages, an air probe that drops to 0 C for the evening gets noth
   expect found.all(verdict => verdict is :healthy | :undetermined(_))
 }
 
+test "in many villages, a dead air probe that flickers at random is stuck" {
+  var rng = random.new(1), samples = varied_village(each(0..40)).samples()
+  for edit sample in samples { sample.air = 15.0 + 0.25 * rng.float() }
+  expect verdicts(samples).all(verdict => {
+    verdict is :undetermined(:stuck_air_probe | :too_little_on_time)
+  })
+}
+
 test "an air probe that reads 0 C after the logger restarts isn't taken for weak cooling" {
   restart = new_year + 19 * 3600
   samples = Village { ..varied_village(10), days: 1 }.samples()
@@ -427,7 +435,7 @@ fn flickering_log(step_minutes: Int, last_hour: Int) -> List<Sample> {
   List.filled_by(60 * last_hour / step_minutes + 1, i => Sample {
     time: new_year + 60 * step_minutes * i,
     tank: if i % 2 == 0 { 4.0 } else { 4.01 },
-    air: if i % 2 == 0 { 30.0 } else { 30.1 },
+    air: if i % 2 == 0 { 30.0 } else { 30.3 },
     liters: 100.0,
     watts: if step_minutes * i <= 90 { 700.0 } else { 0.0 },
   })

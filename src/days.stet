@@ -215,6 +215,7 @@ fn assess(
 
   own = stretches[first_stretch..end_stretch]
 
+  proof quiet_parts_are_fittable(samples, own, settings)
   spent = duty.measure(samples, own, settings)
   has_enough_time = verdict.lack_of_time(spent, settings) is none
   estimate = if has_enough_time { fit.estimate(quiet_parts(samples, own), settings) } else { none }
@@ -231,6 +232,14 @@ fn assess(
     quiet_seconds: milk.quiet_seconds,
     warm_seconds: milk.warm_seconds,
     is_tank_probe_stuck: stuck == :tank_probe,
+  }
+}
+
+proof fn quiet_parts_are_fittable(samples: [Sample], stretches: [Stretch], settings: Settings) {
+  require every stretch in stretches { stretch.is_sound(samples, settings) }
+
+  claim every stretch in stretches {
+    stretch.activity != :quiet or fit.is_fittable(samples[stretch.first..stretch.end], settings)
   }
 }
 

@@ -2,6 +2,7 @@
 // cooling, the leak scales with the air's temperature, the cooling strength with the power, and
 // both with the amount of milk, so any of the four could make up a fault.
 
+import ./air_probe
 import ./model
 import ./power_meter
 import ./readings { Sample, is_in_order }
@@ -19,7 +20,20 @@ pub fn find_stuck(
   settings: Settings,
 ) -> Sensor? {
   proved require every stretch in stretches { stretch.first < stretch.end <= samples.size }
-  proved require is_in_order(readable)
+  proved require is_in_order(readable) and every sample in readable { not sample.is_damaged() }
+
+  claim (result == :tank_probe) == tank_probe.has_stuck_run(readable, settings)
+  claim if air_probe.is_stuck_by_rule(readable, settings) {
+    result is some(:tank_probe | :level_gauge | :air_probe)
+  } else {
+    result != :air_probe
+  }
+
+  claim if power_meter.is_stuck_by_rule(readable, settings) {
+    result is not none
+  } else {
+    result != :power_meter
+  }
 
   if tank_probe.is_stuck(readable, settings) { return :tank_probe }
   if has_gauge_missed_pouring(samples, stretches, settings)
@@ -27,57 +41,8 @@ pub fn find_stuck(
     return :level_gauge
   }
 
-  if is_air_constant(samples, stretches) or has_air_stopped(readable, settings) {
-    return :air_probe
-  }
-
+  if air_probe.is_stuck(readable, settings) { return :air_probe }
   if power_meter.is_stuck(readable, settings) { :power_meter } else { none }
-}
-
-// A probe that rounds to whole degrees can really read the same for 4 or 5 hours around dawn.
-const max_still_air_seconds = 6 * 3600
-
-// A probe that leaps to its reading, or from it, may have been far out, and does harm much sooner.
-const air_leap_degrees = 5.0
-const max_still_seconds_by_leap = 3600
-
-// The air may warm this fast on a clear morning, so a leap across a gap has to be larger.
-const max_air_degrees_per_hour = 3.0
-
-// Whether the air's reading stood still for longer than weather does. Gaps don't count toward that,
-// since two readings that are hours apart can agree by chance.
-fn has_air_stopped(readable: [Sample], settings: Settings) -> Bool {
-  proved require is_in_order(readable)
-
-  var still_seconds = 0, max_seconds = max_still_air_seconds
-  for i in 1..readable.size {
-    (before, after) = (readable[i - 1], readable[i])
-    step = after.time - before.time
-    is_gap = step > settings.max_step_seconds
-    if after.air == before.air {
-      if not is_gap { still_seconds += step }
-      if still_seconds >= max_seconds { return true }
-      continue
-    }
-
-    weather = if is_gap { max_air_degrees_per_hour * F64(step) / 3600.0 } else { 0.0 }
-    is_leap = (after.air - before.air).abs() > air_leap_degrees + weather
-    max_seconds = if is_leap { max_still_seconds_by_leap } else { max_still_air_seconds }
-    if still_seconds >= max_seconds { return true }
-    still_seconds = 0
-  }
-
-  false
-}
-
-// No day's weather gives the very same reading throughout.
-fn is_air_constant(samples: [Sample], stretches: [Stretch]) -> Bool {
-  proved require every stretch in stretches { stretch.first < stretch.end <= samples.size }
-
-  readable = stretches.filter(stretch => stretch.activity != :unreadable)
-  earliest = readable.first() else return false
-  air = samples[earliest.first].air
-  readable.all(stretch => samples[stretch.first..stretch.end].all(sample => sample.air == air))
 }
 
 // A gauge is lively if its reading changes in this part of its steps, and at least this many times.

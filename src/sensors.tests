@@ -14,43 +14,6 @@ fn still(count: Size) -> List<Sample> {
   })
 }
 
-test "the air has stopped after 6 hours of one reading, and any change starts the count again" {
-  var samples = still(25)
-  expect has_air_stopped(samples, usual)
-  samples[24].time -= 1
-  expect not has_air_stopped(samples, usual)
-
-  samples = still(48)
-  for edit sample in samples[24..] { sample.air = 30.000_001 }
-  expect not has_air_stopped(samples, usual)
-}
-
-test "a gap doesn't count toward the air's 6 hours, or start them again" {
-  samples = still(27)
-  expect has_air_stopped(samples[..10] + samples[11..], usual)
-  expect not has_air_stopped(samples[..10] + samples[12..], usual)
-}
-
-test "an hour is enough if the air's reading leaps more than 5 degrees, just before it or after" {
-  (edge, neighbor) = each((0, 1), (5, 4))
-  var samples = still(6)
-  samples[edge].air = 35.0
-  expect not has_air_stopped(samples, usual)
-  samples[edge].air = each(24.9, 35.2)
-  expect has_air_stopped(samples, usual)
-  samples[neighbor].air = 30.1
-  expect not has_air_stopped(samples, usual)
-}
-
-test "across a gap, a leap has to be 3 degrees more for each hour" {
-  (end_of_gap, weather) = each((2, 6.5), (20, 20.0))
-  var samples = still(end_of_gap + 6)
-  samples[0].air = 30.0 - weather
-  expect not has_air_stopped(samples[..1] + samples[end_of_gap..], usual)
-  samples[0].air -= 0.1
-  expect has_air_stopped(samples[..1] + samples[end_of_gap..], usual)
-}
-
 // Whether a gauge has stopped, if it changes at each `x` of a quiet stretch and not at each `.`.
 fn is_stopped_gauge(steps: Str, step_seconds: Int) -> Bool {
   var samples = still(steps.size + 1)

@@ -14,7 +14,8 @@ pub type Doubt =
   // The tank warmed as it does in a large pouring, and the level didn't move. Or a level reading
   // that's otherwise lively stood still for 30 minutes.
   | stuck_gauge
-  // The air's temperature read exactly the same all day, or for longer than weather does.
+  // The air's temperature read exactly the same all day, or stood still for longer than weather
+  // does.
   | stuck_air_probe
   // The readings don't follow the model, or can't tell a leak from cooling.
   | poor_fit
