@@ -325,6 +325,12 @@ expect_day() {
 ./simulate | set_air 1 09:00 14:59 30.0 30.25 | expect_day 1 healthy
 ./simulate | set_air 1 09:00 15:00 30.0 30.3 | expect_day 1 healthy
 
+# The reading in the middle of a leap is missing.
+./simulate | set_air 3 19:29 19:29 30.1 | set_air 3 19:30 19:30 '' | set_air 3 19:31 23:59 39 |
+  expect_day 3 'undetermined: stuck air probe'
+./simulate | set_air 3 00:00 01:30 30 | set_air 3 01:31 01:31 '' | set_air 3 01:32 01:32 21.9 |
+  expect_day 3 'undetermined: stuck air probe'
+
 # Ten years of samples a minute apart get the same verdicts every week.
 ./simulate 520 | ./batch 3.0 2.2 | tail -n +2 | cut -c42- > verdicts.txt
 for _ in $(seq 520); do tail -n +2 days.txt; done | cut -c42- | diff - verdicts.txt
