@@ -884,3 +884,20 @@ test "a reading that's filled in doesn't make a repeated line count" {
   samples = with_drops(with_repeats(village.samples()), each(Column.all), each(2, 7))
   expect verdicts(samples).all(verdict => verdict is :healthy | :undetermined(_))
 }
+
+test "a missing reading at either end of a leap doesn't hide a stuck air probe" {
+  (step_seconds, leap) = (each(60, 600, 900), each(-9.0, -5.5, 5.5, 9.0))
+  var samples = Village { step_seconds }.samples()
+  first = each(1, 9, 19) * 3600 / step_seconds
+  last = first + 2 * 3600 / step_seconds
+
+  // The reading leaps at one end of its two hours, and hardly moves at the other.
+  (edge, outward, far) = each((first, -1, last + 1), (last, 1, first - 1))
+  held = samples[far].air + 0.1
+  for edit sample in samples[first..last + 1] { sample.air = held }
+  for i in [edge + outward, edge + 2 * outward] { samples[i].air = held + leap }
+  expect verdicts(samples) == [:undetermined(:stuck_air_probe)]
+
+  samples[edge + each(0, outward)].air = missing
+  expect verdicts(samples) == [:undetermined(:stuck_air_probe)]
+}

@@ -31,15 +31,19 @@ spec fn is_hour_by_leap(readable: [Sample], first: Int, last: Int, settings: Set
     and (every i in first + 1..=last { readable[i].air == readable[i - 1].air })
     and (last == readable.size - 1 or readable[last + 1].air != readable[last].air)
     and seconds_until(readable, last, settings) - seconds_until(readable, first, settings) >= 3600
-    and (shows_leap(readable, first - 1, first, settings)
-      or shows_leap(readable, last, last + 1, settings))
+    and ((any from in 0..first { shows_leap(readable, from, first, settings) })
+      or (any to in last + 1..readable.size { shows_leap(readable, last, to, settings) }))
 }
 
-// Whether the air leaps between two neighbors.
+// Whether the air leaps between two samples that have no logged air reading between them. Those are
+// neighbors, or are on each side of one that was filled in.
 spec fn shows_leap(readable: [Sample], from: Int, to: Int, settings: Settings) -> Bool {
-  0 <= from < to < readable.size
-    and (readable[to].air - readable[from].air).abs()
-      > 5.0 + 3.0 * F64(gap_before(readable, to, settings)) / 3600.0
+  if not 0 <= from < to < readable.size { return false }
+
+  are_next = to == from + 1 or (to == from + 2 and readable[from + 1].filled_in == :air)
+  gaps = gap_before(readable, to, settings)
+    + if to == from + 1 { 0 } else { gap_before(readable, from + 1, settings) }
+  are_next and (readable[to].air - readable[from].air).abs() > 5.0 + 3.0 * F64(gaps) / 3600.0
 }
 
 // The length of the step that ends at `at`, if it's a gap, or else 0.
