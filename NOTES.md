@@ -91,9 +91,10 @@
   degrees.
 - The air probe counts as stuck on a day when it reads exactly the same throughout, or when its
   highest and lowest readings in some 6 hours in a row are at most 0.25 degrees apart. An hour of
-  one exact reading is enough if it leaps more than 5 degrees to that reading or from it. Across a
-  gap, a leap takes 3 degrees more for each hour. Unreadable samples are passed over. Gaps don't
-  count toward those hours or start them again, but midnight starts them again.
+  one exact reading is enough if it leaps more than 5 degrees to that reading or from it. A leap is
+  between neighbors, or over one air reading that was filled in, and takes 3 degrees more for each
+  hour of gap in it. Unreadable samples are passed over. Gaps don't count toward those hours or
+  start them again. Midnight starts them again, and no leap crosses it.
 - The stuck tank probe's 5 degrees and the air probe's 0.25 allow a billionth of a degree for
   rounding, so that readings such as 3.2 and 8.2 count as 5 apart.
 - Predictions start from each stretch's first tank reading, and use none of the later ones.

@@ -141,9 +141,10 @@ These stay unreadable, and cut their stretch:
 Your arrays are never changed, and the predictions file shows the tank's reading as it was logged.
 
 Filling in doesn't smooth away what the logged readings show. Tank readings of 4.0, none and 4.6, a
-minute apart, are a pouring, though two rises of 0.3 wouldn't be. A spike in power is left out of
-the fit along with a reading that's filled in from it, and the ranges allow for a coarse probe and
-for unseen pauses by the logged readings alone.
+minute apart, are a pouring, though two rises of 0.3 wouldn't be. Air readings of 30, none and 39
+are likewise one leap, in the rule for a stuck air probe. A spike in power is left out of the fit
+along with a reading that's filled in from it, and the ranges allow for a coarse probe and for
+unseen pauses by the logged readings alone.
 
 ## Findings
 

@@ -280,9 +280,10 @@ fn has_hour_by_leap(readable: [Sample], clock: [Int], settings: Settings) -> Boo
 
     if last + 1 < readable.size and readable[last + 1].air == readable[last].air { continue }
 
+    // A reading that was filled in splits a leap in two, and each part may be too small to show.
+    leaps = [(first - 2, first), (first - 1, first), (last, last + 1), (last, last + 2)]
     if clock[last] - clock[first] >= max_still_seconds_by_leap
-        and (is_leap(readable, clock, first - 1, first, settings)
-          or is_leap(readable, clock, last, last + 1, settings)) {
+        and leaps.any(((from, to)) => is_leap(readable, clock, from, to, settings)) {
       prove is_hour_by_leap(readable, first, last, settings)
       return true
     }
@@ -295,11 +296,12 @@ fn has_hour_by_leap(readable: [Sample], clock: [Int], settings: Settings) -> Boo
 
 fn is_leap(readable: [Sample], clock: [Int], from: Int, to: Int, settings: Settings) -> Bool {
   proved require is_in_order(readable) and is_clock(clock, readable, settings)
-  proved require -2 <= from and to == from + 1
+  proved require -2 <= from < to <= from + 2
 
   claim result == shows_leap(readable, from, to, settings)
 
   if from < 0 or to >= readable.size { return false }
+  if to == from + 2 and readable[from + 1].filled_in != :air { return false }
 
   gap_seconds = readable[to].time - readable[from].time - (clock[to] - clock[from])
   weather = max_degrees_per_hour * F64(gap_seconds) / 3600.0

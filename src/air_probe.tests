@@ -1,3 +1,5 @@
+import ./readings { Column }
+
 const usual = Settings { healthy_leak: 3.0, healthy_cooling: 2.2 }
 
 // Samples that are 15 minutes apart, in which nothing changes.
@@ -64,6 +66,26 @@ test "an hour is enough if the air's reading leaps more than 5 degrees, just bef
   expect has_air_stopped(samples, usual)
   samples[neighbor].air = 30.1
   expect not has_air_stopped(samples, usual)
+}
+
+test "a leap passes over an air reading that was filled in, and no other" {
+  (edge, middle) = each((0, 1), (6, 5))
+  var samples = still(7)
+  (samples[edge].air, samples[middle].air) = (35.2, 32.6)
+  samples[middle].filled_in = each(none, some(Column.tank))
+  expect not is_stuck(samples, usual)
+  samples[middle].filled_in = :air
+  expect is_stuck(samples, usual)
+  samples[edge].air = 35.0
+  expect not is_stuck(samples, usual)
+}
+
+test "a leap over a filled-in reading allows for a gap beside it" {
+  var samples = still(10)
+  (samples[0].air, samples[4].air, samples[4].filled_in) = (22.0, 28.4, :air)
+  expect not is_stuck(samples[..1] + samples[4..], usual)
+  samples[0].air = 21.9
+  expect is_stuck(samples[..1] + samples[4..], usual)
 }
 
 test "across a gap, a leap has to be 3 degrees more for each hour" {
