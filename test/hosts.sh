@@ -331,6 +331,25 @@ expect_day() {
 ./simulate | set_air 3 00:00 01:30 30 | set_air 3 01:31 01:31 '' | set_air 3 01:32 01:32 21.9 |
   expect_day 3 'undetermined: stuck air probe'
 
+# A leaking tank gets its milk all at once, and its probe lags.
+plain_weeks 1 'day.leak = 6; day.liters_per_can = minute % 60 ? 0 : 100;' |
+  awk -F, -v OFS=, 'NR > 1 { $2 = probe += ($2 - probe) * (NR > 2 ? 0.4 : 1) } { print }' > lagging.csv
+
+# Drops one column's readings at 1 and 2 minutes past an hour of each day.
+#     drop_two COLUMN HOUR
+drop_two() {
+  awk -F, -v OFS=, -v column="$1" -v hour="$2" '
+    { second = ($1 - 1798741800) % 86400 - 3600 * hour }
+    NR > 1 && (second == 60 || second == 120) { $column = "" }
+    { print }'
+}
+for column in 4 3; do
+  drop_two "$column" 7 < lagging.csv | expect_verdicts 7 LEAKING
+  drop_two "$column" 7 < lagging.csv | expect_findings 'leaking,2027-01-01,2027-01-03,2027-01-07,,7,6.0'
+done
+awk -F, -v OFS=, 'NR > 1 { $4 = 100 } { print }' lagging.csv | drop_two 4 7 | drop_two 4 17 |
+  expect_verdicts 7 'undetermined: stuck level gauge'
+
 # Ten years of samples a minute apart get the same verdicts every week.
 ./simulate 520 | ./batch 3.0 2.2 | tail -n +2 | cut -c42- > verdicts.txt
 for _ in $(seq 520); do tail -n +2 days.txt; done | cut -c42- | diff - verdicts.txt
