@@ -141,3 +141,59 @@ test "an unreadable sample just before a pouring doesn't put the gauge in doubt"
   samples[2].tank = -127.0
   expect stuck_in(samples) is none
 }
+
+// Two hours in which 100 liters are poured in after the first, and the tank's probe takes some
+// minutes to follow. The gauge follows after its own delay, or never.
+fn lagging_pouring(start: Int, delay: Int?) -> List<Sample> {
+  List.filled_by(120, minute => {
+    since = minute - 60
+    Sample {
+      time: start + 60 * since,
+      tank: if since > 0 { 19.0 - 15.0 * 0.8.pow(F64(since)) } else { 4.0 },
+      air: 30.0 + 0.01 * F64(minute),
+      liters: if delay is some(minutes) and since > minutes { 200.0 } else { 100.0 },
+      watts: 0.0,
+    }
+  })
+}
+
+// Whether the gauge is called stuck on either day, with the samples `first..end` unreadable, or
+// else not logged at all.
+fn is_gauge_doubted(take samples: List<Sample>, first: Int, end: Int, is_logged: Bool) -> Bool {
+  for edit sample in samples[first..end] { sample.liters = F64.nan() }
+  samples.retain(sample => is_logged or sample.is_readable())
+  [true, false].any(
+    is_eve => stuck_on(samples, sample => (sample.time < new_year) == is_eve) == :level_gauge
+  )
+}
+
+fn stuck_on(samples: [Sample], is_own: fn(Sample) -> Bool) -> Sensor? {
+  own = cut(samples, usual).filter(stretch => is_own(samples[stretch.first]))
+  find_stuck(samples, own, samples.filter(sample => is_own(sample) and sample.is_readable()), usual)
+}
+
+test "however a pouring is split, the gauge is stuck just if it never shows it" {
+  (start, is_logged) = (new_year + 60 * each(420, 0, -1, -3, -8), each(true, false))
+  for first in 50..70 {
+    for count in [0, 2, 3, 10] {
+      expect is_gauge_doubted(lagging_pouring(start, none), first, first + count, is_logged)
+      for delay in [0, 3] {
+        expect not is_gauge_doubted(lagging_pouring(start, delay), first, first + count, is_logged)
+      }
+    }
+  }
+}
+
+test "however long the samples are unreadable, a gauge that shows the pouring isn't stuck" {
+  samples = lagging_pouring(new_year + 7 * 3600, 0)
+  for first in 1..70 {
+    for end in max(first, 55)..120 by 3 { expect not is_gauge_doubted(samples, first, end, true) }
+  }
+}
+
+test "a gauge that shows one pouring and misses a later one is stuck, whatever lies between" {
+  shown = lagging_pouring(new_year + 7 * 3600, 0)
+  missed = lagging_pouring(new_year + 9 * 3600, none)
+    .map(sample => Sample { ..sample, tank: sample.tank + 15.0, liters: 200.0 })
+  expect is_gauge_doubted(shown + missed, each(70, 100), each(100, 140, 175), each(true, false))
+}
