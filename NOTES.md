@@ -82,13 +82,17 @@
   day's quiet stretches, it keeps one reading for 30 minutes and 6 steps, though it changes in four
   fifths of its steps outside such standstills, and at least 12 times. Otherwise nothing can check
   it, and it's believed.
-- Whether the gauge *misses a large pouring* is judged on the samples of a pouring's stretch, with
-  the one just before it if that's readable, even across a gap or a midnight. Each is compared with
-  the first of them. The pouring is missed if no level differs by more than half `level_tolerance`,
-  up or down. It's large if some logged tank reading is higher by more than `temperature_tolerance`
-  plus what twice `level_tolerance` in milk at 38 C could bring. By the first sample's readings,
-  that's `2 * level_tolerance * 4048 * max(38 - tank, 0) / (tank_heat_capacity + 4048 * liters)`
-  degrees.
+- Whether the gauge *misses a large pouring* is judged on the whole pouring. Its stretches are taken
+  together if only unreadable samples, a gap or a midnight split them, and they're at most twice
+  `settle_seconds` apart. It's missed if none of its levels differs by more than half
+  `level_tolerance`, up or down, from the last readable one before it, or else from its first. So a
+  gauge that shows a pouring hasn't missed it.
+- Whether it's *large* is judged on the day's part of it, from the pouring's last readable sample
+  before that day, or else from the sample just before the pouring if that's readable, even across a
+  gap. It's large if some logged tank reading is above the first by more than
+  `temperature_tolerance` plus what twice `level_tolerance` in milk at 38 C could bring. By the first
+  sample's readings, that's
+  `2 * level_tolerance * 4048 * max(38 - tank, 0) / (tank_heat_capacity + 4048 * liters)` degrees.
 - The air probe counts as stuck on a day when it reads exactly the same throughout, or when its
   highest and lowest readings in some 6 hours in a row are at most 0.25 degrees apart. An hour of
   one exact reading is enough if it leaps more than 5 degrees to that reading or from it. A leap is

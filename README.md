@@ -246,9 +246,12 @@ meter that drops six of those in a day may be called stuck.
 
 A day is also undetermined if its level gauge or air probe sticks, all day or partway through.
 NOTES.md has those rules. On `stuck level gauge`, check both the gauge and the tank probe: a probe
-that comes free, or gives one garbled reading, can look like a pouring that the gauge missed. An air
-probe that really keeps within 0.25 degrees for 6 hours, as it might in the monsoon, counts as stuck.
-A dead one that flickers more widely or more briefly is believed, and can get a sound part blamed.
+that comes free, or gives one garbled reading, can look like a pouring that the gauge missed. A
+gauge that shows a pouring hasn't missed it, even if unreadable samples split that pouring.
+
+An air probe that really keeps within 0.25 degrees for 6 hours, as it might in the monsoon, counts
+as stuck. A dead one that flickers more widely or more briefly is believed, and can get a sound part
+blamed.
 
 Where one run or rest of the compressor disagrees with the others, as when a sensor is briefly
 wrong, the ranges widen to cover both. Some faults still get a sound part blamed in simulated
@@ -346,6 +349,7 @@ The settings' ranges are checked on every call.
 - That readings that were filled in aren't taken for faults, and cost few days their verdict.
 - That a working power meter isn't called stuck, even if it rounds to 100 W.
 - That a lasting fault mostly becomes a finding, and that a dead compressor shows as described.
+- That a gauge that shows a pouring isn't called stuck for it, where the pouring is split.
 - The C programs in hosts/c, which test/hosts.sh builds and runs, and that a C caller's arrays are
   left unchanged.
 

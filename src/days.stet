@@ -219,7 +219,8 @@ fn assess(
   spent = duty.measure(samples, own, settings)
   has_enough_time = verdict.lack_of_time(spent, settings) is none
   estimate = if has_enough_time { fit.estimate(quiet_parts(samples, own), settings) } else { none }
-  stuck = sensors.find_stuck(samples, own, readable_between(start, end, samples), settings)
+  stuck =
+    sensors.find_stuck(samples, stretches, own, readable_between(start, end, samples), settings)
   milk = warmth.measure(samples, own, settings)
   Day {
     start,

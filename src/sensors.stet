@@ -3,23 +3,27 @@
 // both with the amount of milk, so any of the four could make up a fault.
 
 import ./air_probe
+import ./calendar { seconds_per_day }
 import ./model
 import ./power_meter
 import ./readings { Sample, is_in_order }
 import ./settings { Settings }
-import ./stretches { Stretch }
+import ./stretches { Stretch, tile }
 import ./tank_probe
 
 pub type Sensor = tank_probe | level_gauge | air_probe | power_meter
 
-// Returns a sensor that was stuck during one day, given that day's stretches and readable samples.
+// Returns a sensor that was stuck during one day, given all the log's stretches, and that day's own
+// stretches and readable samples.
 pub fn find_stuck(
   samples: [Sample],
-  stretches: [Stretch],
+  all: [Stretch],
+  own: [Stretch],
   readable: [Sample],
   settings: Settings,
 ) -> Sensor? {
-  proved require every stretch in stretches { stretch.first < stretch.end <= samples.size }
+  proved require tile(all, 0, samples.size)
+  proved require every stretch in own { stretch.first < stretch.end <= samples.size }
   proved require is_in_order(readable) and every sample in readable { not sample.is_damaged() }
 
   claim (result == :tank_probe) == tank_probe.has_stuck_run(readable, settings)
@@ -36,8 +40,7 @@ pub fn find_stuck(
   }
 
   if tank_probe.is_stuck(readable, settings) { return :tank_probe }
-  if has_gauge_missed_pouring(samples, stretches, settings)
-      or has_gauge_stopped(samples, stretches) {
+  if has_gauge_missed_pouring(samples, all, own, settings) or has_gauge_stopped(samples, own) {
     return :level_gauge
   }
 
@@ -78,23 +81,93 @@ fn is_standstill(run: [Sample]) -> Bool {
     and run[run.size - 1].time - run[0].time >= max_still_level_seconds
 }
 
-// Whether one of these stretches is a large pouring that the gauge didn't notice.
-fn has_gauge_missed_pouring(samples: [Sample], stretches: [Stretch], settings: Settings) -> Bool {
-  proved require every stretch in stretches { stretch.first < stretch.end <= samples.size }
+// Whether one day's stretches hold a large pouring that the gauge didn't notice.
+fn has_gauge_missed_pouring(
+  samples: [Sample],
+  all: [Stretch],
+  own: [Stretch],
+  settings: Settings,
+) -> Bool {
+  proved require tile(all, 0, samples.size)
+  proved require every stretch in own { stretch.first < stretch.end <= samples.size }
 
-  stretches.any(stretch => {
-    // After a gap, a pouring shows only against the sample before its stretch.
-    around = samples[max(stretch.first - 1, 0)..stretch.end]
-    stretch.activity == :pouring
-      and has_missed(around.filter(sample => sample.is_readable()), settings)
-  })
+  if own.is_empty() { return false }
+
+  // The gauge may have shown the pouring on the other side of a midnight.
+  (day_first, day_end) = (own[0].first, own[own.size - 1].end)
+  now = samples[day_first].time
+  later = all[all.partition_point(stretch => samples[stretch.first].time < now - seconds_per_day)..]
+  around = later[
+    ..later.partition_point(stretch => samples[stretch.first].time < now + 2 * seconds_per_day)
+  ]
+  for pouring in whole_pourings(samples, around, settings) {
+    (first, end) = (max(pouring.first, day_first), min(pouring.end, day_end))
+    if first >= end { continue }
+
+    // A pouring may show only against a sample before it. The level is compared with the last
+    // readable one, however old. The tank isn't, since it may have been catching up with another.
+    whole = samples[last_readable(samples, 0, pouring.first)..pouring.end]
+    today = samples[last_readable(samples, max(pouring.first - 1, 0), first)..end]
+    if is_large(readable_of(today), settings) and is_unnoticed(readable_of(whole), settings) {
+      return true
+    }
+  }
+
+  false
 }
 
-fn has_missed(pouring: [Sample], settings: Settings) -> Bool {
-  start = pouring.first() else return false
-  if pouring.any(sample => (sample.liters - start.liters).abs() > settings.level_tolerance / 2.0) {
-    return false
+// The index of the last readable sample in `from..to`, or `to` if there's none.
+fn last_readable(samples: [Sample], from: Int, to: Int) -> Int {
+  proved require 0 <= from <= to <= samples.size
+
+  claim from <= result <= to
+
+  at = samples[from..to].find_last_where(sample => sample.is_readable()) else return to
+  from + at
+}
+
+fn readable_of(samples: [Sample]) -> List<Sample> { samples.filter(sample => sample.is_readable()) }
+
+// Joins the stretches of each pouring that unreadable samples, a gap or a midnight have split. Each
+// may go on for `settle_seconds` unseen, so those that are further apart than twice that stay
+// apart.
+fn whole_pourings(samples: [Sample], stretches: [Stretch], settings: Settings) -> List<Stretch> {
+  proved require every i in 1..stretches.size { stretches[i - 1].end == stretches[i].first }
+  proved require every stretch in stretches { stretch.first < stretch.end <= samples.size }
+
+  claim every pouring in result { pouring.first < pouring.end <= samples.size }
+
+  var pourings = List<Stretch>(), follows_pouring = false
+  for at, stretch in stretches {
+    invariant every pouring in pourings {
+      at > 0 and pouring.first < pouring.end <= stretches[at - 1].end
+    }
+
+    if stretch.activity == :unreadable { continue }
+    if stretch.activity == :pouring {
+      if follows_pouring
+          and edit pourings.last() is some(last)
+          and (samples[stretch.first].time - samples[last.end - 1].time).ceil_div(2)
+            <= settings.settle_seconds {
+        last.end = stretch.end
+      } else {
+        pourings.push(stretch)
+      }
+    }
+
+    follows_pouring = stretch.activity == :pouring
   }
+
+  pourings
+}
+
+fn is_unnoticed(pouring: [Sample], settings: Settings) -> Bool {
+  start = pouring.first() else return false
+  pouring.all(sample => (sample.liters - start.liters).abs() <= settings.level_tolerance / 2.0)
+}
+
+fn is_large(pouring: [Sample], settings: Settings) -> Bool {
+  start = pouring.first() else return false
 
   // A working gauge can miss its tolerance in milk, so it takes twice that to doubt it.
   excusable_heat = model.heat_of_pouring(2.0 * settings.level_tolerance, start.tank)

@@ -70,7 +70,8 @@ test "a gauge that rests in an empty tank hasn't stopped" {
 }
 
 fn stuck_in(samples: [Sample]) -> Sensor? {
-  find_stuck(samples, cut(samples, usual), samples.filter(sample => sample.is_readable()), usual)
+  all = cut(samples, usual)
+  find_stuck(samples, all, all, samples.filter(sample => sample.is_readable()), usual)
 }
 
 test "air that reads the same throughout is stuck, even in a log of under 6 hours" {
@@ -127,8 +128,8 @@ test stuck_after_pouring {
 test "how large a missed pouring has to be goes by the caller's tolerances" {
   // Twenty liters of fresh milk would bring 6.33 degrees.
   loose = Settings { ..usual, level_tolerance: 10.0, temperature_tolerance: 0.6 }
-  expect not has_missed(with_pouring(6.9, 0.0), loose)
-  expect has_missed(with_pouring(7.0, 0.0), loose)
+  expect not is_large(with_pouring(6.9, 0.0), loose)
+  expect is_large(with_pouring(7.0, 0.0), loose)
 }
 
 test "a pouring that the gauge missed shows across a gap" {
@@ -168,8 +169,15 @@ fn is_gauge_doubted(take samples: List<Sample>, first: Int, end: Int, is_logged:
 }
 
 fn stuck_on(samples: [Sample], is_own: fn(Sample) -> Bool) -> Sensor? {
-  own = cut(samples, usual).filter(stretch => is_own(samples[stretch.first]))
-  find_stuck(samples, own, samples.filter(sample => is_own(sample) and sample.is_readable()), usual)
+  all = cut(samples, usual)
+  own = all.filter(stretch => is_own(samples[stretch.first]))
+  find_stuck(
+    samples,
+    all,
+    own,
+    samples.filter(sample => is_own(sample) and sample.is_readable()),
+    usual,
+  )
 }
 
 test "however a pouring is split, the gauge is stuck just if it never shows it" {
