@@ -1,10 +1,7 @@
 # Notes
 
 ## Open questions
-- Should a power reading that was filled in count toward the meter's changes? It does, since its
-  sample is readable. So a meter that's steady by nature, and drops the readings at six starts or
-  stops in a day, can be called stuck. With every other reading missing, that took 2 of the sample
-  week's days, and with every fifth, none.
+None.
 
 ## Rules that must always hold
 1. Each sample is in exactly one stretch.
@@ -42,6 +39,7 @@
   to 1,000,000. A lone bad reading is filled in, even if a neighbor is across a gap or a midnight.
   Any other makes its sample unreadable. The rest of the log is still used.
 - A sample that was filled in counts as readable in every rule, including those for stuck sensors.
+  Its reading counts toward the power meter's changes, and the level gauge's.
 - A pouring is a rise in level of more than `level_tolerance`, however slow, or a rise in
   temperature that ten times the healthy leak couldn't explain, and an emptying is such a fall in
   level. A level is compared with each readable one since milk last moved. A temperature is compared

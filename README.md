@@ -240,14 +240,18 @@ still get a sound part blamed. One that stuck for half an hour to 12 hours, whil
 compressor on, did so at 2 of 1,000 simulated healthy chillers.
 
 A reading that's filled in as the compressor starts or stops can count as a change. So a steady
-meter that drops six of those in a day may be called stuck.
+meter that drops six of those in a day may be called stuck. With every other reading missing, that
+took 2 of the sample week's days.
 
 ## Other sensor faults
 
 A day is also undetermined if its level gauge or air probe sticks, all day or partway through.
 NOTES.md has those rules. On `stuck level gauge`, check both the gauge and the tank probe: a probe
 that comes free, or gives one garbled reading, can look like a pouring that the gauge missed. A
-gauge that shows a pouring hasn't missed it, even if unreadable samples split that pouring.
+gauge that shows a pouring hasn't missed it, even if unreadable samples split that pouring. A level
+that's filled in counts toward the gauge's changes, as a power reading does toward the meter's. So a
+working gauge that drops many readings can seem livelier than it is, and be called stuck when it
+holds one for half an hour.
 
 An air probe that really keeps within 0.25 degrees for 6 hours, as it might in the monsoon, counts
 as stuck. A dead one that flickers more widely or more briefly is believed, and can get a sound part
