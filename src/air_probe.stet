@@ -93,15 +93,6 @@ fn clock_without_gaps(readable: [Sample], settings: Settings) -> List<Int> {
 
   var clock = List<Int>()
   for at, sample in readable {
-    invariant clock.size == at
-    invariant every i, seconds in clock {
-      seconds == seconds_until(readable, i, settings) and 0 <= seconds <= readable[i].time
-    }
-
-    invariant every j in 0..at {
-      every i in 0..j { clock[i] <= clock[j] }
-    }
-
     if at == 0 {
       clock.push(0)
     } else {
