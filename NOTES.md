@@ -88,8 +88,8 @@ None.
 - Whether it's *large* is judged on the day's part of it, from the pouring's last readable sample
   before that day, or else from the sample just before the pouring if that's readable, even across a
   gap. It's large if some logged tank reading is above the first by more than
-  `temperature_tolerance` plus what twice `level_tolerance` in milk at 38 C could bring. By the first
-  sample's readings, that's
+  `temperature_tolerance` plus what twice `level_tolerance` in milk at 38 C could bring. By the
+  first sample's readings, that's
   `2 * level_tolerance * 4048 * max(38 - tank, 0) / (tank_heat_capacity + 4048 * liters)` degrees.
 - The air probe counts as stuck on a day when it reads exactly the same throughout, or when its
   highest and lowest readings in some 6 hours in a row are at most 0.25 degrees apart. An hour of

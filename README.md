@@ -94,11 +94,14 @@ The batch job takes about 2 s and 470 MB for ten years of samples a minute apart
 A lid that's only ajar by day hardly moves the day's estimate, which rests mostly on the night. So
 each few hours are also fitted alone. If they plainly leak more than the limit, the day isn't called
 healthy, and the cooling's range allows for that leak. Such a day is usually too close to call, and
-a week of them is a `no verdict` finding, with a range for the leak that reaches far above its value.
+a week of them is a `no verdict` finding, with a range for the leak that reaches far above its
+value.
 
-It takes rests of the compressor to show a leak. One that only comes while the compressor runs, or
-keeps it from resting for more than a few minutes, looks just like less cooling. That day may be
-called healthy, or `WEAK COOLING` with a sound compressor, so have the mechanic ask about the lid.
+It takes rests of the compressor, in quiet stretches, to show a leak. One that only comes while the
+compressor runs, or keeps it from resting for more than a few minutes, looks just like less cooling.
+That day may be called healthy, or `WEAK COOLING` with a sound compressor, so have the mechanic ask
+about the lid. Of 3,000 simulated days that leaked 20 W/K from 07:00 to 21:00, 44 were called
+healthy, and 10 weak.
 
 ## A logger that repeats itself
 
@@ -108,6 +111,8 @@ out a line whose four readings are the same as the line before's. So expect abou
 the fresh readings would get alone, with a few more too close to call. Writing more often doesn't
 help, and reading the sensors more often does. These limits are left:
 
+- Rare readings are as misleading as ever. In half-cloudy weather, with the sensors read every 15
+  minutes, 2 simulated healthy days in 3,000 were blamed, against 4 without the repeats.
 - Sensors that are read less often than `max_step_seconds` give no estimate, so the day is
   undetermined, usually as a poor fit.
 - Many minutes' warming shows in one step. With a bad leak and little milk, that can look like a

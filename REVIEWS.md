@@ -1,5 +1,8 @@
 # Reviews
 
+Since these were written, the first review's bugs 1 to 3 and the second's bugs 1 and 4 have been
+mended. The second command of the first bug is now one of README.md's limits.
+
 ## 8 January 2027, after lone bad readings were filled in
 
 I tried the released library from C, with a separate simulator: 40,000 days of mixed chillers,
