@@ -1,7 +1,10 @@
 # Notes
 
 ## Open questions
-None.
+- Should the rules for a stuck power meter and level gauge pass over a logger's repeated lines? They
+  don't, since each line is still a sample and rule 8 fixes the meter's rule. So with such a logger
+  both look steady and are believed, and one that sticks can get a sound part blamed, against rule
+  13.
 
 ## Rules that must always hold
 1. Each sample is in exactly one stretch.
@@ -24,6 +27,7 @@ None.
     log with no lone bad reading is judged as it was logged, and the caller's log is never changed.
 12. A day whose log plainly shows a bad leak for hours is never called healthy.
 13. Repeating a log's readings, without reading the sensors again, doesn't get a sound part blamed.
+    README.md lists the known limits of this rule and the one before.
 14. A day whose air probe is stuck, by the rules below, is never blamed on a fault, nor called
     healthy. No other day is given that reason.
 
@@ -51,8 +55,8 @@ None.
   logged ones, and a power reading that's filled in from it is left out too. That time still counts
   toward the day's time on and off.
 - A line *repeats* the one before if their logged readings are all the same, and the fit leaves it
-  out. If the next line repeats it, so it does a quiet stretch's first line, and a line that was
-  filled in, in whose place the next one counts. A run of the compressor isn't fitted across
+  out. A quiet stretch's first line is left out too if the next one repeats it. So is a line that
+  was filled in, and then the next one takes its place. A run of the compressor isn't fitted across
   remaining lines that are more than `max_step_seconds` apart.
 - On a day with such lines, the healthy end of each range is a tenth further from its value. If
   there's less than `min_on_seconds` on without them, the ranges reach the healthy figures.
