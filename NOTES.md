@@ -1,11 +1,5 @@
 # Notes
 
-## Open questions
-- Should the rules for a stuck power meter and level gauge pass over a logger's repeated lines? They
-  don't, since each line is still a sample and rule 8 fixes the meter's rule. So with such a logger
-  both look steady and are believed, and one that sticks can get a sound part blamed, against rule
-  13.
-
 ## Rules that must always hold
 1. Each sample is in exactly one stretch.
 2. No fitted stretch crosses a pouring, an emptying, a gap in the log or an unreadable sample.

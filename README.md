@@ -118,7 +118,8 @@ help, and reading the sensors more often does. These limits are left:
 - Many minutes' warming shows in one step. With a bad leak and little milk, that can look like a
   pouring, and those hours aren't fitted. That can give `stuck level gauge`, or hide a leak that
   only lasts part of the day, as if the compressor hadn't rested.
-- The level gauge and the power meter look steady by nature, so their standstills aren't noticed.
+- Repeated lines count in the rules for a stuck power meter and level gauge. So both look steady by
+  nature and are believed, and one that sticks can then get a sound part blamed.
 - A line only counts as a repeat if all four readings are. A logger that reads the tank each minute
   and the power every 15 can still get a sound compressor blamed in cloudy weather.
 - Coarse sensors can repeat a line by chance, and that's left out too. It mostly costs a few days in
