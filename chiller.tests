@@ -467,6 +467,26 @@ test "a gauge has noticed a pouring if it moves by more than half the caller's t
   expect (found == [:undetermined(:stuck_gauge)]) == is_stuck
 }
 
+// A log until 09:00, whose level doubles at 06:00 and is missing from 06:16 through `last_missing`,
+// which is in minutes since midnight. The tank then rises 15 degrees in 5 minutes.
+fn split_pouring(last_missing: Int) -> List<Sample> {
+  List.filled_by(9 * 60 + 1, minute => {
+    level = if minute < 6 * 60 { 100.0 } else { 200.0 }
+    Sample {
+      time: new_year + 60 * minute,
+      tank: 4.0 + 0.01 * F64(minute % 2) + 3.0 * F64((minute - last_missing).clamp(0, 5)),
+      air: 30.0 + 0.01 * F64(minute),
+      liters: if 6 * 60 + 16 <= minute <= last_missing { missing } else { level },
+      watts: if minute <= 90 { 700.0 } else { 0.0 },
+    }
+  })
+}
+
+test "stretches of pouring are one pouring if they're 30 minutes apart, and two if they're 31" {
+  expect verdicts(split_pouring(6 * 60 + 44)) == [:undetermined(:implausible)]
+  expect verdicts(split_pouring(6 * 60 + 45)) == [:undetermined(:stuck_gauge)]
+}
+
 // Holds the power's reading from one hour through another, counted from the log's first midnight.
 fn with_meter_held(take samples: List<Sample>, from_hour: Int, to_hour: Int) -> List<Sample> {
   first = samples.partition_point(sample => sample.time < new_year + 3600 * from_hour)

@@ -130,6 +130,30 @@ expect_refusal "$heading\n0,4,30,100,7\000\000,4,30,100,700\n" "line 2 isn't a t
 expect_refusal "$heading\n9,4,30,100,0\n9,4,30,100,0\n" "line 3: the time isn't after the one before"
 expect_refusal "$heading\n1798741800000,4,30,100,0\n" "line 2: the time isn't between 1970 and 9999"
 
+# A blank last line is refused too.
+expect_refusal "$(./simulate)\n\n" "line 9662 isn't a time and four readings"
+
+# Expects the batch job to refuse these arguments, given the sample week.
+#     expect_bad_arguments MESSAGE ARGUMENT...
+expect_bad_arguments() {
+  message=$1 status=0
+  shift
+  ./simulate | ./batch "$@" > printed.txt 2> error.txt || status=$?
+  diff /dev/null printed.txt
+  test "$status" = 1
+  echo "batch: $message" | diff - error.txt
+}
+expect_bad_arguments 'usage: batch [--findings] HEALTHY_LEAK HEALTHY_COOLING [PREDICTIONS.csv] < LOG.csv' 3.0
+expect_bad_arguments "\`0\` isn't a number above zero" 0 2.2
+expect_bad_arguments "\`x\` isn't a number above zero" 3.0 x
+
+# The days are printed even if the predictions can't be written.
+status=0
+./simulate | ./batch 3.0 2.2 nowhere/p.csv > printed.txt 2> error.txt || status=$?
+diff days.txt printed.txt
+test "$status" = 1
+head -n 1 error.txt | grep -q "^batch: can't write nowhere/p\.csv: "
+
 # A level in percent isn't taken for liters.
 wrong_heading="the log has to begin with the heading \`$heading\`"
 in_percent=$(./simulate | awk -F, -v OFS=, '{ $4 = NR == 1 ? "milk_percent" : $4 / 2.5; print }')
@@ -324,6 +348,18 @@ expect_day() {
 ./simulate | set_air 1 09:00 15:00 30.0 30.25 | expect_day 1 'undetermined: stuck air probe'
 ./simulate | set_air 1 09:00 14:59 30.0 30.25 | expect_day 1 healthy
 ./simulate | set_air 1 09:00 15:00 30.0 30.3 | expect_day 1 healthy
+
+# Midnight starts the 6 hours again.
+./simulate | set_air 1 18:00 23:59 30.0 30.25 | set_air 2 00:00 05:00 30.0 30.25 > overnight.csv
+expect_day 1 healthy < overnight.csv
+expect_day 2 healthy < overnight.csv
+set_air 1 17:59 17:59 30.25 < overnight.csv | expect_day 1 'undetermined: stuck air probe'
+set_air 1 17:59 17:59 30.25 < overnight.csv | expect_day 2 healthy
+
+# A stuck meter looks steady, and is believed, if the logger repeats each reading on four more lines.
+hold_power 08:30 09:30 | expect_day 1 'undetermined: stuck power meter'
+hold_power 08:30 09:30 | awk -F, 'NR % 5 == 2 { held = substr($0, 11) } NR > 1 { $0 = $1 held } { print }' |
+  expect_day 1 healthy
 
 # The reading in the middle of a leap is missing.
 ./simulate | set_air 3 19:29 19:29 30.1 | set_air 3 19:30 19:30 '' | set_air 3 19:31 23:59 39 |
