@@ -1,15 +1,11 @@
 // Fits the heat leak and the cooling strength to quiet stretches, by linear least squares.
-//
-// The model is integrated over time, and not differenced, so a sensor's noise isn't amplified. Each
-// *spell*, in which the compressor stays on or stays off, has a starting temperature of its own.
-// So it doesn't matter just when, between two samples, the compressor switched.
 
 import ./calendar { day_of, start_of }
-import ./model
 import ./movements { is_undisturbed }
-import ./readings { Sample, Time }
-import ./repeats { is_drawn_from, without_repeats }
+import ./points { Point, centered, is_rest, total, within }
+import ./readings { Sample }
 import ./settings { Settings }
+import ./spells { Selection, select }
 
 // The true value is very likely from `low` to `high`. That range is three standard errors each way,
 // or what the probe's rounding could explain if that's more, plus whatever unnoticed milk, or
@@ -26,22 +22,6 @@ pub data Estimate {
   misfit: F64,
 }
 
-// One sample of a spell. The model says that `tank = leak * warming + cooling * chilling`, where
-// the last two are what a unit of each would have done to the temperature so far. Each is measured
-// from its mean over the spell, which takes out the starting temperature.
-//
-// `trickle` is the part of `tank` that's due to warm milk, if each small change in the level is
-// real. `rounding` is how far the probe's rounding may have moved `tank`, either way.
-type Point {
-  time: Time,
-  tank: F64,
-  warming: F64,
-  chilling: F64,
-  trickle: F64,
-  rounding: F64 = 0.0,
-  is_power_logged: Bool,
-}
-
 // Whether these consecutive samples cross no gap, pouring, emptying or unreadable sample.
 pub spec fn is_fittable(part: [Sample], settings: Settings) -> Bool {
   is_undisturbed(part, 0, part.size, settings)
@@ -52,22 +32,7 @@ pub spec fn is_fittable(part: [Sample], settings: Settings) -> Bool {
 pub fn estimate(quiet: [[Sample]], settings: Settings) -> Estimate? {
   proved require every part in quiet { is_fittable(part, settings) }
 
-  resolution = probe_resolution(quiet)
-  var spells = List<List<Point>>(), has_repeats = false, on_seconds = 0.0
-  for stretch in quiet {
-    fresh = without_repeats(stretch)
-    if fresh.size < stretch.size { has_repeats = true }
-    for part in between_spikes(fresh, settings) {
-      for spell in spells_of(part, settings) {
-        on_seconds += running_seconds(spell, settings)
-        fitted = without_lag(spell, settings)
-        if fitted.size >= 2 {
-          spells.push(points_of(fitted, proof_only(stretch), resolution, settings))
-        }
-      }
-    }
-  }
-
+  Selection { spells, resolution, has_repeats, on_seconds } = select(quiet, settings)
   normal = try Normal.of(spells)
   var found = cross_checked(try solve(normal, spells, settings), spells, settings)
   if worst_passing_leak(found.leak.value, spells, resolution, settings) is some(worst) {
@@ -177,20 +142,6 @@ fn worst_passing_leak(
   leaks.max()
 }
 
-fn is_rest(points: [Point]) -> Bool { points.all(point => point.chilling == 0.0) }
-
-// The parts of the spells from one time through another, where those have two points or more.
-fn within(spells: [List<Point>], from: Int, to: Int) -> List<[Point]> {
-  var parts = List<[Point]>()
-  for points in spells {
-    later = points[points.partition_point(point => point.time < from)..]
-    part = later[..later.partition_point(point => point.time <= to)]
-    if part.size >= 2 { parts.push(part) }
-  }
-
-  parts
-}
-
 // The leak that best explains these parts of rests, which needn't be centered. It's NaN for none.
 fn leak_at_rest(parts: [[Point]]) -> F64 {
   var products = 0.0, squares = 0.0
@@ -207,172 +158,6 @@ fn leak_at_rest(parts: [[Point]]) -> F64 {
   }
 
   products / squares
-}
-
-// A power reading of more than this many times its neighbors' is a glitch or a motor's starting
-// surge. It didn't last, and one such sample can outweigh the rest of the day.
-const spike_ratio = 2.0
-
-fn between_spikes(quiet: [Sample], settings: Settings) -> List<[Sample]> {
-  claim every part in result { is_drawn_from(part, quiet) }
-
-  var parts = List<[Sample]>(), first = 0
-  for i, sample in quiet {
-    // A power reading that was filled in from a spike is part of it.
-    is_from_spike = sample.filled_in == :watts
-      and (is_spike(quiet, i - 1, settings) or is_spike(quiet, i + 1, settings))
-    if is_from_spike or is_spike(quiet, i, settings) {
-      parts.push(quiet[first..i])
-      first = i + 1
-    }
-  }
-
-  parts.push(quiet[first..])
-  parts
-}
-
-fn is_spike(quiet: [Sample], at: Int, settings: Settings) -> Bool {
-  sample = quiet.get(at) else return false
-  neighbors = max(logged_watts(quiet, at - 1, at - 2), logged_watts(quiet, at + 1, at + 2))
-  model.is_running(sample, settings) and sample.watts > spike_ratio * neighbors
-}
-
-// The power at `near`, or at `far` if that was filled in. There's none outside the stretch.
-fn logged_watts(quiet: [Sample], near: Int, far: Int) -> F64 {
-  neighbor = quiet.get(near) else return 0.0
-  if neighbor.filled_in == :watts { quiet.get(far)?.watts else 0.0 } else { neighbor.watts }
-}
-
-fn spells_of(quiet: [Sample], settings: Settings) -> List<[Sample]> {
-  claim every spell in result { is_drawn_from(spell, quiet) }
-
-  var spells = List<[Sample]>(), first = 0, warmest = -F64.infinity()
-  for i, sample in quiet {
-    is_on = model.is_running(sample, settings)
-
-    // A short run can fall wholly between two samples, and show only as a drop in temperature.
-    has_missed_run = not is_on and warmest - sample.tank > settings.temperature_tolerance
-
-    // Without its repeated lines, a run can have a gap. A rest is kept whole, since coarse sensors
-    // can really read the same for that long while it lasts.
-    has_gap = is_on and i > 0 and sample.time - quiet[i - 1].time > settings.max_step_seconds
-    if is_on != model.is_running(quiet[first], settings) or has_missed_run or has_gap {
-      spells.push(quiet[first..i])
-      (first, warmest) = (i, sample.tank)
-    }
-
-    warmest = max(warmest, sample.tank)
-  }
-
-  spells.push(quiet[first..])
-  spells
-}
-
-fn running_seconds(spell: [Sample], settings: Settings) -> F64 {
-  if spell.is_empty() or not model.is_running(spell[0], settings) { return 0.0 }
-  F64(spell[spell.size - 1].time - spell[0].time)
-}
-
-// Leaves out the start of a spell, when the probe is still following the spell before.
-fn without_lag(spell: [Sample], settings: Settings) -> [Sample] {
-  claim is_drawn_from(result, spell)
-
-  start = spell.first() else return spell
-  spell[spell.partition_point(sample => sample.time - start.time < settings.lag_seconds)..]
-}
-
-// The step that the tank's probe rounds to, or 0 if its reading never moves. It's the median change
-// and not the smallest, since a garbled reading can fall between two steps. So does one that was
-// filled in, and there may be many of those, so they're passed over.
-fn probe_resolution(quiet: [[Sample]]) -> F64 {
-  var changes = List<F64>()
-  for part in quiet {
-    var last_logged: F64? = none
-    for sample in part {
-      if sample.filled_in == :tank { continue }
-
-      change = (sample.tank - (last_logged else sample.tank)).abs()
-      if change > 0.0 { changes.push(change) }
-      last_logged = sample.tank
-    }
-  }
-
-  changes.sort()
-  if changes.is_empty() { 0.0 } else { changes[changes.size / 2] }
-}
-
-// The part of a probe's rounding that doesn't average out over a spell. It's half a step if the
-// reading hardly moves, and the errors cancel as it takes more steps.
-fn lasting_rounding(points: [Point], resolution: F64) -> F64 {
-  var coldest = F64.infinity(), warmest = -F64.infinity()
-  for point in points {
-    (coldest, warmest) = (min(coldest, point.tank), max(warmest, point.tank))
-  }
-
-  span = warmest - coldest
-  resolution / 2.0 * if span > resolution { resolution / span } else { 1.0 }
-}
-
-fn points_of(
-  spell: [Sample],
-  stretch: ProofOnly<[Sample]>,
-  resolution: F64,
-  settings: Settings,
-) -> List<Point> {
-  // The model is integrated from each sample to the next, and that never crosses a pouring or a
-  // gap.
-  proved require is_fittable(stretch, settings) and is_drawn_from(spell, stretch)
-
-  capacity = model.mean_heat_capacity(spell, settings)
-  mean_tank = spell.sum(sample => sample.tank) / F64(spell.size)
-  var points = List<Point>(), warming = 0.0, chilling = 0.0
-  for i, sample in spell {
-    if i > 0 {
-      // This is the trapezoid rule.
-      before = spell[i - 1]
-      weight = F64(sample.time - before.time) / (2.0 * capacity)
-      warming += weight * (before.air - before.tank + sample.air - sample.tank)
-      chilling -= weight
-        * (model.rated_watts(before, settings) + model.rated_watts(sample, settings))
-    }
-
-    trickle = model.heat_of_pouring(sample.liters, mean_tank) / capacity
-    is_power_logged = sample.filled_in != :watts
-    points.push(Point {
-      time: sample.time,
-      tank: sample.tank,
-      warming,
-      chilling,
-      trickle,
-      is_power_logged,
-    })
-  }
-
-  centered(points, resolution)
-}
-
-// Measures the points from their means, and works out their rounding.
-fn centered(points: [Point], resolution: F64) -> List<Point> {
-  rounding = lasting_rounding(points, resolution)
-  count = F64(points.size)
-  tank = points.sum(point => point.tank) / count
-  warming = points.sum(point => point.warming) / count
-  chilling = points.sum(point => point.chilling) / count
-  trickle = points.sum(point => point.trickle) / count
-  points.map(point => Point {
-    time: point.time,
-    tank: point.tank - tank,
-    warming: point.warming - warming,
-    chilling: point.chilling - chilling,
-    trickle: point.trickle - trickle,
-    rounding,
-    is_power_logged: point.is_power_logged,
-  })
-}
-
-// Adds up a function of every point.
-inline fn total(spells: [List<Point>], term: fn(Point) -> F64) -> F64 {
-  spells.sum(points => points.sum(point => term(point)))
 }
 
 // The matrix of the normal equations.

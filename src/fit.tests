@@ -1,29 +1,10 @@
 import random
+import ./fixtures { exact_curve, usual }
 import ./stretches
 import ./village { Village }
 
-const usual = Settings { healthy_leak: 3.0, healthy_cooling: 2.2 }
-
 fn fit_all(samples: [Sample], settings: Settings = usual) -> Estimate? {
   estimate(stretches.quiet_parts(samples, stretches.cut(samples, settings)), settings)
-}
-
-// The exact solution for 200 liters in air at 32 C, with a leak of 4 and a cooling strength of 2.
-// The compressor draws 600 W for the first hour of three.
-fn exact_curve() -> List<Sample> {
-  decay = -4.0 / (30_000.0 + 200.0 * 4048.0)
-  limit = 32.0 - 2.0 * 600.0 / 4.0
-  coldest = limit + (10.0 - limit) * (decay * 3600.0).exp()
-  List.filled_by(180, minute => {
-    seconds = F64(60 * minute)
-    (tank, watts) = if minute < 60 {
-      (limit + (10.0 - limit) * (decay * seconds).exp(), 600.0)
-    } else {
-      (32.0 + (coldest - 32.0) * (decay * (seconds - 3600.0)).exp(), 0.0)
-    }
-
-    Sample { time: 60 * minute, tank, air: 32.0, liters: 200.0, watts }
-  })
 }
 
 test "the exact solution gives back its own leak and cooling strength" {
@@ -222,24 +203,4 @@ test "residuals that drift together count for less" {
   expect redundancy([0.0; 4]) == 1.0 and redundancy([1.0, -1.0, 1.0, -1.0]) == 1.0
   expect redundancy([1.0, 1.0, -1.0, -1.0]).is_near(5.0 / 3.0, 1e-12)
   expect redundancy([1.0; 4]) == 4.0
-}
-
-test "a lone spike in power is left out, and a high power that lasts is kept" {
-  samples = [200.0, 200.0, 900.0, 200.0, 200.0, 200.0, 900.0, 900.0, 0.0].map(watts => Sample {
-    time: 0,
-    tank: 4.0,
-    air: 30.0,
-    liters: 100.0,
-    watts,
-  })
-
-  expect between_spikes(samples, usual).map(part => part.size) == [2, 6]
-}
-
-test "a spike is more than twice its neighbors' power" {
-  var samples = exact_curve()
-  samples[2].watts = 1200.0
-  expect between_spikes(samples, usual).size == 1
-  samples[2].watts = 1201.0
-  expect between_spikes(samples, usual).size == 2
 }
