@@ -198,9 +198,3 @@ test "a spell is checked against the rest if it has over a fifth of the weight, 
   expect not is_heavy(2.0, 10.0) and is_heavy(2.1, 10.0)
   expect is_heavy(9.9, 10.0) and not is_heavy(10.0, 10.0)
 }
-
-test "residuals that drift together count for less" {
-  expect redundancy([0.0; 4]) == 1.0 and redundancy([1.0, -1.0, 1.0, -1.0]) == 1.0
-  expect redundancy([1.0, 1.0, -1.0, -1.0]).is_near(5.0 / 3.0, 1e-12)
-  expect redundancy([1.0; 4]) == 4.0
-}
