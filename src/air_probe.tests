@@ -1,17 +1,6 @@
+import ./fixtures { still, stuck_in, usual }
 import ./readings { Column }
-
-const usual = Settings { healthy_leak: 3.0, healthy_cooling: 2.2 }
-
-// Samples that are 15 minutes apart, in which nothing changes.
-fn still(count: Size) -> List<Sample> {
-  List.filled_by(count, i => Sample {
-    time: 900 * i,
-    tank: 4.0,
-    air: 30.0,
-    liters: 100.0,
-    watts: 0.0,
-  })
-}
+import ./village { Village, new_year }
 
 // Whether the probe is stuck by a rule other than having one reading throughout.
 fn has_air_stopped(samples: [Sample], settings: Settings) -> Bool {
@@ -95,4 +84,32 @@ test "across a gap, a leap has to be 3 degrees more for each hour" {
   expect not has_air_stopped(samples[..1] + samples[end_of_gap..], usual)
   samples[0].air -= 0.1
   expect has_air_stopped(samples[..1] + samples[end_of_gap..], usual)
+}
+
+test "air that reads the same throughout is stuck, even in a log of under 6 hours" {
+  var samples = still(16)
+  samples[3].air = F64.nan()
+  expect stuck_in(samples) == :air_probe
+  samples[15].air = 30.1
+  expect stuck_in(samples) is none
+}
+
+test "air that reads 0 C for 2 hours is stuck, whatever outages hide the start and the end" {
+  start = new_year + 3600 * each(3..20)
+  end = start + 2 * 3600
+  (outage, is_logged) = (60 * each(0, 10, 20, 60, 120), each(true, false))
+  var samples = Village { step_seconds: 300 }.samples()
+  for edit sample in samples {
+    is_out = start - outage <= sample.time < start or end <= sample.time < end + outage
+    if is_out { sample.air = -127.0 }
+  }
+
+  samples.retain(sample => is_logged or sample.air != -127.0)
+  expect stuck_in(samples) is none
+
+  for edit sample in samples {
+    if start <= sample.time < end { sample.air = 0.0 }
+  }
+
+  expect stuck_in(samples) == :air_probe
 }

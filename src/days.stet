@@ -8,7 +8,7 @@ import ./power_meter
 import ./readings { Sample, is_in_order }
 import ./sensors
 import ./settings { Settings }
-import ./stretches { Stretch, quiet_parts, tile }
+import ./stretches { Stretch, count_before, quiet_parts, tile }
 import ./tank_probe
 import ./verdict { Verdict }
 import ./warmth
@@ -257,14 +257,4 @@ fn readable_between(start: Int, end: Int, samples: [Sample]) -> List<Sample> {
   from = samples.partition_point(sample => sample.time < start)
   to = samples.partition_point(sample => sample.time < end)
   samples[from..to].filter(sample => sample.is_readable())
-}
-
-// How many of the stretches begin before `time`.
-fn count_before(time: Int, samples: [Sample], stretches: [Stretch]) -> Size {
-  proved require is_in_order(samples) and tile(stretches, 0, samples.size)
-
-  claim result <= stretches.size
-  claim every i, stretch in stretches { (i < result) == (samples[stretch.first].time < time) }
-
-  stretches.partition_point(stretch => samples[stretch.first].time < time)
 }

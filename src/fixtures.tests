@@ -1,7 +1,9 @@
 // Settings, logs and days that several modules' tests share.
 
 import ./readings { Sample }
+import ./sensors { Sensor }
 import ./settings { Settings }
+import ./stretches
 
 pub const usual = Settings { healthy_leak: 3.0, healthy_cooling: 2.2 }
 
@@ -21,4 +23,23 @@ pub fn exact_curve() -> List<Sample> {
 
     Sample { time: 60 * minute, tank, air: 32.0, liters: 200.0, watts }
   })
+}
+
+// Samples that are 15 minutes apart, in which nothing changes.
+pub fn still(count: Size) -> List<Sample> {
+  List.filled_by(count, i => Sample {
+    time: 900 * i,
+    tank: 4.0,
+    air: 30.0,
+    liters: 100.0,
+    watts: 0.0,
+  })
+}
+
+// The sensor that's found stuck, if the samples from the time `from` up to `to` are one day's.
+pub fn stuck_in(samples: [Sample], from: Int = 0, to: Int = Int.max_value()) -> Sensor? {
+  all = stretches.cut(samples, usual)
+  own = all.filter(stretch => from <= samples[stretch.first].time < to)
+  readable = samples.filter(sample => from <= sample.time < to and sample.is_readable())
+  sensors.find_stuck(samples, all, own, readable, usual)
 }

@@ -118,6 +118,16 @@ pub fn quiet_parts(samples: [Sample], stretches: [Stretch]) -> List<[Sample]> {
     .map(stretch => samples[stretch.first..stretch.end])
 }
 
+// How many of the stretches begin before `time`.
+pub fn count_before(time: Int, samples: [Sample], stretches: [Stretch]) -> Size {
+  proved require is_in_order(samples) and tile(stretches, 0, samples.size)
+
+  claim result <= stretches.size
+  claim every i, stretch in stretches { (i < result) == (samples[stretch.first].time < time) }
+
+  stretches.partition_point(stretch => samples[stretch.first].time < time)
+}
+
 // Returns the longest stretch that begins at `first`.
 fn stretch_from(
   first: Size,

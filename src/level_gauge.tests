@@ -1,18 +1,6 @@
-import ./stretches { cut }
-import ./village { Village, new_year }
-
-const usual = Settings { healthy_leak: 3.0, healthy_cooling: 2.2 }
-
-// Samples that are 15 minutes apart, in which nothing changes.
-fn still(count: Size) -> List<Sample> {
-  List.filled_by(count, i => Sample {
-    time: 900 * i,
-    tank: 4.0,
-    air: 30.0,
-    liters: 100.0,
-    watts: 0.0,
-  })
-}
+import ./fixtures { still, stuck_in, usual }
+import ./sensors { Sensor }
+import ./village { new_year }
 
 // Whether a gauge has stopped, if it changes at each `x` of a quiet stretch and not at each `.`.
 fn is_stopped_gauge(steps: Str, step_seconds: Int) -> Bool {
@@ -22,7 +10,7 @@ fn is_stopped_gauge(steps: Str, step_seconds: Int) -> Bool {
     samples[i + 1].liters = samples[i].liters + if step == 'x' { 0.1 } else { 0.0 }
   }
 
-  has_gauge_stopped(samples, [Stretch { first: 0, end: samples.size, activity: :quiet }])
+  has_stopped(samples, [Stretch { first: 0, end: samples.size, activity: :quiet }])
 }
 
 test is_stopped_gauge {
@@ -51,7 +39,7 @@ test "a brief standstill of many quick steps doesn't hide a long one" {
     samples.push(Sample { ..sample, time, liters })
   }
 
-  expect has_gauge_stopped(samples, [Stretch { first: 0, end: 100, activity: :quiet }])
+  expect has_stopped(samples, [Stretch { first: 0, end: 100, activity: :quiet }])
 }
 
 test "a gauge that's steady between many changes isn't lively" {
@@ -62,44 +50,8 @@ test "a gauge that rests in an empty tank hasn't stopped" {
   var samples = still(30)
   for i in 0..15 { samples[i].liters += 0.1 * F64(i) }
   lively = Stretch { first: 0, end: 15, activity: :quiet }
-  expect has_gauge_stopped(samples, [lively, Stretch { first: 15, end: 30, activity: :quiet }])
-  expect not has_gauge_stopped(samples, [
-    lively,
-    Stretch { first: 15, end: 30, activity: :nearly_empty },
-  ])
-}
-
-fn stuck_in(samples: [Sample]) -> Sensor? {
-  all = cut(samples, usual)
-  find_stuck(samples, all, all, samples.filter(sample => sample.is_readable()), usual)
-}
-
-test "air that reads the same throughout is stuck, even in a log of under 6 hours" {
-  var samples = still(16)
-  samples[3].air = F64.nan()
-  expect stuck_in(samples) == :air_probe
-  samples[15].air = 30.1
-  expect stuck_in(samples) is none
-}
-
-test "air that reads 0 C for 2 hours is stuck, whatever outages hide the start and the end" {
-  start = new_year + 3600 * each(3..20)
-  end = start + 2 * 3600
-  (outage, is_logged) = (60 * each(0, 10, 20, 60, 120), each(true, false))
-  var samples = Village { step_seconds: 300 }.samples()
-  for edit sample in samples {
-    is_out = start - outage <= sample.time < start or end <= sample.time < end + outage
-    if is_out { sample.air = -127.0 }
-  }
-
-  samples.retain(sample => is_logged or sample.air != -127.0)
-  expect stuck_in(samples) is none
-
-  for edit sample in samples {
-    if start <= sample.time < end { sample.air = 0.0 }
-  }
-
-  expect stuck_in(samples) == :air_probe
+  expect has_stopped(samples, [lively, Stretch { first: 15, end: 30, activity: :quiet }])
+  expect not has_stopped(samples, [lively, Stretch { first: 15, end: 30, activity: :nearly_empty }])
 }
 
 // Two hours of 100 liters at 4 C, which rise by these amounts at the fifth sample.
@@ -163,21 +115,8 @@ fn lagging_pouring(start: Int, delay: Int?) -> List<Sample> {
 fn is_gauge_doubted(take samples: List<Sample>, first: Int, end: Int, is_logged: Bool) -> Bool {
   for edit sample in samples[first..end] { sample.liters = F64.nan() }
   samples.retain(sample => is_logged or sample.is_readable())
-  [true, false].any(
-    is_eve => stuck_on(samples, sample => (sample.time < new_year) == is_eve) == :level_gauge
-  )
-}
-
-fn stuck_on(samples: [Sample], is_own: fn(Sample) -> Bool) -> Sensor? {
-  all = cut(samples, usual)
-  own = all.filter(stretch => is_own(samples[stretch.first]))
-  find_stuck(
-    samples,
-    all,
-    own,
-    samples.filter(sample => is_own(sample) and sample.is_readable()),
-    usual,
-  )
+  stuck_in(samples, to: new_year) == :level_gauge
+    or stuck_in(samples, from: new_year) == :level_gauge
 }
 
 test "however a pouring is split, the gauge is stuck just if it never shows it" {
