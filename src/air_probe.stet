@@ -1,7 +1,7 @@
 // Decides whether the air probe is stuck. Weather can really stand still for a while, so this goes
 // by the rules that NOTES.md gives.
 
-import ./readings { Sample, is_in_order }
+import ./readings { Sample, is_gap, is_in_order }
 import ./settings { Settings }
 
 // Whether one day's readable samples have one air reading throughout, keep within 0.25 degrees for
@@ -96,8 +96,9 @@ fn clock_without_gaps(readable: [Sample], settings: Settings) -> List<Int> {
     if at == 0 {
       clock.push(0)
     } else {
-      step = sample.time - readable[at - 1].time
-      clock.push(clock[at - 1] + if step > settings.max_step_seconds { 0 } else { step })
+      before = readable[at - 1]
+      step = if is_gap(before, sample, settings) { 0 } else { sample.time - before.time }
+      clock.push(clock[at - 1] + step)
     }
   }
 
@@ -156,6 +157,11 @@ spec fn is_without(move: Move, readable: [Sample], first: Int, last: Int) -> Boo
 
 // Returns, for each sample, the earliest one since which the air hasn't made that move by more than
 // a flicker.
+//
+// A new sample has fallen furthest from the warmest one since the start. If that's too far, the
+// start moves past that one, and the warmest of the rest is needed. Searching for it each time
+// would go over hours of samples again and again in a slow drift. So this keeps the *peaks*, which
+// are the samples that could yet be the warmest, and adds and drops each one only once.
 fn starts_without(move: Move, readable: [Sample]) -> List<Size> {
   proved require every sample in readable { not sample.is_damaged() }
 

@@ -37,7 +37,7 @@ pub data Day {
 spec fn Day.has(self, sample: Sample) -> Bool { @start <= sample.time < @start + 86_400 }
 
 pub spec fn Day.has_stuck_tank_probe(self, samples: [Sample], settings: Settings) -> Bool {
-  tank_probe.has_stuck_run(
+  tank_probe.is_stuck_by_rule(
     samples.filter(sample => @has(sample) and not sample.is_damaged()),
     settings,
   )

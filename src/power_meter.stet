@@ -2,7 +2,7 @@
 // by the one rule that README.md gives.
 
 import ./model
-import ./readings { Sample, is_in_order }
+import ./readings { Sample, is_gap, is_in_order }
 import ./settings { Settings }
 
 // Whether one day's readable samples have a standstill, though the reading changes in at least 6,
@@ -63,22 +63,24 @@ spec fn on_seconds_at(readable: [Sample], at: Int, settings: Settings) -> Int {
 const min_still_steps = 6
 const min_still_seconds = 30 * 60
 
+// A meter is lively if its reading changes in at least this many on steps, and this much of them.
 const min_lively_changes = 6
+const min_lively_percent = 80
 
 pub fn is_stuck(readable: [Sample], settings: Settings) -> Bool {
   proved require is_in_order(readable)
 
   claim result == is_stuck_by_rule(readable, settings)
 
-  // Outside the standstills, an on step is a change between two runs, or a repeat within one.
-  var first = 0, has_standstill = false, changes = 0, repeats = 0
+  // Outside the standstills, an on step is a change between two runs, or is unchanged within one.
+  var first = 0, has_standstill = false, changes = 0, unchanged = 0
   while first < readable.size {
     decreases readable.size - first
     invariant has_standstill == any last in 0..first {
       any start in 0..last { is_standstill(readable, start, last, settings) }
     }
 
-    invariant changes + repeats == on_steps_outside(readable, first, settings).size
+    invariant changes + unchanged == on_steps_outside(readable, first, settings).size
     invariant changes
       == on_steps_outside(readable, first, settings).count(at => is_change(readable, at))
 
@@ -87,14 +89,16 @@ pub fn is_stuck(readable: [Sample], settings: Settings) -> Bool {
     if run.on_steps >= min_still_steps and run.on_seconds >= min_still_seconds {
       has_standstill = true
     } else {
-      repeats += run.on_steps
+      unchanged += run.on_steps
     }
 
     proof one_more_run(readable, first, run.last, settings)
     first = run.last + 1
   }
 
-  has_standstill and changes >= min_lively_changes and 5 * changes >= 4 * (changes + repeats)
+  steps = changes + unchanged
+  is_lively = changes >= min_lively_changes and 100 * changes >= min_lively_percent * steps
+  is_lively and has_standstill
 }
 
 // Consecutive samples that have one power reading.
@@ -133,7 +137,7 @@ fn run_from(readable: [Sample], first: Int, settings: Settings) -> Run {
 }
 
 fn is_on_between(before: Sample, after: Sample, settings: Settings) -> Bool {
-  after.time - before.time <= settings.max_step_seconds
+  not is_gap(before, after, settings)
     and model.is_running(before, settings)
     and model.is_running(after, settings)
 }
@@ -146,13 +150,13 @@ proof fn one_more_run(readable: [Sample], first: Int, last: Int, settings: Setti
   spec before = on_steps_outside(readable, first, settings)
   spec after = on_steps_outside(readable, last + 1, settings)
   spec changes = Int(is_on_step(readable, first, settings))
-  spec repeats = if is_standstill(readable, first, last, settings) {
+  spec unchanged = if is_standstill(readable, first, last, settings) {
     0
   } else {
     range_list(first + 1, last + 1).count(at => is_on_step(readable, at, settings))
   }
 
-  claim after.size == before.size + changes + repeats
+  claim after.size == before.size + changes + unchanged
   claim after.count(at => is_change(readable, at))
     == before.count(at => is_change(readable, at)) + changes
 

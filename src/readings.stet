@@ -1,6 +1,7 @@
 // Checks the arrays that the caller supplies, and turns them into samples.
 
 import ./filling
+import ./settings { Settings }
 
 // One chiller's log. The arrays have one item for each sample, oldest first. A reading that's
 // missing can be NaN. A lone one is filled in from its neighbors, without changing the arrays.
@@ -66,6 +67,12 @@ pub spec fn is_in_order(samples: [Sample]) -> Bool {
   every i in 0..samples.size {
     every j in i + 1..samples.size { samples[i].time < samples[j].time }
   }
+}
+
+// Whether two samples are too far apart to say what happened between them. Claims spell this out
+// for themselves, so that a slip here can't change them too.
+pub fn is_gap(before: Sample, after: Sample, settings: Settings) -> Bool {
+  after.time - before.time > settings.max_step_seconds
 }
 
 // The samples that the library judges, which have their lone bad readings filled in.

@@ -25,7 +25,7 @@ pub fn find_stuck(
   proved require every stretch in own { stretch.first < stretch.end <= samples.size }
   proved require is_in_order(readable) and every sample in readable { not sample.is_damaged() }
 
-  claim (result == :tank_probe) == tank_probe.has_stuck_run(readable, settings)
+  claim (result == :tank_probe) == tank_probe.is_stuck_by_rule(readable, settings)
   claim if air_probe.is_stuck_by_rule(readable, settings) {
     result is some(:tank_probe | :level_gauge | :air_probe)
   } else {

@@ -5,7 +5,7 @@
 import ./fit { is_fittable }
 import ./model
 import ./points { Point, points_of, probe_resolution }
-import ./readings { Sample }
+import ./readings { Sample, is_gap }
 import ./repeats { is_drawn_from, without_repeats }
 import ./settings { Settings }
 
@@ -88,7 +88,7 @@ fn spells_of(quiet: [Sample], settings: Settings) -> List<[Sample]> {
 
     // Without its repeated lines, a run can have a gap. A rest is kept whole, since coarse sensors
     // can really read the same for that long while it lasts.
-    has_gap = is_on and i > 0 and sample.time - quiet[i - 1].time > settings.max_step_seconds
+    has_gap = is_on and i > 0 and is_gap(quiet[i - 1], sample, settings)
     if is_on != model.is_running(quiet[first], settings) or has_missed_run or has_gap {
       spells.push(quiet[first..i])
       (first, warmest) = (i, sample.tank)

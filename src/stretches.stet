@@ -3,7 +3,7 @@
 import ./activity { Activity }
 import ./calendar { day_of }
 import ./movements { describes, is_step, is_undisturbed }
-import ./readings { Sample, is_in_order }
+import ./readings { Sample, is_gap, is_in_order }
 import ./settings { Settings }
 
 // The samples from `first` up to `end`, which isn't included. They have the same activity and the
@@ -154,6 +154,5 @@ fn stretch_from(
 }
 
 fn is_break(before: Sample, after: Sample, settings: Settings) -> Bool {
-  after.time - before.time > settings.max_step_seconds
-    or day_of(after.time, settings) != day_of(before.time, settings)
+  is_gap(before, after, settings) or day_of(after.time, settings) != day_of(before.time, settings)
 }

@@ -2,11 +2,11 @@
 // stood still, so this goes by the one rule that README.md gives.
 
 import ./model
-import ./readings { Sample, is_in_order }
+import ./readings { Sample, is_gap, is_in_order }
 import ./settings { Settings }
 
 // Whether one day's readable samples have a flat run of 3 hours that holds 30 minutes of work.
-pub spec fn has_stuck_run(readable: [Sample], settings: Settings) -> Bool {
+pub spec fn is_stuck_by_rule(readable: [Sample], settings: Settings) -> Bool {
   any last in 0..readable.size {
     any first in 0..last { is_stuck_run(readable, first, last, settings) }
   }
@@ -42,7 +42,7 @@ const min_degrees_below_air = 4.999_999_999
 pub fn is_stuck(readable: [Sample], settings: Settings) -> Bool {
   proved require is_in_order(readable)
 
-  claim result == has_stuck_run(readable, settings)
+  claim result == is_stuck_by_rule(readable, settings)
 
   var first = 0, work_seconds = 0
   for last in 1..readable.size {
@@ -72,11 +72,10 @@ pub fn is_stuck(readable: [Sample], settings: Settings) -> Bool {
 }
 
 fn work_between(before: Sample, after: Sample, settings: Settings) -> Int {
-  step = after.time - before.time
-  is_work = step <= settings.max_step_seconds
+  is_work = not is_gap(before, after, settings)
     and is_working(before, settings)
     and is_working(after, settings)
-  if is_work { step } else { 0 }
+  if is_work { after.time - before.time } else { 0 }
 }
 
 fn is_working(sample: Sample, settings: Settings) -> Bool {
