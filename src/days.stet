@@ -2,16 +2,15 @@
 
 import ./air_probe
 import ./calendar { day_of, start_of }
-import ./duty { quiet_seconds }
 import ./fit { Estimate }
 import ./power_meter
+import ./quiet_times { QuietTimes }
 import ./readings { Sample, is_in_order }
 import ./sensors
 import ./settings { Settings }
 import ./stretches { Stretch, count_before, quiet_parts, tile }
 import ./tank_probe
 import ./verdict { Verdict }
-import ./warmth
 
 pub data Day {
   // Its local midnight, in seconds since 1970 in UTC.
@@ -35,6 +34,11 @@ pub data Day {
 }
 
 spec fn Day.has(self, sample: Sample) -> Bool { @start <= sample.time < @start + 86_400 }
+
+spec fn Day.times(self) -> QuietTimes {
+  Day { quiet_seconds, on_seconds, off_seconds, warm_seconds, .. } = self
+  QuietTimes { quiet_seconds, on_seconds, off_seconds, warm_seconds }
+}
 
 pub spec fn Day.has_stuck_tank_probe(self, samples: [Sample], settings: Settings) -> Bool {
   tank_probe.is_stuck_by_rule(
@@ -84,8 +88,7 @@ pub spec fn Day.is_sound(
     stretch.first < samples.size
       and (@first_stretch <= i < @end_stretch) == @has(samples[stretch.first])
   })
-    and @on_seconds == quiet_seconds(samples, own, true, settings)
-    and @off_seconds == quiet_seconds(samples, own, false, settings)
+    and @times().are_those_of(own, samples, settings)
     and (@verdict is :undetermined(:too_little_on_time | :too_little_off_time)) == is_short
     and (not is_short or @estimate is none)
     and (@verdict == :undetermined(:stuck_tank_probe))
@@ -149,8 +152,7 @@ pub spec fn Day.tells_warmth(
   if not @first_stretch <= @end_stretch <= stretches.size { return false }
 
   own = stretches[@first_stretch..@end_stretch]
-  @quiet_seconds == warmth.quiet_time(samples, own)
-    and @warm_seconds == warmth.time_above(settings.warm_celsius, samples, own)
+  @times().are_those_of(own, samples, settings)
     and @is_tank_probe_stuck == @has_stuck_tank_probe(samples, settings)
 }
 
@@ -216,22 +218,21 @@ fn assess(
   own = stretches[first_stretch..end_stretch]
 
   proof quiet_parts_are_fittable(samples, own, settings)
-  spent = duty.measure(samples, own, settings)
-  has_enough_time = verdict.lack_of_time(spent, settings) is none
+  times = quiet_times.measure(samples, own, settings)
+  has_enough_time = verdict.lack_of_time(times, settings) is none
   estimate = if has_enough_time { fit.estimate(quiet_parts(samples, own), settings) } else { none }
   stuck =
     sensors.find_stuck(samples, stretches, own, readable_between(start, end, samples), settings)
-  milk = warmth.measure(samples, own, settings)
   Day {
     start,
     first_stretch,
     end_stretch,
-    on_seconds: spent.on_seconds,
-    off_seconds: spent.off_seconds,
+    on_seconds: times.on_seconds,
+    off_seconds: times.off_seconds,
     estimate,
-    verdict: verdict.judge(spent, stuck, estimate, settings),
-    quiet_seconds: milk.quiet_seconds,
-    warm_seconds: milk.warm_seconds,
+    verdict: verdict.judge(times, stuck, estimate, settings),
+    quiet_seconds: times.quiet_seconds,
+    warm_seconds: times.warm_seconds,
     is_tank_probe_stuck: stuck == :tank_probe,
   }
 }

@@ -3,7 +3,7 @@
 import ./readings { Sample }
 import ./sensors { Sensor }
 import ./settings { Settings }
-import ./stretches
+import ./stretches { Stretch }
 
 pub const usual = Settings { healthy_leak: 3.0, healthy_cooling: 2.2 }
 
@@ -35,6 +35,8 @@ pub fn still(count: Size) -> List<Sample> {
     watts: 0.0,
   })
 }
+
+pub fn quiet(first: Size, end: Size) -> Stretch { Stretch { first, end, activity: :quiet } }
 
 // The sensor that's found stuck, if the samples from the time `from` up to `to` are one day's.
 pub fn stuck_in(samples: [Sample], from: Int = 0, to: Int = Int.max_value()) -> Sensor? {

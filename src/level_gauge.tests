@@ -1,4 +1,4 @@
-import ./fixtures { still, stuck_in, usual }
+import ./fixtures { quiet, still, stuck_in, usual }
 import ./sensors { Sensor }
 import ./village { new_year }
 
@@ -10,7 +10,7 @@ fn is_stopped_gauge(steps: Str, step_seconds: Int) -> Bool {
     samples[i + 1].liters = samples[i].liters + if step == 'x' { 0.1 } else { 0.0 }
   }
 
-  has_stopped(samples, [Stretch { first: 0, end: samples.size, activity: :quiet }])
+  has_stopped(samples, [quiet(0, samples.size)])
 }
 
 test is_stopped_gauge {
@@ -39,7 +39,7 @@ test "a brief standstill of many quick steps doesn't hide a long one" {
     samples.push(Sample { ..sample, time, liters })
   }
 
-  expect has_stopped(samples, [Stretch { first: 0, end: 100, activity: :quiet }])
+  expect has_stopped(samples, [quiet(0, 100)])
 }
 
 test "a gauge that's steady between many changes isn't lively" {
@@ -49,8 +49,8 @@ test "a gauge that's steady between many changes isn't lively" {
 test "a gauge that rests in an empty tank hasn't stopped" {
   var samples = still(30)
   for i in 0..15 { samples[i].liters += 0.1 * F64(i) }
-  lively = Stretch { first: 0, end: 15, activity: :quiet }
-  expect has_stopped(samples, [lively, Stretch { first: 15, end: 30, activity: :quiet }])
+  lively = quiet(0, 15)
+  expect has_stopped(samples, [lively, quiet(15, 30)])
   expect not has_stopped(samples, [lively, Stretch { first: 15, end: 30, activity: :nearly_empty }])
 }
 

@@ -1,7 +1,7 @@
 // Decides whether a day shows a fault. A visit takes a day, so any doubt leaves it undetermined.
 
-import ./duty { Duty }
 import ./fit { Estimate, Measurement }
+import ./quiet_times { QuietTimes }
 import ./sensors { Sensor }
 import ./settings { Settings }
 
@@ -33,9 +33,9 @@ pub type Verdict = undetermined(Doubt) | healthy | leaking | weak_cooling | leak
 pub fn Verdict.blames_insulation(self) -> Bool { self is :leaking | :leaking_and_weak }
 pub fn Verdict.blames_refrigeration(self) -> Bool { self is :weak_cooling | :leaking_and_weak }
 
-pub fn lack_of_time(duty: Duty, settings: Settings) -> Doubt? {
-  if duty.on_seconds < settings.min_on_seconds { return :too_little_on_time }
-  if duty.off_seconds < settings.min_off_seconds { :too_little_off_time } else { none }
+pub fn lack_of_time(times: QuietTimes, settings: Settings) -> Doubt? {
+  if times.on_seconds < settings.min_on_seconds { return :too_little_on_time }
+  if times.off_seconds < settings.min_off_seconds { :too_little_off_time } else { none }
 }
 
 // Whether a verdict says no more than the estimate shows, wherever in its ranges the truth lies.
@@ -72,14 +72,19 @@ pub spec fn Verdict.is_called_for(self, estimate: Estimate?, settings: Settings)
   }
 }
 
-pub fn judge(duty: Duty, stuck: Sensor?, estimate: Estimate?, settings: Settings) -> Verdict {
+pub fn judge(
+  times: QuietTimes,
+  stuck: Sensor?,
+  estimate: Estimate?,
+  settings: Settings,
+) -> Verdict {
   claim (result is :undetermined(:too_little_on_time | :too_little_off_time))
-    == (duty.on_seconds < settings.min_on_seconds or duty.off_seconds < settings.min_off_seconds)
+    == (times.on_seconds < settings.min_on_seconds or times.off_seconds < settings.min_off_seconds)
   claim (result == :undetermined(:too_little_on_time))
-    == (duty.on_seconds < settings.min_on_seconds)
+    == (times.on_seconds < settings.min_on_seconds)
   claim result.is_backed_by(estimate, settings)
-  claim if duty.on_seconds >= settings.min_on_seconds
-      and duty.off_seconds >= settings.min_off_seconds {
+  claim if times.on_seconds >= settings.min_on_seconds
+      and times.off_seconds >= settings.min_off_seconds {
     match stuck {
       some(:tank_probe) => result == :undetermined(:stuck_tank_probe)
       some(:level_gauge) => result == :undetermined(:stuck_gauge)
@@ -89,7 +94,7 @@ pub fn judge(duty: Duty, stuck: Sensor?, estimate: Estimate?, settings: Settings
     }
   }
 
-  if lack_of_time(duty, settings) is some(doubt) { return :undetermined(doubt) }
+  if lack_of_time(times, settings) is some(doubt) { return :undetermined(doubt) }
   match stuck {
     some(:tank_probe) => return :undetermined(:stuck_tank_probe)
     some(:level_gauge) => return :undetermined(:stuck_gauge)
@@ -137,12 +142,12 @@ table combine(walls: Condition, compressor: Condition) -> Verdict {
 
 // However the limits are set, a part isn't blamed if the healthy figure is within its range.
 pub proof fn healthy_figures_are_never_blamed(
-  duty: Duty,
+  times: QuietTimes,
   stuck: Sensor?,
   estimate: Estimate,
   settings: Settings,
 ) {
-  spec verdict = judge(duty, stuck, estimate, settings)
+  spec verdict = judge(times, stuck, estimate, settings)
 
   claim if estimate.leak.low <= settings.healthy_leak { not verdict.blames_insulation() }
   claim if estimate.cooling.high >= settings.healthy_cooling { not verdict.blames_refrigeration() }
@@ -153,7 +158,7 @@ pub proof fn healthy_figures_are_never_blamed(
 
 // Knowing less never gets a part blamed, or a day called healthy.
 pub proof fn wider_ranges_never_say_more(
-  duty: Duty,
+  times: QuietTimes,
   stuck: Sensor?,
   narrow: Estimate,
   wide: Estimate,
@@ -162,8 +167,8 @@ pub proof fn wider_ranges_never_say_more(
   require widens(wide.leak, narrow.leak) and widens(wide.cooling, narrow.cooling)
   require wide.misfit == narrow.misfit
 
-  spec before = judge(duty, stuck, narrow, settings)
-  spec after = judge(duty, stuck, wide, settings)
+  spec before = judge(times, stuck, narrow, settings)
+  spec after = judge(times, stuck, wide, settings)
 
   claim if after.blames_insulation() { before.blames_insulation() }
   claim if after.blames_refrigeration() { before.blames_refrigeration() }

@@ -1,6 +1,6 @@
 // The limits are a leak of 6 and a cooling strength of 1.5.
 const usual = Settings { healthy_leak: 4.0, healthy_cooling: 2.0, min_cooling_ratio: 0.75 }
-const just_enough = Duty { on_seconds: 3600, off_seconds: 7200 }
+const just_enough = QuietTimes { on_seconds: 3600, off_seconds: 7200 }
 
 fn roughly(leak: F64, cooling: F64) -> Estimate {
   Estimate {
@@ -36,9 +36,9 @@ test verdict_for {
 test "a second too little leaves even a glaring fault undetermined" {
   broken = roughly(30.0, 0.1)
   expect judge(just_enough, none, broken, usual) == :leaking_and_weak
-  expect judge(Duty { ..just_enough, on_seconds: 3599 }, none, broken, usual)
+  expect judge(QuietTimes { ..just_enough, on_seconds: 3599 }, none, broken, usual)
     == :undetermined(:too_little_on_time)
-  expect judge(Duty { ..just_enough, off_seconds: 7199 }, none, broken, usual)
+  expect judge(QuietTimes { ..just_enough, off_seconds: 7199 }, none, broken, usual)
     == :undetermined(:too_little_off_time)
 }
 
