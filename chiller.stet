@@ -77,10 +77,15 @@ export fn diagnose(log: Readings, chiller: Settings) -> Report fails BadLog {
     stretches.are_longest(result.stretches, log.samples(), chiller)
   }
 
-  // No day is left out, and each is judged on its own stretches.
+  // No day is left out, and each has just the stretches that begin in it.
   claim if succeeds { days.cover(result.days, log.samples(), chiller) }
   claim if succeeds {
-    every day in result.days { day.is_sound(log.samples(), result.stretches, chiller) }
+    every day in result.days { day.has_own_stretches(log.samples(), result.stretches) }
+  }
+
+  // Each day's quiet, on, off and warm times are those of its own quiet stretches.
+  claim if succeeds {
+    every day in result.days { day.has_own_times(log.samples(), result.stretches, chiller) }
   }
 
   // The fit is given each day's quiet stretches, and nothing else.
@@ -103,17 +108,27 @@ export fn diagnose(log: Readings, chiller: Settings) -> Report fails BadLog {
     }
   }
 
+  // A part is blamed only if its whole range is past its limit, and a day is healthy only if both
+  // ranges are within theirs.
+  claim if succeeds {
+    every day in result.days { day.verdict.is_backed_by(day.estimate, chiller) }
+  }
+
   // With enough time, working sensors and a good fit, a clear fault is named and a clearly sound
   // day is healthy. Neither is ever left too close to call.
   claim if succeeds {
     every day in result.days { day.is_decided(chiller) }
   }
 
-  // A day without enough time on and off is undetermined, and so is never blamed on a fault.
+  // A day without enough time on and off is undetermined, and so is never blamed on a fault. No
+  // other day is given that reason.
   claim if succeeds {
     every day in result.days {
       if day.on_seconds < chiller.min_on_seconds or day.off_seconds < chiller.min_off_seconds {
-        day.verdict is :undetermined(_) and day.estimate is none
+        day.verdict is :undetermined(:too_little_on_time | :too_little_off_time)
+          and day.estimate is none
+      } else {
+        day.verdict is not :undetermined(:too_little_on_time | :too_little_off_time)
       }
     }
   }
@@ -157,10 +172,11 @@ export fn diagnose(log: Readings, chiller: Settings) -> Report fails BadLog {
     }
   }
 
-  // Each day's quiet and warm times are those of its own stretches, and it says whether its tank
-  // probe is stuck, whatever its verdict.
+  // Each day says whether its tank probe is stuck, whatever its verdict.
   claim if succeeds {
-    every day in result.days { day.tells_warmth(log.samples(), result.stretches, chiller) }
+    every day in result.days {
+      day.is_tank_probe_stuck == day.has_stuck_tank_probe(log.samples(), chiller)
+    }
   }
 
   // The findings are exactly those that the days call for, in order.

@@ -35,30 +35,20 @@ pub data Day {
 
 spec fn Day.has(self, sample: Sample) -> Bool { @start <= sample.time < @start + 86_400 }
 
-spec fn Day.times(self) -> QuietTimes {
-  Day { quiet_seconds, on_seconds, off_seconds, warm_seconds, .. } = self
-  QuietTimes { quiet_seconds, on_seconds, off_seconds, warm_seconds }
+spec fn Day.readable(self, samples: [Sample]) -> [Sample] {
+  samples.filter(sample => @has(sample) and not sample.is_damaged())
 }
 
 pub spec fn Day.has_stuck_tank_probe(self, samples: [Sample], settings: Settings) -> Bool {
-  tank_probe.is_stuck_by_rule(
-    samples.filter(sample => @has(sample) and not sample.is_damaged()),
-    settings,
-  )
+  tank_probe.is_stuck_by_rule(@readable(samples), settings)
 }
 
 pub spec fn Day.has_stuck_air_probe(self, samples: [Sample], settings: Settings) -> Bool {
-  air_probe.is_stuck_by_rule(
-    samples.filter(sample => @has(sample) and not sample.is_damaged()),
-    settings,
-  )
+  air_probe.is_stuck_by_rule(@readable(samples), settings)
 }
 
 pub spec fn Day.has_stuck_power_meter(self, samples: [Sample], settings: Settings) -> Bool {
-  power_meter.is_stuck_by_rule(
-    samples.filter(sample => @has(sample) and not sample.is_damaged()),
-    settings,
-  )
+  power_meter.is_stuck_by_rule(@readable(samples), settings)
 }
 
 // Whether these are the local days from the first sample's to the last's, in order.
@@ -72,9 +62,16 @@ pub spec fn cover(days: [Day], samples: [Sample], settings: Settings) -> Bool {
     and every i in 1..days.size { days[i].start == days[i - 1].start + 86_400 }
 }
 
-// Whether the day has just the stretches that begin in it, takes its times on and off from those,
-// and has a verdict that those times, its tank, air and power readings and its estimate allow.
-pub spec fn Day.is_sound(
+// Whether the day has just the stretches that begin in it.
+pub spec fn Day.has_own_stretches(self, samples: [Sample], stretches: [Stretch]) -> Bool {
+  @first_stretch <= @end_stretch <= stretches.size and every i, stretch in stretches {
+    stretch.first < samples.size
+      and (@first_stretch <= i < @end_stretch) == @has(samples[stretch.first])
+  }
+}
+
+// Whether the day takes its quiet, on, off and warm times from its own stretches.
+pub spec fn Day.has_own_times(
   self,
   samples: [Sample],
   stretches: [Stretch],
@@ -82,30 +79,34 @@ pub spec fn Day.is_sound(
 ) -> Bool {
   if not @first_stretch <= @end_stretch <= stretches.size { return false }
 
-  own = stretches[@first_stretch..@end_stretch]
-  is_short = @on_seconds < settings.min_on_seconds or @off_seconds < settings.min_off_seconds
-  (every i, stretch in stretches {
-    stretch.first < samples.size
-      and (@first_stretch <= i < @end_stretch) == @has(samples[stretch.first])
-  })
-    and @times().are_those_of(own, samples, settings)
-    and (@verdict is :undetermined(:too_little_on_time | :too_little_off_time)) == is_short
-    and (not is_short or @estimate is none)
-    and (@verdict == :undetermined(:stuck_tank_probe))
-      == (not is_short and @has_stuck_tank_probe(samples, settings))
-    and (if @has_stuck_air_probe(samples, settings) {
-      is_short or @verdict is :undetermined(:stuck_tank_probe | :stuck_gauge | :stuck_air_probe)
-    } else {
-      @verdict != :undetermined(:stuck_air_probe)
-    })
-    and (if @has_stuck_power_meter(samples, settings) {
-      is_short
-        or @verdict
-          is :undetermined(:stuck_tank_probe | :stuck_gauge | :stuck_air_probe | :stuck_power_meter)
-    } else {
-      @verdict != :undetermined(:stuck_power_meter)
-    })
-    and @verdict.is_backed_by(@estimate, settings)
+  Day { quiet_seconds, on_seconds, off_seconds, warm_seconds, .. } = self
+  times = QuietTimes { quiet_seconds, on_seconds, off_seconds, warm_seconds }
+  times.are_those_of(stretches[@first_stretch..@end_stretch], samples, settings)
+}
+
+spec fn Day.is_short(self, settings: Settings) -> Bool {
+  @on_seconds < settings.min_on_seconds or @off_seconds < settings.min_off_seconds
+}
+
+// Whether the day is given too little time as its reason just if it has too little.
+spec fn Day.heeds_lack_of_time(self, settings: Settings) -> Bool {
+  (@verdict is :undetermined(:too_little_on_time | :too_little_off_time)) == @is_short(settings)
+}
+
+// Whether the day is given a stuck probe or meter as its reason only if that's stuck, and then
+// always, unless a reason that comes before it is given.
+spec fn Day.heeds_stuck_sensors(self, samples: [Sample], settings: Settings) -> Bool {
+  is_tank_stuck = @has_stuck_tank_probe(samples, settings)
+  is_air_stuck = @has_stuck_air_probe(samples, settings)
+  is_meter_stuck = @has_stuck_power_meter(samples, settings)
+  @is_tank_probe_stuck == is_tank_stuck and match @verdict {
+    :undetermined(:too_little_on_time | :too_little_off_time) => true
+    :undetermined(:stuck_tank_probe) => is_tank_stuck
+    :undetermined(:stuck_gauge) => not is_tank_stuck
+    :undetermined(:stuck_air_probe) => is_air_stuck and not is_tank_stuck
+    :undetermined(:stuck_power_meter) => is_meter_stuck and not (is_tank_stuck or is_air_stuck)
+    else => not (is_tank_stuck or is_air_stuck or is_meter_stuck)
+  }
 }
 
 // Whether the day's verdict is the one that its estimate calls for, unless it's one of the doubts
@@ -130,9 +131,7 @@ pub spec fn Day.is_fitted_to_quiet(
 ) -> Bool {
   if not @first_stretch <= @end_stretch <= stretches.size { return false }
   if any stretch in stretches { not stretch.first < stretch.end <= samples.size } { return false }
-  if @on_seconds < settings.min_on_seconds or @off_seconds < settings.min_off_seconds {
-    return @estimate is none
-  }
+  if @is_short(settings) { return @estimate is none }
 
   quiet = stretches[@first_stretch..@end_stretch]
     .filter(stretch => stretch.activity == :quiet)
@@ -141,30 +140,18 @@ pub spec fn Day.is_fitted_to_quiet(
     and identical(@estimate, fit.estimate(quiet, settings))
 }
 
-// Whether the day takes its quiet and warm times from its own stretches, and says truly whether its
-// tank probe is stuck.
-pub spec fn Day.tells_warmth(
-  self,
-  samples: [Sample],
-  stretches: [Stretch],
-  settings: Settings,
-) -> Bool {
-  if not @first_stretch <= @end_stretch <= stretches.size { return false }
-
-  own = stretches[@first_stretch..@end_stretch]
-  @times().are_those_of(own, samples, settings)
-    and @is_tank_probe_stuck == @has_stuck_tank_probe(samples, settings)
-}
-
 pub fn assess_all(samples: [Sample], stretches: [Stretch], settings: Settings) -> List<Day> {
   proved require is_in_order(samples) and tile(stretches, 0, samples.size)
   proved require every stretch in stretches { stretch.is_sound(samples, settings) }
 
   claim cover(result, samples, settings)
-  claim every day in result { day.is_sound(samples, stretches, settings) }
+  claim every day in result { day.has_own_stretches(samples, stretches) }
+  claim every day in result { day.has_own_times(samples, stretches, settings) }
   claim every day in result { day.is_fitted_to_quiet(samples, stretches, settings) }
+  claim every day in result { day.heeds_lack_of_time(settings) }
+  claim every day in result { day.heeds_stuck_sensors(samples, settings) }
+  claim every day in result { day.verdict.is_backed_by(day.estimate, settings) }
   claim every day in result { day.is_decided(settings) }
-  claim every day in result { day.tells_warmth(samples, stretches, settings) }
   claim every j in 0..result.size {
     every i in 0..j { result[i].end_stretch <= result[j].first_stretch }
   }
@@ -198,10 +185,13 @@ fn assess(
   proved require every stretch in stretches { stretch.is_sound(samples, settings) }
 
   claim result.start == number * 86_400 - settings.utc_offset_seconds
-  claim result.is_sound(samples, stretches, settings)
+  claim result.has_own_stretches(samples, stretches)
+  claim result.has_own_times(samples, stretches, settings)
   claim result.is_fitted_to_quiet(samples, stretches, settings)
+  claim result.heeds_lack_of_time(settings)
+  claim result.heeds_stuck_sensors(samples, settings)
+  claim result.verdict.is_backed_by(result.estimate, settings)
   claim result.is_decided(settings)
-  claim result.tells_warmth(samples, stretches, settings)
   claim every i, stretch in stretches {
     (i < result.first_stretch) == (samples[stretch.first].time < result.start)
       and (i < result.end_stretch) == (samples[stretch.first].time < result.start + 86_400)
@@ -221,8 +211,8 @@ fn assess(
   times = quiet_times.measure(samples, own, settings)
   has_enough_time = verdict.lack_of_time(times, settings) is none
   estimate = if has_enough_time { fit.estimate(quiet_parts(samples, own), settings) } else { none }
-  stuck =
-    sensors.find_stuck(samples, stretches, own, readable_between(start, end, samples), settings)
+  readable = readable_between(start, end, samples)
+  stuck = sensors.find_stuck(samples, stretches, own, readable, settings)
   Day {
     start,
     first_stretch,
