@@ -2,21 +2,22 @@ import ./fixtures { still, stuck_in, usual }
 import ./readings { Column }
 import ./village { Village, new_year }
 
-// Whether the probe is stuck by a rule other than having one reading throughout.
-fn has_air_stopped(samples: [Sample], settings: Settings) -> Bool {
-  clock = clock_without_gaps(samples, settings)
-  has_long_lull(samples, clock, settings) or has_hour_by_leap(samples, clock, settings)
+// Adds a last sample whose air is a degree warmer, so that the log doesn't have one reading
+// throughout. That's too much for a flicker, and too little for a leap.
+fn then_warmer(samples: [Sample]) -> List<Sample> {
+  last = samples[samples.size - 1]
+  samples + [Sample { ..last, time: last.time + 1, air: last.air + 1.0 }]
 }
 
 test "the air has stopped after 6 hours of one reading, and a larger change starts the count again" {
   var samples = still(25)
-  expect has_air_stopped(samples, usual)
+  expect is_stuck(then_warmer(samples), usual)
   samples[24].time -= 1
-  expect not has_air_stopped(samples, usual)
+  expect not is_stuck(then_warmer(samples), usual)
 
   samples = still(48)
   for edit sample in samples[24..] { sample.air = 30.250_001 }
-  expect not has_air_stopped(samples, usual)
+  expect not is_stuck(samples, usual)
 }
 
 test "the air may flicker by 0.25 degrees, as the readings are written" {
@@ -41,20 +42,20 @@ test "the 6 hours may begin anywhere in a slow drift" {
 }
 
 test "a gap doesn't count toward the air's 6 hours, or start them again" {
-  samples = still(27)
-  expect has_air_stopped(samples[..10] + samples[11..], usual)
-  expect not has_air_stopped(samples[..10] + samples[12..], usual)
+  samples = then_warmer(still(27))
+  expect is_stuck(samples[..10] + samples[11..], usual)
+  expect not is_stuck(samples[..10] + samples[12..], usual)
 }
 
 test "an hour is enough if the air's reading leaps more than 5 degrees, just before it or after" {
   (edge, neighbor) = each((0, 1), (5, 4))
   var samples = still(6)
   samples[edge].air = 35.0
-  expect not has_air_stopped(samples, usual)
+  expect not is_stuck(samples, usual)
   samples[edge].air = each(24.9, 35.2)
-  expect has_air_stopped(samples, usual)
+  expect is_stuck(samples, usual)
   samples[neighbor].air = 30.1
-  expect not has_air_stopped(samples, usual)
+  expect not is_stuck(samples, usual)
 }
 
 test "a leap passes over an air reading that was filled in, and no other" {
@@ -81,9 +82,9 @@ test "across a gap, a leap has to be 3 degrees more for each hour" {
   (end_of_gap, weather) = each((2, 6.5), (20, 20.0))
   var samples = still(end_of_gap + 6)
   samples[0].air = 30.0 - weather
-  expect not has_air_stopped(samples[..1] + samples[end_of_gap..], usual)
+  expect not is_stuck(samples[..1] + samples[end_of_gap..], usual)
   samples[0].air -= 0.1
-  expect has_air_stopped(samples[..1] + samples[end_of_gap..], usual)
+  expect is_stuck(samples[..1] + samples[end_of_gap..], usual)
 }
 
 test "air that reads the same throughout is stuck, even in a log of under 6 hours" {

@@ -1,24 +1,4 @@
-import ./fit { Estimate, Measurement }
-import ./verdict { Verdict }
-
-const usual = Settings { healthy_leak: 3.0, healthy_cooling: 2.2 }
-
-fn exactly(value: F64) -> Measurement { Measurement { value, low: value, high: value } }
-
-fn day_with(verdict: Verdict, leak: F64 = 3.0, cooling: F64 = 2.2, warm_seconds: Int = 0) -> Day {
-  Day {
-    start: 0,
-    first_stretch: 0,
-    end_stretch: 0,
-    on_seconds: 8 * 3600,
-    off_seconds: 8 * 3600,
-    estimate: Estimate { leak: exactly(leak), cooling: exactly(cooling), misfit: 0.05 },
-    verdict,
-    quiet_seconds: 16 * 3600,
-    warm_seconds,
-    is_tank_probe_stuck: verdict == :undetermined(:stuck_tank_probe),
-  }
-}
+import ./fixtures { day_with, usual }
 
 test "the median is the middle value, or the mean of the middle two" {
   expect median_of([]) is none

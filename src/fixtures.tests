@@ -1,11 +1,21 @@
 // Settings, logs and days that several modules' tests share.
 
+import ./days { Day }
+import ./fit { Estimate, Measurement }
 import ./readings { Sample }
 import ./sensors { Sensor }
 import ./settings { Settings }
 import ./stretches { Stretch }
+import ./verdict { Verdict }
 
 pub const usual = Settings { healthy_leak: 3.0, healthy_cooling: 2.2 }
+
+// The limits are a leak of 6 and a cooling strength of 1.5.
+pub const round_limits = Settings {
+  healthy_leak: 4.0,
+  healthy_cooling: 2.0,
+  min_cooling_ratio: 0.75,
+}
 
 // The exact solution for 200 liters in air at 32 C, with a leak of 4 and a cooling strength of 2.
 // The compressor draws 600 W for the first hour of three.
@@ -44,4 +54,34 @@ pub fn stuck_in(samples: [Sample], from: Int = 0, to: Int = Int.max_value()) -> 
   own = all.filter(stretch => from <= samples[stretch.first].time < to)
   readable = samples.filter(sample => from <= sample.time < to and sample.is_readable())
   sensors.find_stuck(samples, all, own, readable, usual)
+}
+
+// An estimate whose ranges reach 0.5 either side of its leak, and 0.25 of its cooling strength.
+pub fn roughly(leak: F64, cooling: F64) -> Estimate {
+  Estimate {
+    leak: Measurement { value: leak, low: leak - 0.5, high: leak + 0.5 },
+    cooling: Measurement { value: cooling, low: cooling - 0.25, high: cooling + 0.25 },
+    misfit: 0.05,
+  }
+}
+
+// A day with 12 quiet hours.
+pub fn day_with(
+  verdict: Verdict,
+  leak: F64 = 3.0,
+  cooling: F64 = 2.2,
+  warm_seconds: Int = 0,
+) -> Day {
+  Day {
+    start: 0,
+    first_stretch: 0,
+    end_stretch: 0,
+    on_seconds: 6 * 3600,
+    off_seconds: 6 * 3600,
+    estimate: roughly(leak, cooling),
+    verdict,
+    quiet_seconds: 12 * 3600,
+    warm_seconds,
+    is_tank_probe_stuck: verdict == :undetermined(:stuck_tank_probe),
+  }
 }

@@ -1,4 +1,4 @@
-const usual = Settings { healthy_leak: 3.0, healthy_cooling: 2.2 }
+import ./fixtures { usual }
 
 // A log that starts at 50 W. The reading rises at each `x`, repeats at each `.`, repeats across a
 // gap at each `_`, rises across one at each `/`, and drops to standby at each `o`.

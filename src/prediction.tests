@@ -1,6 +1,5 @@
 import ./fit { Measurement }
-
-const usual = Settings { healthy_leak: 3.0, healthy_cooling: 2.2 }
+import ./fixtures { usual }
 
 fn with_leak(leak: F64) -> Estimate {
   Estimate {

@@ -1,4 +1,4 @@
-const usual = Settings { healthy_leak: 3.0, healthy_cooling: 2.2 }
+import ./fixtures { usual }
 
 // Three hours of one tank reading, a minute apart, with the compressor on in the chosen minutes.
 fn flat_run(is_on: fn(Int) -> Bool) -> List<Sample> {

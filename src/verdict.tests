@@ -1,17 +1,9 @@
-// The limits are a leak of 6 and a cooling strength of 1.5.
-const usual = Settings { healthy_leak: 4.0, healthy_cooling: 2.0, min_cooling_ratio: 0.75 }
+import ./fixtures { roughly, round_limits }
+
 const just_enough = QuietTimes { on_seconds: 3600, off_seconds: 7200 }
 
-fn roughly(leak: F64, cooling: F64) -> Estimate {
-  Estimate {
-    leak: Measurement { value: leak, low: leak - 0.5, high: leak + 0.5 },
-    cooling: Measurement { value: cooling, low: cooling - 0.25, high: cooling + 0.25 },
-    misfit: 0.05,
-  }
-}
-
 fn verdict_for(leak: F64, cooling: F64) -> Verdict {
-  judge(just_enough, none, roughly(leak, cooling), usual)
+  judge(just_enough, none, roughly(leak, cooling), round_limits)
 }
 
 test verdict_for {
@@ -35,22 +27,22 @@ test verdict_for {
 
 test "a second too little leaves even a glaring fault undetermined" {
   broken = roughly(30.0, 0.1)
-  expect judge(just_enough, none, broken, usual) == :leaking_and_weak
-  expect judge(QuietTimes { ..just_enough, on_seconds: 3599 }, none, broken, usual)
+  expect judge(just_enough, none, broken, round_limits) == :leaking_and_weak
+  expect judge(QuietTimes { ..just_enough, on_seconds: 3599 }, none, broken, round_limits)
     == :undetermined(:too_little_on_time)
-  expect judge(QuietTimes { ..just_enough, off_seconds: 7199 }, none, broken, usual)
+  expect judge(QuietTimes { ..just_enough, off_seconds: 7199 }, none, broken, round_limits)
     == :undetermined(:too_little_off_time)
 }
 
 test "a fit that's missing or poor blames nothing" {
-  expect judge(just_enough, none, none, usual) == :undetermined(:poor_fit)
+  expect judge(just_enough, none, none, round_limits) == :undetermined(:poor_fit)
 
   poor = Estimate { ..roughly(30.0, 0.1), misfit: each(0.31, F64.nan()) }
-  expect judge(just_enough, none, poor, usual) == :undetermined(:poor_fit)
+  expect judge(just_enough, none, poor, round_limits) == :undetermined(:poor_fit)
 }
 
 test "a gauge that reads four times the milk isn't a leak, though the cooling's range is wide" {
   var estimate = roughly(16.0, 8.0)
   estimate.cooling.low = 5.0
-  expect judge(just_enough, none, estimate, usual) == :undetermined(:implausible)
+  expect judge(just_enough, none, estimate, round_limits) == :undetermined(:implausible)
 }
