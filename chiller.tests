@@ -1,9 +1,10 @@
 import math { tau }
 import random
 import ./src/activity { Activity }
+import ./src/damage { missing, overwrite, with_drops, with_held, with_reading, with_repeats }
 import ./src/readings { Column, Sample }
 import ./src/verdict { Verdict }
-import ./src/village { Village, new_year }
+import ./src/village { Village, chillers, new_year, varied_village }
 
 const usual = default_settings(3.0, 2.2)
 
@@ -51,7 +52,7 @@ test "a compressor that never rests leaves the day undetermined" {
 }
 
 test "a stuck probe isn't taken for weak cooling" {
-  samples = Village {}.samples().map(sample => Sample { ..sample, tank: 4.0 })
+  samples = with_reading(Village {}.samples(), :tank, 4.0, 0h, 24h)
   expect verdicts(samples) == [:undetermined(:stuck_tank_probe)]
 }
 
@@ -61,22 +62,13 @@ test "a probe that only flickers in its last digit isn't taken for weak cooling"
   expect verdicts(samples) == [:undetermined(:implausible)]
 }
 
-// Holds the tank's reading from one hour to another, counted from the log's first midnight.
-fn with_probe_held(take samples: List<Sample>, from_hour: Int, to_hour: Int) -> List<Sample> {
-  first = samples.partition_point(sample => sample.time < new_year + 3600 * from_hour)
-  end = samples.partition_point(sample => sample.time <= new_year + 3600 * to_hour)
-  held = samples[first].tank
-  for edit sample in samples[first..end] { sample.tank = held }
-  samples
-}
-
 test "a probe that sticks at any hour until the evening's milk gets no sound part blamed" {
   samples = Village { step_seconds: each(60, 600), mean_air: each(24.0, 40.0) }.samples()
-  expect verdicts(with_probe_held(samples, each(0..=17), 24)) is [:undetermined(_)]
+  expect verdicts(with_held(samples, :tank, 1h * each(0..=17), 24h)) is [:undetermined(_)]
 }
 
 test "a day with a stuck probe keeps its estimate and predictions" {
-  report = report_on(with_probe_held(Village {}.samples(), 8, 24))
+  report = report_on(with_held(Village {}.samples(), :tank, 8h, 24h))
   expect report.days[0].verdict == :undetermined(:stuck_tank_probe)
   expect report.days[0].estimate is not none
   for stretch in report.stretches {
@@ -85,13 +77,9 @@ test "a day with a stuck probe keeps its estimate and predictions" {
 }
 
 test "unreadable samples don't end a flat run or its work, and don't lengthen it" {
-  var samples = Village {}.samples()
+  var samples = with_reading(Village {}.samples(), :tank, 6.01, 6h, 9h)
   (first, last) = (6 * 30, 9 * 30)
-  for i in first..=last {
-    samples[i].tank = 6.01
-    if i % 2 == 1 { (samples[i].tank, samples[i].air) = (85.0, 85.0) }
-  }
-
+  for i in first + 1..last by 2 { (samples[i].tank, samples[i].air) = (85.0, 85.0) }
   expect verdicts(samples) == [:undetermined(:stuck_tank_probe)]
 
   samples[each(first, last)].liters = F64.nan()
@@ -99,7 +87,7 @@ test "unreadable samples don't end a flat run or its work, and don't lengthen it
 }
 
 test "a reading that's filled in doesn't end a flat run" {
-  var samples = with_probe_held(Village {}.samples(), 6, 9)
+  var samples = with_held(Village {}.samples(), :tank, 6h, 9h)
   column = each(Column.all)
   for i in 6 * 30 + 1..9 * 30 by 2 { overwrite(edit samples[i], column, F64.nan()) }
   expect verdicts(samples) == [:undetermined(:stuck_tank_probe)]
@@ -107,22 +95,22 @@ test "a reading that's filled in doesn't end a flat run" {
 
 test "midnight ends a flat run" {
   samples = Village { leak: 12.0, mean_air: 40.0, powered: (0.0, 24.0), days: 2 }.samples()
-  (from_hour, to_hour, expected) =
-    each((22, 26, [false, false]), (20, 26, [true, false]), (21, 27, [false, true]))
-  found = verdicts(with_probe_held(samples, from_hour, to_hour))
+  (from, to, expected) =
+    each((22h, 26h, [false, false]), (20h, 26h, [true, false]), (21h, 27h, [false, true]))
+  found = verdicts(with_held(samples, :tank, from, to))
   expect found.map(verdict => verdict == :undetermined(:stuck_tank_probe)) == expected
 }
 
 test "a stuck tank probe comes after too little time, and before the other sensors" {
   restless = Village { leak: 9.0, cooling: 0.2, powered: (0.0, 24.0) }.samples()
-  expect verdicts(with_probe_held(restless, 0, 24)) == [:undetermined(:too_little_off_time)]
+  expect verdicts(with_held(restless, :tank, 0h, 24h)) == [:undetermined(:too_little_off_time)]
 
   dim = Village { powered: (12.0, 12.75) }.samples()
-  expect verdicts(with_probe_held(dim, 0, 24)) == [:undetermined(:too_little_on_time)]
+  expect verdicts(with_held(dim, :tank, 0h, 24h)) == [:undetermined(:too_little_on_time)]
 
   others_stuck = Village {}.samples().map(sample => Sample { ..sample, air: 30.0, liters: 300.0 })
   expect verdicts(others_stuck) == [:undetermined(:stuck_gauge)]
-  expect verdicts(with_probe_held(others_stuck, 6, 9)) == [:undetermined(:stuck_tank_probe)]
+  expect verdicts(with_held(others_stuck, :tank, 6h, 9h)) == [:undetermined(:stuck_tank_probe)]
 }
 
 test "a day that's missing from the log is still reported, and the others are judged apart" {
@@ -179,8 +167,7 @@ test "weak cooling still shows on a cloudy day, if it's logged often enough" {
 test "a stuck level gauge isn't taken for a fault" {
   liters = each(60.0, 300.0, 900.0)
   samples = Village { step_seconds: each(60, 600) }.samples()
-  expect verdicts(samples.map(sample => Sample { ..sample, liters }))
-    == [:undetermined(:stuck_gauge)]
+  expect verdicts(with_reading(samples, :liters, liters, 0h, 24h)) == [:undetermined(:stuck_gauge)]
 }
 
 test "a can that's too small for the gauge doesn't put it in doubt" {
@@ -192,23 +179,8 @@ test "a can that's too small for the gauge doesn't put it in doubt" {
 }
 
 test "an air probe that's stuck low isn't taken for a leak" {
-  samples = Village {}.samples().map(sample => Sample { ..sample, air: 15.0 })
+  samples = with_reading(Village {}.samples(), :air, 15.0, 0h, 24h)
   expect verdicts(samples) == [:undetermined(:stuck_air_probe)]
-}
-
-// Three days at one of many villages, which differ in weather, load, habits and logging.
-fn varied_village(seed: Int) -> Village {
-  var rng = random.new(seed)
-  Village {
-    mean_air: 15.0 + 28.0 * rng.float(),
-    liters: 900.0 * rng.float(),
-    trickle: if rng.chance(0.2) { 4.0 * rng.float() } else { 0.0 },
-    cloudiness: 0.4 * rng.float(),
-    powered: (6.0 + 3.0 * rng.float(), 16.0 + 8.0 * rng.float()),
-    step_seconds: 60 * rng.between(1, 10),
-    days: 3,
-    seed,
-  }
 }
 
 fn verdicts_in_many_villages(leak: F64, cooling: F64) -> List<Verdict> {
@@ -218,8 +190,7 @@ fn verdicts_in_many_villages(leak: F64, cooling: F64) -> List<Verdict> {
 }
 
 test "in many villages, a part that's sound is never blamed, and most days get the right verdict" {
-  (leak, cooling, truth) =
-    each((3.0, 2.2, Verdict.healthy), (7.0, 2.2, Verdict.leaking), (3.0, 1.1, Verdict.weak_cooling))
+  (leak, cooling, truth) = each(chillers)
 
   found = verdicts_in_many_villages(leak, cooling)
   expect found.all(verdict => verdict == truth or verdict is :undetermined(_))
@@ -284,8 +255,7 @@ test "in many villages, no trickle gets a part blamed, however noisy the gauge" 
 const coarse = Settings { ..usual, temperature_tolerance: 0.6 }
 
 test "in many villages, a probe that rounds to 0.5 C gets no wrong verdict, even unannounced" {
-  (leak, cooling, truth) =
-    each((3.0, 2.2, Verdict.healthy), (7.0, 2.2, Verdict.leaking), (3.0, 1.1, Verdict.weak_cooling))
+  (leak, cooling, truth) = each(chillers)
 
   logs = List.filled_by(40, seed => {
     Village { ..varied_village(seed), leak, cooling, resolution: 0.5 }.samples()
@@ -337,35 +307,17 @@ test "in many villages, a dead probe that flickers at random gets nothing blamed
   }
 }
 
-// A healthy chiller's two days, with `hold` called on the samples from one hour to another. It's
-// given the first of them.
-fn verdicts_when_held(
-  seed: Int,
-  from_hour: Int,
-  to_hour: Int,
-  hold: fn(Sample, Sample) -> Sample,
-) -> List<Verdict> {
-  var samples = Village { ..varied_village(seed), days: 2 }.samples()
-  first = samples.partition_point(sample => sample.time < new_year + 3600 * from_hour)
-  end = samples.partition_point(sample => sample.time < new_year + 3600 * to_hour)
-  held = samples[first]
-  for edit sample in samples[first..end] { sample = hold(sample, held) }
-  verdicts(samples)
-}
-
 // The air probe used to get a leak blamed in each of these villages.
 test "an air probe that sticks at any hour, briefly or for good, gets nothing blamed" {
-  (seed, from_hour, hours) = (each(22, 39, 147), each(24..48), each(5, 8, 24))
-  found = verdicts_when_held(seed, from_hour, from_hour + hours, (sample, held) => {
-    Sample { ..sample, air: held.air }
-  })
-
+  samples = Village { ..varied_village(each(22, 39, 147)), days: 2 }.samples()
+  (from, length) = (1h * each(24..48), each(5h, 8h, 24h))
+  found = verdicts(with_held(samples, :air, from, from + length - 1s))
   expect found.all(verdict => verdict is :healthy | :undetermined(_))
 }
 
 test "in many villages, an air probe that drops to 0 C for the evening gets nothing blamed" {
-  found =
-    verdicts_when_held(each(0..40), each(19, 42), 48, (sample, _) => Sample { ..sample, air: 0.0 })
+  samples = Village { ..varied_village(each(0..40)), days: 2 }.samples()
+  found = verdicts(with_reading(samples, :air, 0.0, each(19h, 42h), 48h))
   expect found.all(verdict => verdict is :healthy | :undetermined(_))
 }
 
@@ -381,8 +333,7 @@ test "an air probe that reads 0 C after the logger restarts isn't taken for weak
   restart = new_year + 19 * 3600
   samples = Village { ..varied_village(10), days: 1 }.samples()
     .filter(sample => not restart <= sample.time < restart + 20 * 60)
-    .map(sample => if sample.time < restart { sample } else { Sample { ..sample, air: 0.0 } })
-  expect verdicts(samples) == [:undetermined(:stuck_air_probe)]
+  expect verdicts(with_reading(samples, :air, 0.0, 19h, 24h)) == [:undetermined(:stuck_air_probe)]
 }
 
 test "an air probe that rounds to whole degrees isn't stuck" {
@@ -396,29 +347,21 @@ test "an air probe that rounds to whole degrees isn't stuck" {
 
 // The gauge used to get a part blamed in each of these villages, which have a trickle of warm milk.
 test "a level gauge that sticks at any hour, briefly or for good, gets nothing blamed" {
-  (seed, from_hour, hours) = (each(0, 2, 33), each(24..48), each(1, 4, 24))
-  found = verdicts_when_held(seed, from_hour, from_hour + hours, (sample, held) => {
-    Sample { ..sample, liters: held.liters }
-  })
-
+  samples = Village { ..varied_village(each(0, 2, 33)), days: 2 }.samples()
+  (from, length) = (1h * each(24..48), each(1h, 4h, 24h))
+  found = verdicts(with_held(samples, :liters, from, from + length - 1s))
   expect found.all(verdict => verdict is :healthy | :undetermined(_))
 }
 
 test "a level gauge that sticks twice in a day isn't taken for a leak" {
   var samples = Village { ..varied_village(2), days: 1 }.samples()
-  for hour in [8, 13] {
-    first = samples.partition_point(sample => sample.time < new_year + 3600 * hour)
-    end = samples.partition_point(sample => sample.time < new_year + 3600 * (hour + 4))
-    held = samples[first].liters
-    for edit sample in samples[first..end] { sample.liters = held }
-  }
-
+  for from in [8h, 13h] { samples = with_held(samples, :liters, from, from + 4h - 1s) }
   expect verdicts(samples) == [:undetermined(:stuck_gauge)]
 }
 
 test "in many villages, a level gauge that drops or soars for the evening gets nothing blamed" {
-  liters = each(60.0, 900.0)
-  found = verdicts_when_held(each(0..40), 42, 48, (sample, _) => Sample { ..sample, liters })
+  samples = Village { ..varied_village(each(0..40)), days: 2 }.samples()
+  found = verdicts(with_reading(samples, :liters, each(60.0, 900.0), 42h, 48h))
   expect found.all(verdict => verdict is :healthy | :undetermined(_))
 }
 
@@ -443,17 +386,14 @@ fn flickering_log(step_minutes: Int, last_hour: Int) -> List<Sample> {
 
 test "a change in the air's reading starts its 6 hours again, even across a gap" {
   samples = flickering_log(15, 9)
-  before = samples[..4 * 4 + 1].map(sample => Sample { ..sample, air: 30.0 })
-  after = samples[5 * 4..].map(sample => Sample { ..sample, air: 31.0 })
+  before = with_reading(samples[..4 * 4 + 1], :air, 30.0, 0h, 4h)
+  after = with_reading(samples[5 * 4..], :air, 31.0, 5h, 9h)
   expect verdicts(before + after) == [:undetermined(:implausible)]
 }
 
 test "the air's 6 hours go by the caller's longest step" {
-  var samples = flickering_log(30, 8)
-  for edit sample in samples {
-    sample.air = if sample.time <= new_year + 6 * 3600 { 30.0 } else { 31.0 }
-  }
-
+  warm = with_reading(flickering_log(30, 8), :air, 31.0, 0h, 8h)
+  samples = with_reading(warm, :air, 30.0, 0h, 6h)
   expect verdicts(samples, Settings { ..usual, max_step_seconds: 1800 })
     == [:undetermined(:stuck_air_probe)]
 }
@@ -487,25 +427,16 @@ test "stretches of pouring are one pouring if they're 30 minutes apart, and two 
   expect verdicts(split_pouring(6 * 60 + 45)) == [:undetermined(:stuck_gauge)]
 }
 
-// Holds the power's reading from one hour through another, counted from the log's first midnight.
-fn with_meter_held(take samples: List<Sample>, from_hour: Int, to_hour: Int) -> List<Sample> {
-  first = samples.partition_point(sample => sample.time < new_year + 3600 * from_hour)
-  end = samples.partition_point(sample => sample.time <= new_year + 3600 * to_hour)
-  held = samples[first].watts
-  for edit sample in samples[first..end] { sample.watts = held }
-  samples
-}
-
 test "a stuck power meter isn't taken for weak cooling" {
   samples = Village { ..varied_village(6), days: 1 }.samples()
-  expect verdicts(with_meter_held(samples, 9, 13)) == [:undetermined(:stuck_power_meter)]
+  expect verdicts(with_held(samples, :watts, 9h, 13h)) == [:undetermined(:stuck_power_meter)]
 }
 
 test "in many villages, a meter that sticks at any hour gets nothing blamed, if it's been lively" {
   samples = Village { ..varied_village(each(0..40)), days: 1 }.samples()
   for from_hour in 0..24 {
     for hours in [1, 4, 24] {
-      held = with_meter_held(samples, from_hour, from_hour + hours)
+      held = with_held(samples, :watts, 1h * from_hour, 1h * (from_hour + hours))
       var changes = 0
       for i in 1..held.size {
         (before, after) = (held[i - 1].watts, held[i].watts)
@@ -527,7 +458,7 @@ test "in many villages, a working meter isn't called stuck, however it rounds" {
 }
 
 test "a day with a stuck meter keeps its estimate and predictions" {
-  report = report_on(with_meter_held(Village {}.samples(), 8, 12))
+  report = report_on(with_held(Village {}.samples(), :watts, 8h, 12h))
   expect report.days[0].verdict == :undetermined(:stuck_power_meter)
   expect report.days[0].estimate is not none
   for stretch in report.stretches {
@@ -536,9 +467,8 @@ test "a day with a stuck meter keeps its estimate and predictions" {
 }
 
 test "a meter's standstill counts during a pouring, and unreadable samples don't end it" {
-  var samples = Village {}.samples()
+  var samples = with_reading(Village {}.samples(), :watts, 700.0, 7h + 20m, 7h + 50m)
   (first, last) = (7 * 30 + 10, 7 * 30 + 25)
-  for edit sample in samples[first..last + 1] { sample.watts = 700.0 }
   for edit sample in samples[first + 7..first + 9] { sample.watts = F64.nan() }
   report = report_on(samples)
   expect report.stretches.all(stretch => {
@@ -557,45 +487,30 @@ test "a meter's standstill counts during a pouring, and unreadable samples don't
 }
 
 test "a reading that's filled in doesn't end a meter's standstill" {
-  var samples = with_meter_held(Village {}.samples(), 8, 12)
+  var samples = with_held(Village {}.samples(), :watts, 8h, 12h)
   column = each(Column.all)
   for i in 8 * 30 + 1..12 * 30 by 2 { overwrite(edit samples[i], column, F64.nan()) }
   expect verdicts(samples) == [:undetermined(:stuck_power_meter)]
 }
 
 test "midnight ends a meter's standstill" {
-  var samples = Village { leak: 12.0, mean_air: 40.0, powered: (0.0, 24.0), days: 2 }.samples()
+  samples = Village { leak: 12.0, mean_air: 40.0, powered: (0.0, 24.0), days: 2 }.samples()
   (before, after, expected) =
-    each((30, 28, [false, false]), (32, 28, [true, false]), (30, 30, [false, true]))
-  for edit sample in samples {
-    minute = (sample.time - new_year - 86_400) / 60
-    if -before <= minute <= after { sample.watts = 700.0 }
-  }
-
-  expect verdicts(samples).map(verdict => verdict == :undetermined(:stuck_power_meter)) == expected
+    each((30m, 28m, [false, false]), (32m, 28m, [true, false]), (30m, 30m, [false, true]))
+  found = verdicts(with_reading(samples, :watts, 700.0, 24h - before, 24h + after))
+  expect found.map(verdict => verdict == :undetermined(:stuck_power_meter)) == expected
 }
 
 test "a stuck power meter comes after too little time and the other sensors" {
   restless = Village { leak: 9.0, cooling: 0.2, powered: (0.0, 24.0) }.samples()
-  expect verdicts(with_meter_held(restless, 8, 12)) == [:undetermined(:too_little_off_time)]
+  expect verdicts(with_held(restless, :watts, 8h, 12h)) == [:undetermined(:too_little_off_time)]
 
-  held = with_meter_held(Village {}.samples(), 8, 12)
+  held = with_held(Village {}.samples(), :watts, 8h, 12h)
   expect verdicts(held, Settings { ..usual, min_on_seconds: 12 * 3600 })
     == [:undetermined(:too_little_on_time)]
-  expect verdicts(with_probe_held(held, 6, 9)) == [:undetermined(:stuck_tank_probe)]
-  expect verdicts(held.map(sample => Sample { ..sample, liters: 300.0 }))
-    == [:undetermined(:stuck_gauge)]
-  expect verdicts(held.map(sample => Sample { ..sample, air: 30.0 }))
-    == [:undetermined(:stuck_air_probe)]
-}
-
-fn overwrite(edit sample: Sample, column: Column, value: F64) {
-  match column {
-    :tank => sample.tank = value
-    :air => sample.air = value
-    :liters => sample.liters = value
-    :watts => sample.watts = value
-  }
+  expect verdicts(with_held(held, :tank, 6h, 9h)) == [:undetermined(:stuck_tank_probe)]
+  expect verdicts(with_reading(held, :liters, 300.0, 0h, 24h)) == [:undetermined(:stuck_gauge)]
+  expect verdicts(with_reading(held, :air, 30.0, 0h, 24h)) == [:undetermined(:stuck_air_probe)]
 }
 
 type Spot = Int where 0 <= it < 144
@@ -701,8 +616,8 @@ test "each day has its own quiet time and warm time, with or without a verdict" 
 test "a day says that its tank probe is stuck, even if its verdict is too little time" {
   samples = Village {}.samples()
   settings = Settings { ..usual, min_on_seconds: each(3600, 36_000) }
-  expect report_on(with_probe_held(samples, 8, 24), settings).days[0].is_tank_probe_stuck
-  expect not report_on(with_meter_held(samples, 8, 12), settings).days[0].is_tank_probe_stuck
+  expect report_on(with_held(samples, :tank, 8h, 24h), settings).days[0].is_tank_probe_stuck
+  expect not report_on(with_held(samples, :watts, 8h, 12h), settings).days[0].is_tank_probe_stuck
 }
 
 test "the default settings for findings stay as they are" {
@@ -749,8 +664,6 @@ fn noon_log(column: Column, logged: [F64]) -> List<Sample> {
 fn outline(samples: [Sample]) -> List<(Activity, Int)> {
   report_on(samples).stretches.map(stretch => (stretch.activity, stretch.end - stretch.first))
 }
-
-const missing = F64.nan()
 
 test "a tank reading that's filled in counts toward the quiet time, and the warm time if it's warm" {
   (middle, warm_seconds) = each((60, 60), (180, 0))
@@ -800,12 +713,6 @@ test "a level that's filled in doesn't hide a pouring or an emptying" {
   expect outline(noon_log(:liters, [100.0, missing, after])) == [(activity, 3)]
 }
 
-// Drops the last of each `period` readings from one column.
-fn with_drops(take samples: List<Sample>, column: Column, period: Int) -> List<Sample> {
-  for i in period - 1..samples.size by period { overwrite(edit samples[i], column, missing) }
-  samples
-}
-
 test "clouds that a filled-in power reading hides aren't taken for weak cooling" {
   village = Village {
     ..varied_village(each(3, 6, 8, 12, 20, 22, 24)),
@@ -832,13 +739,11 @@ test "a tank reading that's filled in from a later pouring doesn't put the gauge
   samples[8 * 4 - 1].tank = missing
   expect verdicts(samples) == [:undetermined(:implausible)]
 
-  for edit sample in samples { sample.liters = 100.0 }
-  expect verdicts(samples) == [:undetermined(:stuck_gauge)]
+  expect verdicts(with_reading(samples, :liters, 100.0, 0h, 24h)) == [:undetermined(:stuck_gauge)]
 }
 
 test "in many villages, a sensor that drops lone readings gets no wrong verdict, and costs few" {
-  (leak, cooling, truth) =
-    each((3.0, 2.2, Verdict.healthy), (7.0, 2.2, Verdict.leaking), (3.0, 1.1, Verdict.weak_cooling))
+  (leak, cooling, truth) = each(chillers)
   logs = List.filled_by(20, seed => Village { ..varied_village(seed), leak, cooling }.samples())
   undamaged = logs.flat_map(log => verdicts(log)).count(verdict => verdict == truth)
   for column in Column.all {
@@ -846,18 +751,6 @@ test "in many villages, a sensor that drops lone readings gets no wrong verdict,
     expect found.all(verdict => verdict == truth or verdict is :undetermined(_))
     expect found.count(verdict => verdict == truth) > undamaged * 3 / 4
   }
-}
-
-// What a logger writes if it only reads its sensors at the times of `fresh`, and repeats their
-// latest readings each minute.
-fn with_repeats(fresh: [Sample]) -> List<Sample> {
-  var lines = List<Sample>()
-  for i, sample in fresh {
-    end: Int = fresh.get(i + 1)?.time else sample.time + 1
-    for time in Int(sample.time)..end by 60 { lines.push(Sample { ..sample, time }) }
-  }
-
-  lines
 }
 
 // The readings of a logger that waits from `least` to `most` minutes between them. One in 30 has a
@@ -887,8 +780,7 @@ test "in many villages, repeating the readings gets no sound part blamed that wa
 }
 
 test "in many villages, repeating the readings gets no wrong verdict, and costs few" {
-  (leak, cooling, truth) =
-    each((3.0, 2.2, Verdict.healthy), (7.0, 2.2, Verdict.leaking), (3.0, 1.1, Verdict.weak_cooling))
+  (leak, cooling, truth) = each(chillers)
   logs = List.filled_by(20, seed => {
     Village { ..varied_village(seed), leak, cooling, step_seconds: 600 }.samples()
   })
@@ -908,13 +800,14 @@ test "a reading that's filled in doesn't make a repeated line count" {
 test "a missing reading at either end of a leap doesn't hide a stuck air probe" {
   (step_seconds, leap) = (each(60, 600, 900), each(-9.0, -5.5, 5.5, 9.0))
   var samples = Village { step_seconds }.samples()
-  first = each(1, 9, 19) * 3600 / step_seconds
+  from = each(1h, 9h, 19h)
+  first = from.seconds() / step_seconds
   last = first + 2 * 3600 / step_seconds
 
   // The reading leaps at one end of its two hours, and hardly moves at the other.
   (edge, outward, far) = each((first, -1, last + 1), (last, 1, first - 1))
   held = samples[far].air + 0.1
-  for edit sample in samples[first..last + 1] { sample.air = held }
+  samples = with_reading(samples, :air, held, from, from + 2h)
   for i in [edge + outward, edge + 2 * outward] { samples[i].air = held + leap }
   expect verdicts(samples) == [:undetermined(:stuck_air_probe)]
 

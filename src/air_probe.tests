@@ -1,6 +1,7 @@
+import ./damage { with_reading }
 import ./fixtures { still, stuck_in, usual }
 import ./readings { Column }
-import ./village { Village, new_year }
+import ./village { Village }
 
 // Adds a last sample whose air is a degree warmer, so that the log doesn't have one reading
 // throughout. That's too much for a flicker, and too little for a leap.
@@ -96,21 +97,15 @@ test "air that reads the same throughout is stuck, even in a log of under 6 hour
 }
 
 test "air that reads 0 C for 2 hours is stuck, whatever outages hide the start and the end" {
-  start = new_year + 3600 * each(3..20)
-  end = start + 2 * 3600
-  (outage, is_logged) = (60 * each(0, 10, 20, 60, 120), each(true, false))
+  start = 1h * each(3..20)
+  end = start + 2h
+  (outage, is_logged) = (each(0m, 10m, 20m, 60m, 120m), each(true, false))
   var samples = Village { step_seconds: 300 }.samples()
-  for edit sample in samples {
-    is_out = start - outage <= sample.time < start or end <= sample.time < end + outage
-    if is_out { sample.air = -127.0 }
+  for from in [start - outage, end] {
+    samples = with_reading(samples, :air, -127.0, from, from + outage - 1s)
   }
 
   samples.retain(sample => is_logged or sample.air != -127.0)
   expect stuck_in(samples) is none
-
-  for edit sample in samples {
-    if start <= sample.time < end { sample.air = 0.0 }
-  }
-
-  expect stuck_in(samples) == :air_probe
+  expect stuck_in(with_reading(samples, :air, 0.0, start, end - 1s)) == :air_probe
 }

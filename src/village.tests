@@ -4,6 +4,7 @@
 import math { tau }
 import random
 import ./readings { Sample }
+import ./verdict { Verdict }
 
 // Local midnight in India, on 1 January 2027.
 pub const new_year = 1_798_741_800
@@ -76,3 +77,25 @@ pub fn Village.samples(self) -> List<Sample> {
 
   samples
 }
+
+// Three days at one of many villages, which differ in weather, load, habits and logging.
+pub fn varied_village(seed: Int) -> Village {
+  var rng = random.new(seed)
+  Village {
+    mean_air: 15.0 + 28.0 * rng.float(),
+    liters: 900.0 * rng.float(),
+    trickle: if rng.chance(0.2) { 4.0 * rng.float() } else { 0.0 },
+    cloudiness: 0.4 * rng.float(),
+    powered: (6.0 + 3.0 * rng.float(), 16.0 + 8.0 * rng.float()),
+    step_seconds: 60 * rng.between(1, 10),
+    days: 3,
+    seed,
+  }
+}
+
+// A healthy, a leaking and a weak chiller, each as its leak, its cooling strength and its verdict.
+pub const chillers: List<(F64, F64, Verdict)> = [
+  (3.0, 2.2, :healthy),
+  (7.0, 2.2, :leaking),
+  (3.0, 1.1, :weak_cooling),
+]
