@@ -2,29 +2,14 @@ import math { tau }
 import random
 import ./src/activity { Activity }
 import ./src/damage { missing, overwrite, with_drops, with_held, with_reading, with_repeats }
+import ./src/fixtures { flickering_log, usual }
 import ./src/readings { Column, Sample }
+import ./src/reports { report_on, verdicts }
 import ./src/verdict { Verdict }
 import ./src/village { Village, chillers, new_year, varied_village }
 
-const usual = default_settings(3.0, 2.2)
-
-fn report_on(samples: [Sample], chiller: Settings = usual) -> Report {
-  log = Readings {
-    times: samples.map(sample => Int(sample.time)),
-    tank_celsius: samples.map(sample => sample.tank),
-    air_celsius: samples.map(sample => sample.air),
-    milk_liters: samples.map(sample => sample.liters),
-    compressor_watts: samples.map(sample => sample.watts),
-  }
-
-  diagnose(log, chiller)
-}
-
-fn verdicts(samples: [Sample], chiller: Settings = usual) -> List<Verdict> {
-  report_on(samples, chiller).days.map(day => day.verdict)
-}
-
 test "the default limits and times stay as they are" {
+  expect default_settings(3.0, 2.2) == usual
   expect usual.max_leak_ratio == 1.5 and usual.min_cooling_ratio == 0.7
   expect usual.min_on_seconds == 3600 and usual.min_off_seconds == 2 * 3600
   expect usual.settle_seconds == 15 * 60 and usual.max_step_seconds == 15 * 60
@@ -49,68 +34,6 @@ test "a day without sun is undetermined, however badly the tank leaks" {
 test "a compressor that never rests leaves the day undetermined" {
   failing = Village { leak: 9.0, cooling: 0.2, powered: (0.0, 24.0) }
   expect verdicts(failing.samples()) == [:undetermined(:too_little_off_time)]
-}
-
-test "a stuck probe isn't taken for weak cooling" {
-  samples = with_reading(Village {}.samples(), :tank, 4.0, 0h, 24h)
-  expect verdicts(samples) == [:undetermined(:stuck_tank_probe)]
-}
-
-test "a probe that only flickers in its last digit isn't taken for weak cooling" {
-  var samples = Village {}.samples()
-  for i in 0..samples.size { samples[i].tank = 4.0 + 0.01 * F64(i % 2) }
-  expect verdicts(samples) == [:undetermined(:implausible)]
-}
-
-test "a probe that sticks at any hour until the evening's milk gets no sound part blamed" {
-  samples = Village { step_seconds: each(60, 600), mean_air: each(24.0, 40.0) }.samples()
-  expect verdicts(with_held(samples, :tank, 1h * each(0..=17), 24h)) is [:undetermined(_)]
-}
-
-test "a day with a stuck probe keeps its estimate and predictions" {
-  report = report_on(with_held(Village {}.samples(), :tank, 8h, 24h))
-  expect report.days[0].verdict == :undetermined(:stuck_tank_probe)
-  expect report.days[0].estimate is not none
-  for stretch in report.stretches {
-    expect report.predicted_celsius[stretch.first].is_finite() == (stretch.activity == :quiet)
-  }
-}
-
-test "unreadable samples don't end a flat run or its work, and don't lengthen it" {
-  var samples = with_reading(Village {}.samples(), :tank, 6.01, 6h, 9h)
-  (first, last) = (6 * 30, 9 * 30)
-  for i in first + 1..last by 2 { (samples[i].tank, samples[i].air) = (85.0, 85.0) }
-  expect verdicts(samples) == [:undetermined(:stuck_tank_probe)]
-
-  samples[each(first, last)].liters = F64.nan()
-  expect verdicts(samples) == [:healthy]
-}
-
-test "a reading that's filled in doesn't end a flat run" {
-  var samples = with_held(Village {}.samples(), :tank, 6h, 9h)
-  column = each(Column.all)
-  for i in 6 * 30 + 1..9 * 30 by 2 { overwrite(edit samples[i], column, F64.nan()) }
-  expect verdicts(samples) == [:undetermined(:stuck_tank_probe)]
-}
-
-test "midnight ends a flat run" {
-  samples = Village { leak: 12.0, mean_air: 40.0, powered: (0.0, 24.0), days: 2 }.samples()
-  (from, to, expected) =
-    each((22h, 26h, [false, false]), (20h, 26h, [true, false]), (21h, 27h, [false, true]))
-  found = verdicts(with_held(samples, :tank, from, to))
-  expect found.map(verdict => verdict == :undetermined(:stuck_tank_probe)) == expected
-}
-
-test "a stuck tank probe comes after too little time, and before the other sensors" {
-  restless = Village { leak: 9.0, cooling: 0.2, powered: (0.0, 24.0) }.samples()
-  expect verdicts(with_held(restless, :tank, 0h, 24h)) == [:undetermined(:too_little_off_time)]
-
-  dim = Village { powered: (12.0, 12.75) }.samples()
-  expect verdicts(with_held(dim, :tank, 0h, 24h)) == [:undetermined(:too_little_on_time)]
-
-  others_stuck = Village {}.samples().map(sample => Sample { ..sample, air: 30.0, liters: 300.0 })
-  expect verdicts(others_stuck) == [:undetermined(:stuck_gauge)]
-  expect verdicts(with_held(others_stuck, :tank, 6h, 9h)) == [:undetermined(:stuck_tank_probe)]
 }
 
 test "a day that's missing from the log is still reported, and the others are judged apart" {
@@ -296,17 +219,6 @@ test "with a coarse probe, each fault is still called by its own name" {
     == [:leaking_and_weak]
 }
 
-test "in many villages, a dead probe that flickers at random gets nothing blamed" {
-  for seed in 0..200 {
-    var rng = random.new(seed), samples = Village { ..varied_village(seed), days: 1 }.samples()
-    for edit sample in samples {
-      sample.tank = if rng.chance(0.5) { 4.0625 } else { 4.0 }
-    }
-
-    expect verdicts(samples) is [:undetermined(_)]
-  }
-}
-
 // The air probe used to get a leak blamed in each of these villages.
 test "an air probe that sticks at any hour, briefly or for good, gets nothing blamed" {
   samples = Village { ..varied_village(each(22, 39, 147)), days: 2 }.samples()
@@ -372,18 +284,6 @@ test "a level gauge that's steady, or only rounds, isn't stuck" {
   expect verdicts(samples) == [:leaking]
 }
 
-// A log from midnight through `last_hour`, in which the tank and the air only flicker, and the
-// compressor runs through 01:30.
-fn flickering_log(step_minutes: Int, last_hour: Int) -> List<Sample> {
-  List.filled_by(60 * last_hour / step_minutes + 1, i => Sample {
-    time: new_year + 60 * step_minutes * i,
-    tank: if i % 2 == 0 { 4.0 } else { 4.01 },
-    air: if i % 2 == 0 { 30.0 } else { 30.3 },
-    liters: 100.0,
-    watts: if step_minutes * i <= 90 { 700.0 } else { 0.0 },
-  })
-}
-
 test "a change in the air's reading starts its 6 hours again, even across a gap" {
   samples = flickering_log(15, 9)
   before = with_reading(samples[..4 * 4 + 1], :air, 30.0, 0h, 4h)
@@ -425,92 +325,6 @@ fn split_pouring(last_missing: Int) -> List<Sample> {
 test "stretches of pouring are one pouring if they're 30 minutes apart, and two if they're 31" {
   expect verdicts(split_pouring(6 * 60 + 44)) == [:undetermined(:implausible)]
   expect verdicts(split_pouring(6 * 60 + 45)) == [:undetermined(:stuck_gauge)]
-}
-
-test "a stuck power meter isn't taken for weak cooling" {
-  samples = Village { ..varied_village(6), days: 1 }.samples()
-  expect verdicts(with_held(samples, :watts, 9h, 13h)) == [:undetermined(:stuck_power_meter)]
-}
-
-test "in many villages, a meter that sticks at any hour gets nothing blamed, if it's been lively" {
-  samples = Village { ..varied_village(each(0..40)), days: 1 }.samples()
-  for from_hour in 0..24 {
-    for hours in [1, 4, 24] {
-      held = with_held(samples, :watts, 1h * from_hour, 1h * (from_hour + hours))
-      var changes = 0
-      for i in 1..held.size {
-        (before, after) = (held[i - 1].watts, held[i].watts)
-        if before >= 50.0 and after >= 50.0 and before != after { changes += 1 }
-      }
-
-      // README.md's limit is that a meter with fewer changes is believed.
-      if changes >= 6 { expect verdicts(held) is [:healthy | :undetermined(_)] }
-    }
-  }
-}
-
-test "in many villages, a working meter isn't called stuck, however it rounds" {
-  step = each(1.0, 5.0, 20.0, 100.0)
-  samples = varied_village(each(0..40))
-    .samples()
-    .map(sample => Sample { ..sample, watts: (sample.watts / step).round() * step })
-  expect not verdicts(samples).has(:undetermined(:stuck_power_meter))
-}
-
-test "a day with a stuck meter keeps its estimate and predictions" {
-  report = report_on(with_held(Village {}.samples(), :watts, 8h, 12h))
-  expect report.days[0].verdict == :undetermined(:stuck_power_meter)
-  expect report.days[0].estimate is not none
-  for stretch in report.stretches {
-    expect report.predicted_celsius[stretch.first].is_finite() == (stretch.activity == :quiet)
-  }
-}
-
-test "a meter's standstill counts during a pouring, and unreadable samples don't end it" {
-  var samples = with_reading(Village {}.samples(), :watts, 700.0, 7h + 20m, 7h + 50m)
-  (first, last) = (7 * 30 + 10, 7 * 30 + 25)
-  for edit sample in samples[first + 7..first + 9] { sample.watts = F64.nan() }
-  report = report_on(samples)
-  expect report.stretches.all(stretch => {
-    stretch.activity != :quiet or stretch.end <= first or last < stretch.first
-  })
-
-  expect report.days[0].verdict == :undetermined(:stuck_power_meter)
-
-  // The run's end still counts if it's filled in, and doesn't if it's unreadable.
-  end = each(first, last)
-  samples[end].tank = 85.0
-  expect verdicts(samples) == [:undetermined(:stuck_power_meter)]
-
-  samples[end].air = 85.0
-  expect verdicts(samples) == [:healthy]
-}
-
-test "a reading that's filled in doesn't end a meter's standstill" {
-  var samples = with_held(Village {}.samples(), :watts, 8h, 12h)
-  column = each(Column.all)
-  for i in 8 * 30 + 1..12 * 30 by 2 { overwrite(edit samples[i], column, F64.nan()) }
-  expect verdicts(samples) == [:undetermined(:stuck_power_meter)]
-}
-
-test "midnight ends a meter's standstill" {
-  samples = Village { leak: 12.0, mean_air: 40.0, powered: (0.0, 24.0), days: 2 }.samples()
-  (before, after, expected) =
-    each((30m, 28m, [false, false]), (32m, 28m, [true, false]), (30m, 30m, [false, true]))
-  found = verdicts(with_reading(samples, :watts, 700.0, 24h - before, 24h + after))
-  expect found.map(verdict => verdict == :undetermined(:stuck_power_meter)) == expected
-}
-
-test "a stuck power meter comes after too little time and the other sensors" {
-  restless = Village { leak: 9.0, cooling: 0.2, powered: (0.0, 24.0) }.samples()
-  expect verdicts(with_held(restless, :watts, 8h, 12h)) == [:undetermined(:too_little_off_time)]
-
-  held = with_held(Village {}.samples(), :watts, 8h, 12h)
-  expect verdicts(held, Settings { ..usual, min_on_seconds: 12 * 3600 })
-    == [:undetermined(:too_little_on_time)]
-  expect verdicts(with_held(held, :tank, 6h, 9h)) == [:undetermined(:stuck_tank_probe)]
-  expect verdicts(with_reading(held, :liters, 300.0, 0h, 24h)) == [:undetermined(:stuck_gauge)]
-  expect verdicts(with_reading(held, :air, 30.0, 0h, 24h)) == [:undetermined(:stuck_air_probe)]
 }
 
 type Spot = Int where 0 <= it < 144
@@ -611,13 +425,6 @@ test "each day has its own quiet time and warm time, with or without a verdict" 
   days = report_on(flickering_log(15, 8) + warm).days
   expect days.map(day => day.quiet_seconds) == [8 * 3600, 0, 9 * 3600]
   expect days.map(day => day.warm_seconds) == [0, 0, 9 * 3600]
-}
-
-test "a day says that its tank probe is stuck, even if its verdict is too little time" {
-  samples = Village {}.samples()
-  settings = Settings { ..usual, min_on_seconds: each(3600, 36_000) }
-  expect report_on(with_held(samples, :tank, 8h, 24h), settings).days[0].is_tank_probe_stuck
-  expect not report_on(with_held(samples, :watts, 8h, 12h), settings).days[0].is_tank_probe_stuck
 }
 
 test "the default settings for findings stay as they are" {

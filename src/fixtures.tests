@@ -7,6 +7,7 @@ import ./sensors { Sensor }
 import ./settings { Settings }
 import ./stretches { Stretch }
 import ./verdict { Verdict }
+import ./village { new_year }
 
 pub const usual = Settings { healthy_leak: 3.0, healthy_cooling: 2.2 }
 
@@ -43,6 +44,18 @@ pub fn still(count: Size) -> List<Sample> {
     air: 30.0,
     liters: 100.0,
     watts: 0.0,
+  })
+}
+
+// A log from midnight through `last_hour`, in which the tank and the air only flicker, and the
+// compressor runs through 01:30.
+pub fn flickering_log(step_minutes: Int, last_hour: Int) -> List<Sample> {
+  List.filled_by(60 * last_hour / step_minutes + 1, i => Sample {
+    time: new_year + 60 * step_minutes * i,
+    tank: if i % 2 == 0 { 4.0 } else { 4.01 },
+    air: if i % 2 == 0 { 30.0 } else { 30.3 },
+    liters: 100.0,
+    watts: if step_minutes * i <= 90 { 700.0 } else { 0.0 },
   })
 }
 
