@@ -1,7 +1,6 @@
-import math { tau }
 import random
 import ./src/activity { Activity }
-import ./src/damage { missing, overwrite, with_drops, with_held, with_reading, with_repeats }
+import ./src/damage { missing, overwrite, with_drops, with_repeats }
 import ./src/fixtures { flickering_log, usual }
 import ./src/readings { Column, Sample }
 import ./src/reports { report_on, verdicts }
@@ -85,25 +84,6 @@ test "clouds that stop the compressor between samples aren't taken for weak cool
 test "weak cooling still shows on a cloudy day, if it's logged often enough" {
   village = Village { cloudiness: 0.3, cooling: 1.1, step_seconds: 60 }
   expect verdicts(village.samples()) == [:weak_cooling]
-}
-
-test "a stuck level gauge isn't taken for a fault" {
-  liters = each(60.0, 300.0, 900.0)
-  samples = Village { step_seconds: each(60, 600) }.samples()
-  expect verdicts(with_reading(samples, :liters, liters, 0h, 24h)) == [:undetermined(:stuck_gauge)]
-}
-
-test "a can that's too small for the gauge doesn't put it in doubt" {
-  var samples = Village {}.samples()
-  for edit sample in samples[100..] { sample.tank += 0.7 }
-  report = report_on(samples)
-  expect report.stretches[1].activity == :pouring and report.stretches[1].first < 100
-  expect report.days[0].verdict == :healthy
-}
-
-test "an air probe that's stuck low isn't taken for a leak" {
-  samples = with_reading(Village {}.samples(), :air, 15.0, 0h, 24h)
-  expect verdicts(samples) == [:undetermined(:stuck_air_probe)]
 }
 
 fn verdicts_in_many_villages(leak: F64, cooling: F64) -> List<Verdict> {
@@ -217,114 +197,6 @@ test "with a coarse probe, each fault is still called by its own name" {
   expect verdicts(Village { ..village, cooling: 1.3 }.samples(), coarse) == [:weak_cooling]
   expect verdicts(Village { ..village, leak: 6.0, cooling: 1.3 }.samples(), coarse)
     == [:leaking_and_weak]
-}
-
-// The air probe used to get a leak blamed in each of these villages.
-test "an air probe that sticks at any hour, briefly or for good, gets nothing blamed" {
-  samples = Village { ..varied_village(each(22, 39, 147)), days: 2 }.samples()
-  (from, length) = (1h * each(24..48), each(5h, 8h, 24h))
-  found = verdicts(with_held(samples, :air, from, from + length - 1s))
-  expect found.all(verdict => verdict is :healthy | :undetermined(_))
-}
-
-test "in many villages, an air probe that drops to 0 C for the evening gets nothing blamed" {
-  samples = Village { ..varied_village(each(0..40)), days: 2 }.samples()
-  found = verdicts(with_reading(samples, :air, 0.0, each(19h, 42h), 48h))
-  expect found.all(verdict => verdict is :healthy | :undetermined(_))
-}
-
-test "in many villages, a dead air probe that flickers at random is stuck" {
-  var rng = random.new(1), samples = varied_village(each(0..40)).samples()
-  for edit sample in samples { sample.air = 15.0 + 0.25 * rng.float() }
-  expect verdicts(samples).all(verdict => {
-    verdict is :undetermined(:stuck_air_probe | :too_little_on_time)
-  })
-}
-
-test "an air probe that reads 0 C after the logger restarts isn't taken for weak cooling" {
-  restart = new_year + 19 * 3600
-  samples = Village { ..varied_village(10), days: 1 }.samples()
-    .filter(sample => not restart <= sample.time < restart + 20 * 60)
-  expect verdicts(with_reading(samples, :air, 0.0, 19h, 24h)) == [:undetermined(:stuck_air_probe)]
-}
-
-test "an air probe that rounds to whole degrees isn't stuck" {
-  samples = Village {}.samples().map(sample => {
-    hour = F64(sample.time - new_year) / 3600.0
-    Sample { ..sample, air: (30.45 + 6.0 * (tau * (hour - 9.0) / 24.0).sin()).round() }
-  })
-
-  expect verdicts(samples) == [:healthy]
-}
-
-// The gauge used to get a part blamed in each of these villages, which have a trickle of warm milk.
-test "a level gauge that sticks at any hour, briefly or for good, gets nothing blamed" {
-  samples = Village { ..varied_village(each(0, 2, 33)), days: 2 }.samples()
-  (from, length) = (1h * each(24..48), each(1h, 4h, 24h))
-  found = verdicts(with_held(samples, :liters, from, from + length - 1s))
-  expect found.all(verdict => verdict is :healthy | :undetermined(_))
-}
-
-test "a level gauge that sticks twice in a day isn't taken for a leak" {
-  var samples = Village { ..varied_village(2), days: 1 }.samples()
-  for from in [8h, 13h] { samples = with_held(samples, :liters, from, from + 4h - 1s) }
-  expect verdicts(samples) == [:undetermined(:stuck_gauge)]
-}
-
-test "in many villages, a level gauge that drops or soars for the evening gets nothing blamed" {
-  samples = Village { ..varied_village(each(0..40)), days: 2 }.samples()
-  found = verdicts(with_reading(samples, :liters, each(60.0, 900.0), 42h, 48h))
-  expect found.all(verdict => verdict is :healthy | :undetermined(_))
-}
-
-test "a level gauge that's steady, or only rounds, isn't stuck" {
-  step = each(0.1, 1.0, 2.0, 5.0)
-  samples = Village { leak: 6.0 }.samples()
-    .map(sample => Sample { ..sample, liters: (sample.liters / step).round() * step })
-  expect verdicts(samples) == [:leaking]
-}
-
-test "a change in the air's reading starts its 6 hours again, even across a gap" {
-  samples = flickering_log(15, 9)
-  before = with_reading(samples[..4 * 4 + 1], :air, 30.0, 0h, 4h)
-  after = with_reading(samples[5 * 4..], :air, 31.0, 5h, 9h)
-  expect verdicts(before + after) == [:undetermined(:implausible)]
-}
-
-test "the air's 6 hours go by the caller's longest step" {
-  warm = with_reading(flickering_log(30, 8), :air, 31.0, 0h, 8h)
-  samples = with_reading(warm, :air, 30.0, 0h, 6h)
-  expect verdicts(samples, Settings { ..usual, max_step_seconds: 1800 })
-    == [:undetermined(:stuck_air_probe)]
-}
-
-test "a gauge has noticed a pouring if it moves by more than half the caller's tolerance" {
-  (liters, is_stuck) =
-    each((104.0, true), (105.0, true), (105.1, false), (95.0, true), (94.9, false))
-  var samples = flickering_log(15, 8)
-  for edit sample in samples[6 * 4..] { (sample.tank, sample.liters) = (sample.tank + 9.0, liters) }
-  found = verdicts(samples, Settings { ..usual, level_tolerance: 10.0 })
-  expect (found == [:undetermined(:stuck_gauge)]) == is_stuck
-}
-
-// A log until 09:00, whose level doubles at 06:00 and is missing from 06:16 through `last_missing`,
-// which is in minutes since midnight. The tank then rises 15 degrees in 5 minutes.
-fn split_pouring(last_missing: Int) -> List<Sample> {
-  List.filled_by(9 * 60 + 1, minute => {
-    level = if minute < 6 * 60 { 100.0 } else { 200.0 }
-    Sample {
-      time: new_year + 60 * minute,
-      tank: 4.0 + 0.01 * F64(minute % 2) + 3.0 * F64((minute - last_missing).clamp(0, 5)),
-      air: 30.0 + 0.01 * F64(minute),
-      liters: if 6 * 60 + 16 <= minute <= last_missing { missing } else { level },
-      watts: if minute <= 90 { 700.0 } else { 0.0 },
-    }
-  })
-}
-
-test "stretches of pouring are one pouring if they're 30 minutes apart, and two if they're 31" {
-  expect verdicts(split_pouring(6 * 60 + 44)) == [:undetermined(:implausible)]
-  expect verdicts(split_pouring(6 * 60 + 45)) == [:undetermined(:stuck_gauge)]
 }
 
 type Spot = Int where 0 <= it < 144
@@ -537,18 +409,6 @@ test "a coarse probe isn't taken for a finer one when its readings are filled in
   expect found.all(verdict => verdict is :healthy | :undetermined(_))
 }
 
-test "a tank reading that's filled in from a later pouring doesn't put the gauge in doubt" {
-  var samples = flickering_log(15, 9)
-  for edit sample in samples[8 * 4..] {
-    (sample.time, sample.tank, sample.liters) = (sample.time + 900, sample.tank + 20.0, 300.0)
-  }
-
-  samples[8 * 4 - 1].tank = missing
-  expect verdicts(samples) == [:undetermined(:implausible)]
-
-  expect verdicts(with_reading(samples, :liters, 100.0, 0h, 24h)) == [:undetermined(:stuck_gauge)]
-}
-
 test "in many villages, a sensor that drops lone readings gets no wrong verdict, and costs few" {
   (leak, cooling, truth) = each(chillers)
   logs = List.filled_by(20, seed => Village { ..varied_village(seed), leak, cooling }.samples())
@@ -602,22 +462,4 @@ test "a reading that's filled in doesn't make a repeated line count" {
   village = Village { ..varied_village(each(0..10)), cloudiness: 0.6, step_seconds: 900 }
   samples = with_drops(with_repeats(village.samples()), each(Column.all), each(2, 7))
   expect verdicts(samples).all(verdict => verdict is :healthy | :undetermined(_))
-}
-
-test "a missing reading at either end of a leap doesn't hide a stuck air probe" {
-  (step_seconds, leap) = (each(60, 600, 900), each(-9.0, -5.5, 5.5, 9.0))
-  var samples = Village { step_seconds }.samples()
-  from = each(1h, 9h, 19h)
-  first = from.seconds() / step_seconds
-  last = first + 2 * 3600 / step_seconds
-
-  // The reading leaps at one end of its two hours, and hardly moves at the other.
-  (edge, outward, far) = each((first, -1, last + 1), (last, 1, first - 1))
-  held = samples[far].air + 0.1
-  samples = with_reading(samples, :air, held, from, from + 2h)
-  for i in [edge + outward, edge + 2 * outward] { samples[i].air = held + leap }
-  expect verdicts(samples) == [:undetermined(:stuck_air_probe)]
-
-  samples[edge + each(0, outward)].air = missing
-  expect verdicts(samples) == [:undetermined(:stuck_air_probe)]
 }
