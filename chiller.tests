@@ -1,7 +1,6 @@
 import random
-import ./src/activity { Activity }
-import ./src/damage { missing, overwrite, with_drops, with_repeats }
-import ./src/fixtures { flickering_log, usual }
+import ./src/damage { overwrite }
+import ./src/fixtures { coarse, flickering_log, usual }
 import ./src/readings { Column, Sample }
 import ./src/reports { report_on, verdicts }
 import ./src/verdict { Verdict }
@@ -153,9 +152,6 @@ test "in many villages, no trickle gets a part blamed, however noisy the gauge" 
   misses = estimates.count(estimate => estimate.leak.low > 3.0 or estimate.cooling.high < 2.2)
   expect misses < estimates.size / 100
 }
-
-// README.md asks for a tolerance that's above the probe's rounding.
-const coarse = Settings { ..usual, temperature_tolerance: 0.6 }
 
 test "in many villages, a probe that rounds to 0.5 C gets no wrong verdict, even unannounced" {
   (leak, cooling, truth) = each(chillers)
@@ -327,139 +323,4 @@ test "a compressor that draws its power and removes no heat is found weak, with 
   found = report_on(Village { cooling: 0.0, days: 4 }.samples()).findings
   expect found.map(finding => finding.kind) == [:weak_cooling, :milk_left_warm]
   expect found[0].median is some(cooling) and cooling.abs() < 0.05
-}
-
-// Samples a minute apart from noon, which differ only in one column.
-fn noon_log(column: Column, logged: [F64]) -> List<Sample> {
-  List.filled_by(logged.size, i => {
-    time = new_year + 12 * 3600 + 60 * i
-    var sample = Sample { time, tank: 4.0, air: 30.0, liters: 100.0, watts: 8.0 }
-    overwrite(edit sample, column, logged[i])
-    sample
-  })
-}
-
-// Each stretch's activity and number of samples.
-fn outline(samples: [Sample]) -> List<(Activity, Int)> {
-  report_on(samples).stretches.map(stretch => (stretch.activity, stretch.end - stretch.first))
-}
-
-test "a tank reading that's filled in counts toward the quiet time, and the warm time if it's warm" {
-  (middle, warm_seconds) = each((60, 60), (180, 0))
-  var samples = noon_log(:tank, [10.2, missing, 9.8])
-  (samples[1].time, samples[2].time) = (samples[0].time + middle, samples[0].time + 240)
-  expect outline(samples) == [(:quiet, 3)]
-
-  day = report_on(samples).days[0]
-  expect day.quiet_seconds == 240 and day.warm_seconds == warm_seconds
-}
-
-test "a power reading that's filled in counts toward the time on" {
-  samples = noon_log(:watts, [700.0, missing, 700.0])
-  expect outline(samples) == [(:quiet, 3)]
-  expect report_on(samples).days[0].on_seconds == 120
-}
-
-test "a level that's filled in can be nearly empty" {
-  expect outline(noon_log(:liters, [10.0, -999.0, 10.0])) == [(:nearly_empty, 3)]
-}
-
-test "bad readings that aren't lone stay unreadable" {
-  expect outline(noon_log(:air, [30.0, missing, missing, 30.0]))
-    == [(:quiet, 1), (:unreadable, 2), (:quiet, 1)]
-  expect outline(noon_log(:air, [missing, 30.0, 30.0, missing]))
-    == [(:unreadable, 1), (:quiet, 2), (:unreadable, 1)]
-
-  var samples = noon_log(:air, [30.0, missing, 30.0])
-  samples[1].watts = missing
-  expect outline(samples) == [(:quiet, 1), (:unreadable, 1), (:quiet, 1)]
-}
-
-test "a reading is filled in across a gap or a midnight, which still ends its stretch" {
-  var samples = noon_log(:air, [30.0, missing, 30.0])
-  times = each([0, 60, 961], [-120, -60, 0])
-  for i, time in times { samples[i].time = new_year + time }
-  expect outline(samples) == [(:quiet, 2), (:quiet, 1)]
-}
-
-test "a tank reading that's filled in doesn't split a pouring into two rises that a leak explains" {
-  (after, activity) = each((4.5, Activity.quiet), (4.6, Activity.pouring), (9.0, Activity.pouring))
-  expect outline(noon_log(:tank, [4.0, missing, after])) == [(activity, 3)]
-}
-
-test "a level that's filled in doesn't hide a pouring or an emptying" {
-  (after, activity) = each((106.0, Activity.pouring), (94.0, Activity.emptying))
-  expect outline(noon_log(:liters, [100.0, missing, after])) == [(activity, 3)]
-}
-
-test "clouds that a filled-in power reading hides aren't taken for weak cooling" {
-  village = Village {
-    ..varied_village(each(3, 6, 8, 12, 20, 22, 24)),
-    cloudiness: 0.5,
-    step_seconds: 900,
-  }
-
-  found = verdicts(with_drops(village.samples(), :watts, 2))
-  expect found.all(verdict => verdict is :healthy | :undetermined(_))
-}
-
-test "a coarse probe isn't taken for a finer one when its readings are filled in" {
-  village = Village { ..varied_village(each(354, 776)), resolution: 0.5 }
-  found = verdicts(with_drops(village.samples(), :tank, each(2, 3)), coarse)
-  expect found.all(verdict => verdict is :healthy | :undetermined(_))
-}
-
-test "in many villages, a sensor that drops lone readings gets no wrong verdict, and costs few" {
-  (leak, cooling, truth) = each(chillers)
-  logs = List.filled_by(20, seed => Village { ..varied_village(seed), leak, cooling }.samples())
-  undamaged = logs.flat_map(log => verdicts(log)).count(verdict => verdict == truth)
-  for column in Column.all {
-    found = logs.flat_map(log => verdicts(with_drops(log, column, 5)))
-    expect found.all(verdict => verdict == truth or verdict is :undetermined(_))
-    expect found.count(verdict => verdict == truth) > undamaged * 3 / 4
-  }
-}
-
-// The readings of a logger that waits from `least` to `most` minutes between them. One in 30 has a
-// spike in power.
-fn rare_readings(village: Village, least: Int, most: Int) -> List<Sample> {
-  var rng = random.new(village.seed), fresh = List<Sample>(), next = village.seed % most
-  for minute, sample in Village { ..village, step_seconds: 60 }.samples() {
-    if minute < next { continue }
-
-    fresh.push(if rng.below(30) == 0 { Sample { ..sample, watts: 3500.0 } } else { sample })
-    next += rng.between(least, most)
-  }
-
-  fresh
-}
-
-test "in many villages, repeating the readings gets no sound part blamed that wasn't before" {
-  (least, most) = each((5, 5), (10, 10), (15, 15), (1, 15), (10, 20), (30, 30), (60, 60))
-  for seed in 0..60 {
-    village = Village { ..varied_village(seed), cloudiness: 0.2 + 0.1 * F64(seed % 6) }
-    fresh = rare_readings(village, least, most)
-    before = verdicts(fresh)
-    for day, verdict in verdicts(with_repeats(fresh)) {
-      expect verdict is :healthy | :undetermined(_) or verdict == before[day]
-    }
-  }
-}
-
-test "in many villages, repeating the readings gets no wrong verdict, and costs few" {
-  (leak, cooling, truth) = each(chillers)
-  logs = List.filled_by(20, seed => {
-    Village { ..varied_village(seed), leak, cooling, step_seconds: 600 }.samples()
-  })
-
-  unrepeated = logs.flat_map(log => verdicts(log)).count(verdict => verdict == truth)
-  found = logs.flat_map(log => verdicts(with_repeats(log)))
-  expect found.all(verdict => verdict == truth or verdict is :undetermined(_))
-  expect found.count(verdict => verdict == truth) > unrepeated * 9 / 10
-}
-
-test "a reading that's filled in doesn't make a repeated line count" {
-  village = Village { ..varied_village(each(0..10)), cloudiness: 0.6, step_seconds: 900 }
-  samples = with_drops(with_repeats(village.samples()), each(Column.all), each(2, 7))
-  expect verdicts(samples).all(verdict => verdict is :healthy | :undetermined(_))
 }

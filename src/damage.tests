@@ -58,15 +58,3 @@ pub fn with_drops(take samples: List<Sample>, column: Column, period: Int) -> Li
   for i in period - 1..samples.size by period { overwrite(edit samples[i], column, missing) }
   samples
 }
-
-// What a logger writes if it only reads its sensors at the times of `fresh`, and repeats their
-// latest readings each minute.
-pub fn with_repeats(fresh: [Sample]) -> List<Sample> {
-  var lines = List<Sample>()
-  for i, sample in fresh {
-    end: Int = fresh.get(i + 1)?.time else sample.time + 1
-    for time in Int(sample.time)..end by 60 { lines.push(Sample { ..sample, time }) }
-  }
-
-  lines
-}

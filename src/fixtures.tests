@@ -11,6 +11,9 @@ import ./village { new_year }
 
 pub const usual = Settings { healthy_leak: 3.0, healthy_cooling: 2.2 }
 
+// README.md asks for a tolerance that's above the probe's rounding.
+pub const coarse = Settings { ..usual, temperature_tolerance: 0.6 }
+
 // The limits are a leak of 6 and a cooling strength of 1.5.
 pub const round_limits = Settings {
   healthy_leak: 4.0,
