@@ -1,10 +1,15 @@
+// Tests of the whole library. Those about one sensor, filled-in readings or repeated lines are
+// beside that module, in src.
+
 import random
 import ./src/damage { overwrite }
-import ./src/fixtures { coarse, flickering_log, usual }
+import ./src/fixtures { flickering_log, usual }
 import ./src/readings { Column, Sample }
 import ./src/reports { report_on, verdicts }
 import ./src/verdict { Verdict }
 import ./src/village { Village, chillers, new_year, varied_village }
+
+// ---- Settings ----
 
 test "the default limits and times stay as they are" {
   expect default_settings(3.0, 2.2) == usual
@@ -13,15 +18,28 @@ test "the default limits and times stay as they are" {
   expect usual.settle_seconds == 15 * 60 and usual.max_step_seconds == 15 * 60
 }
 
-test "each fault is called by its own name" {
-  expect verdicts(Village {}.samples()) == [:healthy]
-  expect verdicts(Village { leak: 6.0 }.samples()) == [:leaking]
-  expect verdicts(Village { cooling: 1.3 }.samples()) == [:weak_cooling]
-  expect verdicts(Village { leak: 6.0, cooling: 1.3 }.samples()) == [:leaking_and_weak]
+test "the default settings for findings stay as they are" {
+  expect usual.warm_celsius == 10.0 and usual.long_warm_seconds == 8 * 3600
+  expect usual.confirm_days == 3 and usual.clear_days == 2
 }
 
-test "a heat wave isn't a fault" {
-  expect verdicts(Village { mean_air: 46.0 }.samples()) == [:healthy]
+// ---- Days and predictions ----
+
+test "a day that's missing from the log is still reported, and the others are judged apart" {
+  later = Village { leak: 6.0 }.samples()
+    .map(sample => Sample { ..sample, time: sample.time + 2 * 86_400 })
+  days = report_on(Village {}.samples() + later).days
+  expect days.map(day => day.start - new_year) == [0, 86_400, 2 * 86_400]
+  expect days.map(day => day.verdict) == [:healthy, :undetermined(:too_little_on_time), :leaking]
+  expect days[1].first_stretch == days[1].end_stretch
+}
+
+test "each day has its own quiet time and warm time, with or without a verdict" {
+  warm = flickering_log(15, 9)
+    .map(sample => Sample { ..sample, time: sample.time + 2 * 86_400, tank: 20.0, watts: 0.0 })
+  days = report_on(flickering_log(15, 8) + warm).days
+  expect days.map(day => day.quiet_seconds) == [8 * 3600, 0, 9 * 3600]
+  expect days.map(day => day.warm_seconds) == [0, 0, 9 * 3600]
 }
 
 test "a day without sun is undetermined, however badly the tank leaks" {
@@ -32,15 +50,6 @@ test "a day without sun is undetermined, however badly the tank leaks" {
 test "a compressor that never rests leaves the day undetermined" {
   failing = Village { leak: 9.0, cooling: 0.2, powered: (0.0, 24.0) }
   expect verdicts(failing.samples()) == [:undetermined(:too_little_off_time)]
-}
-
-test "a day that's missing from the log is still reported, and the others are judged apart" {
-  later = Village { leak: 6.0 }.samples()
-    .map(sample => Sample { ..sample, time: sample.time + 2 * 86_400 })
-  days = report_on(Village {}.samples() + later).days
-  expect days.map(day => day.start - new_year) == [0, 86_400, 2 * 86_400]
-  expect days.map(day => day.verdict) == [:healthy, :undetermined(:too_little_on_time), :leaking]
-  expect days[1].first_stretch == days[1].end_stretch
 }
 
 test "predictions follow the tank through each fitted stretch, and there are no others" {
@@ -66,13 +75,17 @@ test "predictions follow the tank through each fitted stretch, and there are no 
   expect errors.sum() / F64(errors.size) < 0.2
 }
 
-test "warm milk that trickles in all day isn't taken for a leak" {
-  village = Village { trickle: each(1.5, 2.5), step_seconds: each(60, 300) }
-  expect verdicts(village.samples()) == [:undetermined(:too_close_to_call)]
+// ---- Verdicts, in any weather ----
+
+test "each fault is called by its own name" {
+  expect verdicts(Village {}.samples()) == [:healthy]
+  expect verdicts(Village { leak: 6.0 }.samples()) == [:leaking]
+  expect verdicts(Village { cooling: 1.3 }.samples()) == [:weak_cooling]
+  expect verdicts(Village { leak: 6.0, cooling: 1.3 }.samples()) == [:leaking_and_weak]
 }
 
-test "a bad leak still shows through a trickle" {
-  expect verdicts(Village { trickle: 1.5, leak: 7.0 }.samples()) == [:leaking]
+test "a heat wave isn't a fault" {
+  expect verdicts(Village { mean_air: 46.0 }.samples()) == [:healthy]
 }
 
 test "clouds that stop the compressor between samples aren't taken for weak cooling" {
@@ -100,6 +113,8 @@ test "in many villages, a part that's sound is never blamed, and most days get t
   // By design, weak cooling is often too close to call on a cloudy day with long steps.
   expect found.count(verdict => verdict == truth) > found.size / 2
 }
+
+// ---- A leak for part of the day ----
 
 test "in many villages, a leak that some hours show isn't called healthy, or weak cooling" {
   (leak, ajar_leak) = each((3.0, 10.0), (3.0, 20.0), (3.0, 30.0), (6.0, 25.0))
@@ -133,6 +148,17 @@ test "a bad leak for any two hours of the night isn't called healthy" {
   expect verdicts(village.samples()) is [:leaking | :undetermined(_)]
 }
 
+// ---- A trickle of warm milk ----
+
+test "warm milk that trickles in all day isn't taken for a leak" {
+  village = Village { trickle: each(1.5, 2.5), step_seconds: each(60, 300) }
+  expect verdicts(village.samples()) == [:undetermined(:too_close_to_call)]
+}
+
+test "a bad leak still shows through a trickle" {
+  expect verdicts(Village { trickle: 1.5, leak: 7.0 }.samples()) == [:leaking]
+}
+
 test "a brisk trickle of warm milk, read by a working gauge, isn't a leak" {
   village = Village { ..varied_village(142), trickle: 6.0, days: 1 }
   expect verdicts(village.samples()) == [:undetermined(:too_close_to_call)]
@@ -153,47 +179,7 @@ test "in many villages, no trickle gets a part blamed, however noisy the gauge" 
   expect misses < estimates.size / 100
 }
 
-test "in many villages, a probe that rounds to 0.5 C gets no wrong verdict, even unannounced" {
-  (leak, cooling, truth) = each(chillers)
-
-  logs = List.filled_by(40, seed => {
-    Village { ..varied_village(seed), leak, cooling, resolution: 0.5 }.samples()
-  })
-
-  announced = logs.flat_map(log => verdicts(log, coarse))
-  unannounced = logs.flat_map(log => verdicts(log, usual))
-  expect (announced + unannounced).all(verdict => verdict == truth or verdict is :undetermined(_))
-  expect announced.count(verdict => verdict == truth) > announced.size / 3
-}
-
-test "one step of a coarse probe, in milk that's about as warm as the air, isn't a leak" {
-  village = Village { ..varied_village(each(354, 776, 1123, 1395, 1644, 2425)), resolution: 0.5 }
-  expect verdicts(village.samples(), coarse).all(verdict => verdict is :healthy | :undetermined(_))
-}
-
-test "a coarse probe that takes no step in any short spell isn't weak cooling" {
-  village = Village { ..varied_village(each(1601, 2206)), resolution: 0.5, days: 1 }
-  expect verdicts(village.samples()) is [:undetermined(_)]
-}
-
-test "one odd reading a day from a coarse probe doesn't get a leak called healthy" {
-  var samples = Village { ..varied_village(27), leak: 7.0, resolution: 0.5 }.samples()
-  for hour in [2, 26, 50] {
-    at = samples.partition_point(sample => sample.time < new_year + 3600 * hour)
-    samples[at].tank += 0.01
-  }
-
-  expect not verdicts(samples).has(:healthy)
-}
-
-test "with a coarse probe, each fault is still called by its own name" {
-  village = Village { resolution: 0.5 }
-  expect verdicts(village.samples(), coarse) == [:healthy]
-  expect verdicts(Village { ..village, leak: 6.0 }.samples(), coarse) == [:leaking]
-  expect verdicts(Village { ..village, cooling: 1.3 }.samples(), coarse) == [:weak_cooling]
-  expect verdicts(Village { ..village, leak: 6.0, cooling: 1.3 }.samples(), coarse)
-    == [:leaking_and_weak]
-}
+// ---- Damaged logs ----
 
 type Spot = Int where 0 <= it < 144
 
@@ -287,18 +273,7 @@ test "any sensor that's wrong for up to an hour, at any time of day, gets no sou
   }
 }
 
-test "each day has its own quiet time and warm time, with or without a verdict" {
-  warm = flickering_log(15, 9)
-    .map(sample => Sample { ..sample, time: sample.time + 2 * 86_400, tank: 20.0, watts: 0.0 })
-  days = report_on(flickering_log(15, 8) + warm).days
-  expect days.map(day => day.quiet_seconds) == [8 * 3600, 0, 9 * 3600]
-  expect days.map(day => day.warm_seconds) == [0, 0, 9 * 3600]
-}
-
-test "the default settings for findings stay as they are" {
-  expect usual.warm_celsius == 10.0 and usual.long_warm_seconds == 8 * 3600
-  expect usual.confirm_days == 3 and usual.clear_days == 2
-}
+// ---- Findings ----
 
 test "a dead compressor leaves the milk warm and the days without a verdict, and blames no part" {
   found = report_on(Village { powered: (0.0, 0.0), days: 8 }.samples()).findings

@@ -1,9 +1,9 @@
 import random
 import ./damage { overwrite, with_held, with_reading }
-import ./fixtures { usual }
+import ./fixtures { coarse, usual }
 import ./readings { Column }
 import ./reports { report_on, verdicts }
-import ./village { Village, varied_village }
+import ./village { Village, chillers, new_year, varied_village }
 
 // ---- The rule ----
 
@@ -132,4 +132,48 @@ test "a day says that its tank probe is stuck, even if its verdict is too little
   settings = Settings { ..usual, min_on_seconds: each(3600, 36_000) }
   expect report_on(with_held(samples, :tank, 8h, 24h), settings).days[0].is_tank_probe_stuck
   expect not report_on(with_held(samples, :watts, 8h, 12h), settings).days[0].is_tank_probe_stuck
+}
+
+// ---- A coarse probe ----
+
+test "in many villages, a probe that rounds to 0.5 C gets no wrong verdict, even unannounced" {
+  (leak, cooling, truth) = each(chillers)
+
+  logs = List.filled_by(40, seed => {
+    Village { ..varied_village(seed), leak, cooling, resolution: 0.5 }.samples()
+  })
+
+  announced = logs.flat_map(log => verdicts(log, coarse))
+  unannounced = logs.flat_map(log => verdicts(log, usual))
+  expect (announced + unannounced).all(verdict => verdict == truth or verdict is :undetermined(_))
+  expect announced.count(verdict => verdict == truth) > announced.size / 3
+}
+
+test "one step of a coarse probe, in milk that's about as warm as the air, isn't a leak" {
+  village = Village { ..varied_village(each(354, 776, 1123, 1395, 1644, 2425)), resolution: 0.5 }
+  expect verdicts(village.samples(), coarse).all(verdict => verdict is :healthy | :undetermined(_))
+}
+
+test "a coarse probe that takes no step in any short spell isn't weak cooling" {
+  village = Village { ..varied_village(each(1601, 2206)), resolution: 0.5, days: 1 }
+  expect verdicts(village.samples()) is [:undetermined(_)]
+}
+
+test "one odd reading a day from a coarse probe doesn't get a leak called healthy" {
+  var samples = Village { ..varied_village(27), leak: 7.0, resolution: 0.5 }.samples()
+  for hour in [2, 26, 50] {
+    at = samples.partition_point(sample => sample.time < new_year + 3600 * hour)
+    samples[at].tank += 0.01
+  }
+
+  expect not verdicts(samples).has(:healthy)
+}
+
+test "with a coarse probe, each fault is still called by its own name" {
+  village = Village { resolution: 0.5 }
+  expect verdicts(village.samples(), coarse) == [:healthy]
+  expect verdicts(Village { ..village, leak: 6.0 }.samples(), coarse) == [:leaking]
+  expect verdicts(Village { ..village, cooling: 1.3 }.samples(), coarse) == [:weak_cooling]
+  expect verdicts(Village { ..village, leak: 6.0, cooling: 1.3 }.samples(), coarse)
+    == [:leaking_and_weak]
 }
