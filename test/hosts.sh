@@ -38,18 +38,43 @@ cut -d, -f1 predictions.csv | diff times.txt -
 awk -F, 'NR > 1 && $5 != "nan" { fitted++; if (($4 - $5) ^ 2 > 0.09) strayed++ }
   END { exit !(fitted > 6000 && strayed == 0) }' predictions.csv
 
-# Prints the week with the tank's reading held for part of one day of January. With `all`, the other
-# readings repeat too.
-#     hold DAY FROM TO TANK_CELSIUS [all]
-hold() {
-  ./simulate | awk -F, -v OFS=, -v day="$1" -v from="$2" -v to="$3" -v tank="$4" -v all="$5" '
-    function at(clock) {
+# Local midnight on 1 January 2027, when the sample week begins.
+new_year=1798741800
+
+# Overwrites one column of a log from one time through another, on one day of January or on a range
+# such as 4-6. The column is tank, air, level or power. The reading is a number, '' for a missing
+# one, or `held` for the one at the first time. If there's another, it goes at the odd minutes.
+#     overwrite COLUMN DAYS FROM TO READING [OTHER_READING]
+overwrite() {
+  awk -F, -v OFS=, -v new_year="$new_year" -v name="$1" -v days="$2" -v from="$3" -v to="$4" \
+      -v even="$5" -v odd="${6-$5}" '
+    function minute_of(clock) {
       split(clock, part, ":")
-      return 1798741800 + 86400 * (day - 1) + 3600 * part[1] + 60 * part[2]
+      return 60 * part[1] + part[2]
     }
-    $1 == at(from) { split($0, held) }
-    NR > 1 && at(from) <= $1 && $1 <= at(to) { $2 = tank; if (all) for (i = 3; i <= NF; i++) $i = held[i] }
+    BEGIN {
+      split("time tank air level power", names, " ")
+      for (i = 2; i <= 5; i++) if (names[i] == name) column = i
+      if (!column) exit 1
+      ends = split(days, day_range, "-")
+      first = minute_of(from)
+      last = minute_of(to)
+    }
+    NR > 1 {
+      day = int(($1 - new_year) / 86400) + 1
+      minute = ($1 - new_year) % 86400 / 60
+      if (day_range[1] <= day && day <= day_range[ends] && first <= minute && minute <= last) {
+        if (minute == first) held = $column
+        $column = even == "held" ? held : minute % 2 ? odd : even
+      }
+    }
     { print }'
+}
+
+# Makes a log's logger read its sensors for only the first of every few lines, and repeat that.
+#     repeat_lines PERIOD
+repeat_lines() {
+  awk -F, -v period="$1" 'NR % period == 2 { held = substr($0, 11) } NR > 1 { $0 = $1 held } { print }'
 }
 
 # Expects a log to print the week's table, except for these lines.
@@ -58,41 +83,30 @@ expect_changes() {
   printf '%s\n' "$@" | awk 'NR == FNR { new[$1] = $0; next } { print ($1 in new) ? new[$1] : $0 }' - days.txt |
     diff - changed.txt
 }
-hold 1 08:00 23:59 11.87 |
+./simulate | overwrite tank 1 08:00 23:59 11.87 |
   expect_changes '2027-01-01   2.7  14.2      0.8     0.0  undetermined: stuck tank probe'
-hold 1 08:00 23:59 11.87 all |
+./simulate | overwrite tank 1 08:00 23:59 11.87 | overwrite air 1 08:00 23:59 held |
+  overwrite level 1 08:00 23:59 held | overwrite power 1 08:00 23:59 held |
   expect_changes '2027-01-01  15.7   5.5      3.0     2.2  undetermined: stuck tank probe' \
                  '2027-01-02   8.8   7.8      3.0     2.2  healthy'
-hold 1 08:00 11:00 11.87 |
+./simulate | overwrite tank 1 08:00 11:00 11.87 |
   expect_changes '2027-01-01   2.7  14.2      2.9     2.0  undetermined: stuck tank probe'
-hold 1 08:00 10:59 11.87 |
+./simulate | overwrite tank 1 08:00 10:59 11.87 |
   expect_changes '2027-01-01   2.7  14.2      2.9     2.0  undetermined: poor fit'
-hold 1 00:00 05:00 3.99 |
+./simulate | overwrite tank 1 00:00 05:00 3.99 |
   expect_changes '2027-01-01   2.7  13.7      2.8     2.2  healthy'
 
 # The probe comes free at midnight, and its jump looks like a pouring that the gauge missed.
-hold 4 05:00 23:59 9.83 |
+./simulate | overwrite tank 4 05:00 23:59 9.83 |
   expect_changes '2027-01-04   0.5  16.2        -       -  undetermined: too little time on' \
                  '2027-01-05   4.0  12.6      3.0     2.2  undetermined: stuck level gauge'
 
-# Prints the week with the power's reading held from one time on 1 January through another.
-#     hold_power FROM TO
-hold_power() {
-  ./simulate | awk -F, -v OFS=, -v from="$1" -v to="$2" '
-    function at(clock) {
-      split(clock, part, ":")
-      return 1798741800 + 3600 * part[1] + 60 * part[2]
-    }
-    $1 == at(from) { held = $5 }
-    NR > 1 && at(from) <= $1 && $1 <= at(to) { $5 = held }
-    { print }'
-}
-hold_power 08:30 09:00 |
+./simulate | overwrite power 1 08:30 09:00 held |
   expect_changes '2027-01-01   2.7  14.2      3.0     2.2  undetermined: stuck power meter'
-hold_power 08:30 08:59 | expect_changes
-hold_power 09:15 12:00 |
+./simulate | overwrite power 1 08:30 08:59 held | expect_changes
+./simulate | overwrite power 1 09:15 12:00 held |
   expect_changes '2027-01-01   5.5  11.5      3.5     0.7  undetermined: stuck power meter'
-hold_power 20:00 23:59 | expect_changes
+./simulate | overwrite power 1 20:00 23:59 held | expect_changes
 
 # A meter that's steady by nature is believed.
 ./simulate | awk -F, -v OFS=, 'NR > 1 && $5 >= 50 { $5 = 708 } { print }' | expect_changes
@@ -128,7 +142,7 @@ expect_refusal() {
 expect_refusal "$heading\n0,4,30,100\n" "line 2 isn't a time and four readings"
 expect_refusal "$heading\n0,4,30,100,7\000\000,4,30,100,700\n" "line 2 isn't a time and four readings"
 expect_refusal "$heading\n9,4,30,100,0\n9,4,30,100,0\n" "line 3: the time isn't after the one before"
-expect_refusal "$heading\n1798741800000,4,30,100,0\n" "line 2: the time isn't between 1970 and 9999"
+expect_refusal "$heading\n${new_year}000,4,30,100,0\n" "line 2: the time isn't between 1970 and 9999"
 
 # A blank last line is refused too.
 expect_refusal "$(./simulate)\n\n" "line 9662 isn't a time and four readings"
@@ -189,9 +203,9 @@ done
 
 # Prints these days of the sample week, one after another from 1 January. Day 0 has no samples.
 days() {
-  ./simulate | awk -F, -v OFS=, -v days="$*" '
+  ./simulate | awk -F, -v OFS=, -v new_year="$new_year" -v days="$*" '
     NR == 1 { print; next }
-    { day = int(($1 - 1798741800) / 86400) + 1; lines[day, ++size[day]] = $0 }
+    { day = int(($1 - new_year) / 86400) + 1; lines[day, ++size[day]] = $0 }
     END {
       count = split(days, wanted, " ")
       for (at = 1; at <= count; at++) for (i = 1; i <= size[wanted[at]]; i++) {
@@ -200,22 +214,6 @@ days() {
         print
       }
     }'
-}
-
-# Holds one column's reading from one time through another, on each day from FIRST_DAY of January.
-#     hold_daily COLUMN FROM TO FIRST_DAY
-hold_daily() {
-  awk -F, -v OFS=, -v column="$1" -v from="$2" -v to="$3" -v first_day="$4" '
-    function at(clock) {
-      split(clock, part, ":")
-      return 3600 * part[1] + 60 * part[2]
-    }
-    NR > 1 && $1 >= 1798741800 + 86400 * (first_day - 1) {
-      second = ($1 - 1798741800) % 86400
-      if (second == at(from)) held = $column
-      if (at(from) <= second && second <= at(to)) $column = held
-    }
-    { print }'
 }
 
 # Expects a log to have exactly these findings.
@@ -247,14 +245,14 @@ days 4 4 4 4 4 4 4 |
                   'no verdict,2027-01-01,2027-01-07,2027-01-07,,7,'
 
 # With a stuck meter, estimates that look healthy clear nothing.
-days 6 6 6 1 1 1 | hold_daily 5 08:30 09:00 4 |
+days 6 6 6 1 1 1 | overwrite power 4-6 08:30 09:00 held |
   expect_findings 'weak cooling,2027-01-01,2027-01-03,2027-01-03,,3,1.3' \
                   'stuck power meter,2027-01-04,2027-01-06,2027-01-06,,3,'
 
 # A probe that's stuck at a warm reading isn't warm milk. The other sensors have findings too.
-days 1 1 1 | hold_daily 2 08:00 23:59 1 | expect_findings 'stuck tank probe,2027-01-01,2027-01-03,2027-01-03,,3,'
-days 1 1 1 | hold_daily 3 08:00 23:59 1 | expect_findings 'stuck air probe,2027-01-01,2027-01-03,2027-01-03,,3,'
-days 1 1 1 | hold_daily 4 10:00 12:00 1 | expect_findings 'stuck level gauge,2027-01-01,2027-01-03,2027-01-03,,3,'
+days 1 1 1 | overwrite tank 1-3 08:00 23:59 held | expect_findings 'stuck tank probe,2027-01-01,2027-01-03,2027-01-03,,3,'
+days 1 1 1 | overwrite air 1-3 08:00 23:59 held | expect_findings 'stuck air probe,2027-01-01,2027-01-03,2027-01-03,,3,'
+days 1 1 1 | overwrite level 1-3 10:00 12:00 held | expect_findings 'stuck level gauge,2027-01-01,2027-01-03,2027-01-03,,3,'
 
 echo "$heading" | expect_findings
 
@@ -271,11 +269,13 @@ expect_whole_week() {
 cut -d, -f1-3 predictions.csv > stretches.txt
 
 # The air's reading is missing at 00:05, and every ten minutes after that.
-drop_air() { awk -F, -v OFS=, 'NR > 1 && ($1 - 1798741800) % 600 == 300 { $3 = "" } { print }'; }
+drop_air() {
+  awk -F, -v OFS=, -v new_year="$new_year" 'NR > 1 && ($1 - new_year) % 600 == 300 { $3 = "" } { print }'
+}
 ./simulate | drop_air | expect_whole_week
 
 # The predictions file shows a tank reading that was filled in as it was logged.
-./simulate | awk -F, -v OFS=, '$1 == 1798777800 { $2 = 85 } { print }' | expect_whole_week
+./simulate | overwrite tank 1 10:00 10:00 85 | expect_whole_week
 grep -qx 1798777800,3,quiet,85.00,3.28 predictions.csv
 
 # The option makes no difference to the predictions.
@@ -305,8 +305,7 @@ plain_weeks 1 'if (h >= 7) if (h < 21) day.leak = 20;' | expect_verdicts 7 'LEAK
 # In a cloudy year, the logger only reads its sensors for every tenth or fifteenth line.
 plain_weeks 52 'static int sun; if (minute % 5 == 0) sun = noise(1) > 0.3; day.hours_of_power *= sun;' > cloudy.csv
 for period in 10 15; do
-  awk -F, -v period="$period" 'NR % period == 2 { held = substr($0, 11) } NR > 1 { $0 = $1 held } { print }' \
-    cloudy.csv > repeated.csv
+  repeat_lines "$period" < cloudy.csv > repeated.csv
   expect_verdicts 364 'healthy|undetermined: .*' < repeated.csv
   ./batch --findings 3.0 2.2 < repeated.csv > findings.txt
   grep -E '^(leaking|weak cooling),' findings.txt | diff /dev/null -
@@ -327,63 +326,43 @@ expect_verdicts 7 'undetermined: stuck air probe' < flickering.csv
 expect_findings 'stuck air probe,2027-01-01,2027-01-03,2027-01-07,,7,' \
                 'no verdict,2027-01-01,2027-01-07,2027-01-07,,7,' < flickering.csv
 
-# Sets the air's readings from one time through another on one day of January, to two in turn.
-#     set_air DAY FROM TO CELSIUS [OTHER_CELSIUS]
-set_air() {
-  awk -F, -v OFS=, -v day="$1" -v from="$2" -v to="$3" -v one="$4" -v other="${5-$4}" '
-    function at(clock) {
-      split(clock, part, ":")
-      return 1798741800 + 86400 * (day - 1) + 3600 * part[1] + 60 * part[2]
-    }
-    NR > 1 && at(from) <= $1 && $1 <= at(to) { $3 = ($1 - at(from)) % 120 ? other : one }
-    { print }'
-}
-
 # Expects a log to have this verdict on one day of January.
 #     expect_day DAY VERDICT
 expect_day() {
   ./batch 3.0 2.2 | grep "^2027-01-0$1" | cut -c42- > found.txt
   echo "$2" | diff - found.txt
 }
-./simulate | set_air 1 09:00 15:00 30.0 30.25 | expect_day 1 'undetermined: stuck air probe'
-./simulate | set_air 1 09:00 14:59 30.0 30.25 | expect_day 1 healthy
-./simulate | set_air 1 09:00 15:00 30.0 30.3 | expect_day 1 healthy
+./simulate | overwrite air 1 09:00 15:00 30.0 30.25 | expect_day 1 'undetermined: stuck air probe'
+./simulate | overwrite air 1 09:00 14:59 30.0 30.25 | expect_day 1 healthy
+./simulate | overwrite air 1 09:00 15:00 30.0 30.3 | expect_day 1 healthy
 
 # Midnight starts the 6 hours again.
-./simulate | set_air 1 18:00 23:59 30.0 30.25 | set_air 2 00:00 05:00 30.0 30.25 > overnight.csv
+./simulate | overwrite air 1 18:00 23:59 30.0 30.25 | overwrite air 2 00:00 05:00 30.0 30.25 > overnight.csv
 expect_day 1 healthy < overnight.csv
 expect_day 2 healthy < overnight.csv
-set_air 1 17:59 17:59 30.25 < overnight.csv | expect_day 1 'undetermined: stuck air probe'
-set_air 1 17:59 17:59 30.25 < overnight.csv | expect_day 2 healthy
+overwrite air 1 17:59 17:59 30.25 < overnight.csv | expect_day 1 'undetermined: stuck air probe'
+overwrite air 1 17:59 17:59 30.25 < overnight.csv | expect_day 2 healthy
 
 # A stuck meter looks steady, and is believed, if the logger repeats each reading on four more lines.
-hold_power 08:30 09:30 | expect_day 1 'undetermined: stuck power meter'
-hold_power 08:30 09:30 | awk -F, 'NR % 5 == 2 { held = substr($0, 11) } NR > 1 { $0 = $1 held } { print }' |
-  expect_day 1 healthy
+./simulate | overwrite power 1 08:30 09:30 held | expect_day 1 'undetermined: stuck power meter'
+./simulate | overwrite power 1 08:30 09:30 held | repeat_lines 5 | expect_day 1 healthy
 
 # The reading in the middle of a leap is missing.
-./simulate | set_air 3 19:29 19:29 30.1 | set_air 3 19:30 19:30 '' | set_air 3 19:31 23:59 39 |
+./simulate | overwrite air 3 19:29 19:29 30.1 | overwrite air 3 19:30 19:30 '' | overwrite air 3 19:31 23:59 39 |
   expect_day 3 'undetermined: stuck air probe'
-./simulate | set_air 3 00:00 01:30 30 | set_air 3 01:31 01:31 '' | set_air 3 01:32 01:32 21.9 |
+./simulate | overwrite air 3 00:00 01:30 30 | overwrite air 3 01:31 01:31 '' | overwrite air 3 01:32 01:32 21.9 |
   expect_day 3 'undetermined: stuck air probe'
 
 # A leaking tank gets its milk all at once, and its probe lags.
 plain_weeks 1 'day.leak = 6; day.liters_per_can = minute % 60 ? 0 : 100;' |
   awk -F, -v OFS=, 'NR > 1 { $2 = probe += ($2 - probe) * (NR > 2 ? 0.4 : 1) } { print }' > lagging.csv
 
-# Drops one column's readings at 1 and 2 minutes past an hour of each day.
-#     drop_two COLUMN HOUR
-drop_two() {
-  awk -F, -v OFS=, -v column="$1" -v hour="$2" '
-    { second = ($1 - 1798741800) % 86400 - 3600 * hour }
-    NR > 1 && (second == 60 || second == 120) { $column = "" }
-    { print }'
-}
-for column in 4 3; do
-  drop_two "$column" 7 < lagging.csv | expect_verdicts 7 LEAKING
-  drop_two "$column" 7 < lagging.csv | expect_findings 'leaking,2027-01-01,2027-01-03,2027-01-07,,7,6.0'
+for column in level air; do
+  overwrite $column 1-7 07:01 07:02 '' < lagging.csv | expect_verdicts 7 LEAKING
+  overwrite $column 1-7 07:01 07:02 '' < lagging.csv | expect_findings 'leaking,2027-01-01,2027-01-03,2027-01-07,,7,6.0'
 done
-awk -F, -v OFS=, 'NR > 1 { $4 = 100 } { print }' lagging.csv | drop_two 4 7 | drop_two 4 17 |
+overwrite level 1-7 00:00 23:59 100 < lagging.csv |
+  overwrite level 1-7 07:01 07:02 '' | overwrite level 1-7 17:01 17:02 '' |
   expect_verdicts 7 'undetermined: stuck level gauge'
 
 # Ten years of samples a minute apart get the same verdicts every week.
