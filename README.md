@@ -75,17 +75,13 @@ The report has the `stretches`, the `days`, a `predicted_celsius` for each sampl
   depend much on the figures that you pass, so a rough guess will do for that first run.
 - Set `running_watts` above what the agitator and the electronics draw, and the two tolerances above
   your sensors' noise and rounding. For a tank probe that rounds to 0.5 C, set
-  `temperature_tolerance` to 0.6. About half of its simulated days get a verdict, against three in
-  four with a fine probe.
+  `temperature_tolerance` to 0.6.
+- Read the sensors every minute or two if you can. Writing the same readings more often doesn't
+  help.
 - A setting that's out of range aborts the process, as does a lack of memory. To get a status
   instead, call `chiller_try_diagnose`, as hosts/c/batch.c does.
 - Look into a run of days with too little time on or off. A compressor that never starts gives
   those, as does one that's so weak that it never rests. A week of them is a `no verdict` finding.
-- Log every minute or two if you can. With 10 or 15 minutes between samples, weak cooling is often
-  too close to call. In simulated half-cloudy weather at 15 minutes, 4 healthy days in 3,000 were
-  blamed.
-- A steady trickle of warm milk leaves most days too close to call. With up to 8 liters an hour, 2
-  simulated healthy days in 24,000 were blamed.
 
 The batch job takes about 2 s and 470 MB for ten years of samples a minute apart.
 
@@ -97,34 +93,12 @@ healthy, and the cooling's range allows for that leak. Such a day is usually too
 a week of them is a `no verdict` finding, with a range for the leak that reaches far above its
 value.
 
-It takes rests of the compressor, in quiet stretches, to show a leak. One that only comes while the
-compressor runs, or keeps it from resting for more than a few minutes, looks just like less cooling.
-That day may be called healthy, or `WEAK COOLING` with a sound compressor, so have the mechanic ask
-about the lid. Of 3,000 simulated days that leaked 20 W/K from 07:00 to 21:00, 44 were called
-healthy, and 10 weak.
-
 ## A logger that repeats itself
 
 Some loggers write a line each minute, but read their sensors less often. Each line is still a
 sample: it's in a stretch, counts toward the day's times, and gets a prediction. But the fit leaves
 out a line whose four readings are the same as the line before's. So expect about the verdicts that
-the fresh readings would get alone, with a few more too close to call. Writing more often doesn't
-help, and reading the sensors more often does. These limits are left:
-
-- Rare readings are as misleading as ever. In half-cloudy weather, with the sensors read every 15
-  minutes, 2 simulated healthy days in 3,000 were blamed, against 4 without the repeats.
-- Sensors that are read less often than `max_step_seconds` give no estimate, so the day is
-  undetermined, usually as a poor fit.
-- Many minutes' warming shows in one step. With a bad leak and little milk, that can look like a
-  pouring, and those hours aren't fitted. That can give `stuck level gauge`, or hide a leak that
-  only lasts part of the day, as if the compressor hadn't rested.
-- Repeated lines count in the rules for a stuck power meter and level gauge. So both look steady by
-  nature and are believed, and one that sticks can then get a sound part blamed.
-- A line only counts as a repeat if all four readings are. A logger that reads the tank each minute
-  and the power every 15 can still get a sound compressor blamed in cloudy weather.
-- Coarse sensors can repeat a line by chance, and that's left out too. It mostly costs a few days in
-  100 their verdict. But if no sensor flickers and the tank probe rounds to 0.5 C, weak cooling is
-  named about half as often.
+the fresh readings would get alone, with a few more too close to call.
 
 ## Bad readings
 
@@ -221,9 +195,6 @@ Such a day is `undetermined: stuck tank probe`, which is `chiller_Doubt_stuck_ta
 too little time on or off comes before that reason. The day keeps its estimate and predictions, if a
 fit was possible.
 
-A probe that sticks more briefly, or near or above the air's temperature, can still get a sound part
-blamed. One that stuck for 2 hours did so at 2 of 1,000 simulated healthy chillers.
-
 ## A stuck power meter
 
 A compressor can really hold one reading, so one rule decides here too. It goes over each local
@@ -241,44 +212,115 @@ Such a day is `undetermined: stuck power meter`, which is `chiller_Doubt_stuck_p
 Only too little time and the other three stuck sensors come before that reason. The day keeps its
 times, and its estimate and predictions if a fit was possible.
 
-A meter that's steady by nature, or sticks before it has shown enough changes, is believed, and can
-still get a sound part blamed. One that stuck for half an hour to 12 hours, while it showed the
-compressor on, did so at 2 of 1,000 simulated healthy chillers.
-
-A reading that's filled in as the compressor starts or stops can count as a change. So a steady
-meter that drops six of those in a day may be called stuck. With every other reading missing, that
-took 2 of the sample week's days.
-
 ## Other sensor faults
 
 A day is also undetermined if its level gauge or air probe sticks, all day or partway through.
-NOTES.md has those rules. On `stuck level gauge`, check both the gauge and the tank probe: a probe
-that comes free, or gives one garbled reading, can look like a pouring that the gauge missed. A
-gauge that shows a pouring hasn't missed it, even if unreadable samples split that pouring. A level
-that's filled in counts toward the gauge's changes, as a power reading does toward the meter's. So a
-working gauge that drops many readings can seem livelier than it is, and be called stuck when it
-holds one for half an hour.
+NOTES.md has those rules.
 
-An air probe that really keeps within 0.25 degrees for 6 hours, as it might in the monsoon, counts
-as stuck. A dead one that flickers more widely or more briefly is believed, and can get a sound part
-blamed.
+## Limits
 
-Where one run or rest of the compressor disagrees with the others, as when a sensor is briefly
-wrong, the ranges widen to cover both. Some faults still get a sound part blamed in simulated
-villages:
+The library hasn't been tried on a real chiller's log. Every figure here comes from simulated days,
+and real rates may differ.
 
-- A few wrong readings, if the rest of the day can't contradict them. Three of 65,535 W got 2 of
-  1,000 blamed.
-- A sensor that's out of calibration. Both estimates scale with the level, so a gauge that reads
-  half the milk looks like weak cooling every day, and one that reads too much like a leak.
-- A gauge that's stuck from the start of the day, if no pouring warms the tank fast enough to show
-  it up. With one that read 60 liters, 11 healthy days in 3,000 were blamed.
-- A gauge that rounds to several liters, which can hide a trickle of warm milk. With steps of 5
-  liters and a `level_tolerance` of 10, 1 day in 3,000 was, and with the default tolerance, 28. A
+### What can send someone to a healthy chiller
+
+Each of these can get a sound part blamed. The first group can do so day after day, and so can open
+a finding.
+
+- **A sensor is out of calibration.** Both estimates scale with the level, so a gauge that reads
+  half the milk looks like weak cooling every day, and one that reads too much looks like a leak. A
+  meter that shows 1,200 W whenever the compressor draws 700 looks like weak cooling too.
+- **The compressor is on a timer that keeps step with the log.** One that ran for 6 minutes in every
+  10, and was logged every 10, was called weak on 158 of 200 healthy days. It's rare for a
+  thermostat to do the same. That gave a wrong verdict on 13 of 40,000 days, all of which were
+  logged 5 to 15 minutes apart, with a thermostat's band of 1 C or less.
+- **Warm milk comes in as fast as cold milk is drawn off.** The level doesn't move, so even 2 liters
+  an hour looks like a leak.
+- **The level gauge is stuck from the start of the day,** and no pouring warms the tank fast enough
+  to show it up. With one that read 60 liters, 11 healthy days in 3,000 were blamed. It's far worse
+  in a fuller tank. With one stuck at 500 liters, in a tank that held 500 to 700, 231 of 1,000 were,
+  and logging more often made it worse.
+- **A dead tank probe flickers between two readings 0.5 C apart.** With a `temperature_tolerance` of
+  0.6, 23 days in 3,000 were blamed, and with the default, from an eighth to a third of them. It
+  looks much like a dead compressor, and finding one of those matters more.
+- **A dead air probe flickers** more widely or more briefly than its rule allows, and so is
+  believed.
+- **The lid is only ajar while the compressor runs,** or keeps it from resting for more than a few
+  minutes. That looks just like less cooling, so on `WEAK COOLING`, have the mechanic ask about the
+  lid. A leak of 40 W/K for three hours each morning and evening opened a `weak cooling` finding. Of
+  3,000 days that leaked 20 W/K from 07:00 to 21:00, 10 were called weak.
+- **A power meter or a level gauge sticks, and the logger repeats its lines.** Repeated lines count
+  in the rules for those two sensors, so both look steady by nature and are believed. Such a sensor
+  can then get a sound part blamed.
+- **The logger reads some sensors less often than others.** A line only counts as a repeat if all
+  four readings are the same. So a logger that reads the tank each minute and the power every 15 can
+  get a sound compressor blamed in cloudy weather.
+
+The rest were rare in simulation.
+
+- **The power meter is steady by nature,** or sticks before it has shown enough changes, and so is
+  believed. One that stuck for half an hour to 12 hours, while it showed the compressor on, got 2 of
+  1,000 healthy chillers blamed.
+- **The tank probe sticks for under 3 hours,** or near or above the air's temperature. One that
+  stuck for 2 hours got 2 of 1,000 healthy chillers blamed.
+- **A few readings are wrong,** and the rest of the day can't contradict them. Three of 65,535 W got
+  2 of 1,000 healthy chillers blamed.
+- **Warm milk trickles in steadily.** With up to 8 liters an hour, 2 healthy days in 24,000 were
+  blamed. A gauge that rounds to several liters can hide the trickle. With steps of 5 liters and a
+  `level_tolerance` of 10, 1 day in 3,000 was blamed, and with the default tolerance, 28 were. A
   gauge that's as steady as that can also stick between pourings without being noticed.
-- A dead tank probe that flickers between two readings 0.5 C apart. With a `temperature_tolerance`
-  of 0.6, 23 days in 3,000 were, and with the default, a third of them. It looks much like a dead
-  compressor, and finding one of those matters more.
+- **The sensors are read rarely, in cloudy weather.** With readings 15 minutes apart on half-cloudy
+  days, 4 healthy days in 3,000 were blamed, or 2 if the logger repeated them each minute.
+
+### What can hide a fault
+
+- **A lid that's ajar by day can be missed,** since it takes rests of the compressor, in quiet
+  stretches, to show a leak. Of 3,000 days in mixed villages that leaked 20 W/K from 07:00 to 21:00,
+  44 were called healthy. It's missed far more often where the compressor never rests in those
+  hours. With the tanker at 10:30, and the tank then empty until evening, 23 of 30 days were called
+  healthy.
+- **A very bad leak can read as a stuck level gauge,** because the tank warms between two readings
+  as it would in a pouring. A leak of 40 W/K that's logged every 15 minutes gives a
+  `stuck level gauge` finding and no `leaking`, though each day's estimate shows the leak. At 50
+  W/K, samples 5 minutes apart can do it too. A logger that repeats its lines has the same effect
+  when there's little milk, and since those hours aren't fitted, it can also hide a leak that lasts
+  for part of the day.
+- **A logger that smooths a coarse probe's readings can get a leak called healthy.** The probe then
+  seems finer than it is, so the ranges are too narrow. With steps of 0.5 C, averaged over about 2
+  minutes, a full tank in winter air that leaked twice its healthy figure was called healthy on
+  about 1 day in 10, even with a `temperature_tolerance` of 0.6. Log the readings unsmoothed.
+- **A weak compressor that only runs for 6 or 7 minutes at a time,** as when its overload trips, is
+  never named. It shows only as `milk left warm` and `no verdict`.
+- **A compressor that switches about as often as it's logged** can get a leak called healthy.
+
+### What can cost a day its verdict
+
+- With 10 or 15 minutes between readings, weak cooling is often too close to call. Sensors that are
+  read less often than `max_step_seconds` give no estimate, however often the lines are written.
+- A steady trickle of warm milk leaves most days too close to call.
+- With a tank probe that rounds to 0.5 C, about half of the days get a verdict, against three in
+  four with a fine probe.
+- Coarse sensors can repeat a line by chance, and the fit leaves that out too. It mostly costs a few
+  days in 100 their verdict. But if no sensor flickers and the tank probe rounds to 0.5 C, weak
+  cooling is named about half as often.
+- A working power meter or level gauge that drops many readings can be called stuck, since the
+  readings that are filled in make it seem livelier than it is. A steady meter only has to drop six
+  in a day as the compressor starts or stops. With every other reading missing, that cost the sample
+  week 2 verdicts, and a gauge that was logged every 5 minutes was called stuck on about a quarter
+  of its days.
+- A tank probe that comes free, or gives one garbled reading, can look like a pouring that the gauge
+  missed. So on `stuck level gauge`, check both the gauge and the tank probe.
+- Air that really keeps within 0.25 degrees for 6 hours, as it might in the monsoon, counts as a
+  stuck air probe.
+
+### Predictions and files
+
+- **One spike in power spoils the predictions for the rest of its stretch,** though the fit leaves
+  it out. One reading of 65,535 W left them about 10 C too cold for nearly 4 hours, and a starting
+  surge of 3,500 W put about 2 hours of them out by more than 0.5 C.
+- **The batch job overwrites its log if that's also the predictions' path,** and doesn't warn of it.
+- The batch job refuses the whole log if its last line is blank, or is cut short before its last
+  comma.
 
 ## What's proved
 
@@ -362,5 +404,3 @@ The settings' ranges are checked on every call.
 - That a gauge that shows a pouring isn't called stuck for it, where the pouring is split.
 - The C programs in hosts/c, which test/hosts.sh builds and runs, and that a C caller's arrays are
   left unchanged.
-
-It hasn't been tried on a real chiller's log.
