@@ -1,20 +1,18 @@
 # chiller
 
-A library for C that reads a solar milk chiller's log, and says for each day whether the insulation
-is leaking or the refrigeration is weak. It finds the pourings and emptyings, and fits this model to
-the quiet stretches between them:
+This library reads a solar milk chiller's log, and says for each day whether the insulation is
+leaking or the refrigeration is weak. It's for a dairy cooperative whose chillers are a day's visit
+away, so it takes care not to mistake warm milk, hot weather or a bad sensor for a fault. A day
+that's in any doubt is *undetermined*, with the reason. One blamed day isn't worth a visit either,
+so the report also lists *findings*, which say what has lasted, since when, and whether it's over.
 
-    (heat capacity of tank and milk) * (rate of warming)
-        = leak * (air - tank) - cooling * (compressor watts, corrected for hot air)
+The library is written in Stet and is called from C. It comes with a small batch job that reads a
+log from a CSV file. Read the [limits](#limits) before you send anyone out on its word.
 
-The compressor is taken to cool the milk directly, since none of the chillers stores ice.
+## Run the batch job
 
-A visit takes a day, so a day that's in any doubt is *undetermined*, with the reason. In simulation,
-a leak of 7 W/K against a healthy 3 is named on 85% of days, and half the cooling on 63%. Narrower
-ranges would name more, and blame some healthy chillers. Nor is one blamed day worth a visit, so the
-report also lists *findings*: what has lasted, since when, and whether it's over.
-
-## Try it
+You need `stet` and a C compiler. From the top of the project, these commands build the library, the
+batch job and a simulator, and then diagnose a made-up week:
 
     stet release chiller.stet --lib c -o dist/c
     cc -O2 -iquote dist/c hosts/c/batch.c dist/c/chiller_rt.c dist/c/chiller_try.c \
@@ -22,8 +20,11 @@ report also lists *findings*: what has lasted, since when, and whether it's over
     cc -O2 hosts/c/simulate.c -lm -o dist/simulate
     dist/simulate | dist/batch 3.0 2.2 dist/predictions.csv
 
-That diagnoses a made-up week of a chiller that leaks 3.0 W/K when it's healthy, and removes 2.2 W
-of heat for each watt that it draws. The second day is a heat wave, with three times the milk.
+The two numbers describe this chiller when it's healthy. It then leaks 3.0 watts for each degree by
+which the air is warmer than the tank (W/K), and removes 2.2 watts of heat for each watt that it
+draws. The path is optional, and is where the predicted tank temperatures are written. The job
+prints a line for each day, with the hours on and off that it could use, the two estimates and the
+verdict. The second day is a heat wave, with three times the milk.
 
     day         on h off h leak W/K cooling  verdict
     2027-01-01   2.7  14.2      3.0     2.2  healthy
@@ -34,15 +35,21 @@ of heat for each watt that it draws. The second day is a heat wave, with three t
     2027-01-06   6.0  10.9      3.0     1.3  WEAK COOLING
     2027-01-07   6.5  10.5      6.0     1.3  LEAKING AND WEAK COOLING
 
-The batch job's log has to begin with exactly this heading, which may end as a sample's line may,
-such as with a carriage return before its newline:
+To diagnose your own log, give it on standard input. It has to begin with exactly this heading, and
+each line after that is one sample:
 
     time,tank_celsius,air_celsius,milk_liters,compressor_watts
+    1798741800,3.99,23.8,100.3,7
 
-With any other, or none, it prints no days and writes no predictions. It gives that heading on
-standard error, and exits with status 1.
+The time is in seconds since 1970 in UTC, and has to rise from each line to the next. A missing
+reading is empty or `nan`. The heading may end as a sample's line may, such as with a carriage
+return before its newline. If the heading, a line or an argument is wrong, the job prints no days
+and writes no predictions. It says what's wrong on standard error, and exits with status 1. If it
+can't write the predictions, it prints the days first, and then fails in the same way.
 
-## Call it
+Ten years of samples a minute apart take about 2 s and 470 MB.
+
+## Call it from C
 
 ```c
 #include "chiller.h"
@@ -69,7 +76,8 @@ int count_faulty_days(size_t n, const int64_t *times, const double *tank, const 
 ```
 
 The report has the `stretches`, the `days`, a `predicted_celsius` for each sample, and the
-`findings`. chiller.h describes every field and setting, and src/settings.stet has the defaults.
+`findings`. chiller.h describes every field and setting, and src/settings.stet has the defaults. A
+log whose times repeat or go backward is refused whole, with the sample's index.
 
 - Take a chiller's two healthy figures from its estimates just after a service. The estimates don't
   depend much on the figures that you pass, so a rough guess will do for that first run.
@@ -83,22 +91,51 @@ The report has the `stretches`, the `days`, a `predicted_celsius` for each sampl
 - Look into a run of days with too little time on or off. A compressor that never starts gives
   those, as does one that's so weak that it never rests. A week of them is a `no verdict` finding.
 
-The batch job takes about 2 s and 470 MB for ten years of samples a minute apart.
+## How a day is judged
 
-## A leak for part of the day
+The library cuts the log into *stretches*, at each pouring, emptying, gap and local midnight. A
+*gap* is more than `max_step_seconds` between two samples, which is 15 minutes by default, and the
+default midnight is India's. A stretch is *quiet* if its samples are readable, and the tank had
+enough milk, which was left alone. This model is fitted to each day's quiet stretches:
 
-A lid that's only ajar by day hardly moves the day's estimate, which rests mostly on the night. So
-each few hours are also fitted alone. If they plainly leak more than the limit, the day isn't called
-healthy, and the cooling's range allows for that leak. Such a day is usually too close to call, and
-a week of them is a `no verdict` finding, with a range for the leak that reaches far above its
-value.
+    (heat capacity of tank and milk) * (rate of warming)
+        = leak * (air - tank) - cooling * (compressor watts, corrected for hot air)
 
-## A logger that repeats itself
+The compressor is taken to cool the milk directly, since none of the chillers stores ice.
 
-Some loggers write a line each minute, but read their sensors less often. Each line is still a
-sample: it's in a stretch, counts toward the day's times, and gets a prediction. But the fit leaves
-out a line whose four readings are the same as the line before's. So expect about the verdicts that
-the fresh readings would get alone, with a few more too close to call.
+The fit gives the leak and the cooling strength a value and a range each. By default, the limit for
+the leak is 1.5 times the healthy one, and for the cooling strength it's 0.7 times. A part is blamed
+only if its whole range is past its limit, and a day is healthy only if both ranges are within
+theirs. If one part is clearly at fault and the other is too close to call, the verdict names the
+first. In simulation, a leak of 7 W/K against a healthy 3 is named on 85% of days, and half the
+cooling on 63%. Narrower ranges would name more, and blame some healthy chillers.
+
+A day is undetermined for the first of these reasons that applies:
+
+| Reason | What it means |
+|-|-|
+| `too little time on` | The compressor was on for less than `min_on_seconds` in quiet stretches, by default 1 hour. |
+| `too little time off` | It was off for less than `min_off_seconds` in them, by default 2 hours. |
+| `stuck tank probe`, `stuck level gauge`, `stuck air probe`, `stuck power meter` | That sensor is stuck, by [its rule](#stuck-sensors). |
+| `poor fit` | No fit was possible, or its misfit is above `temperature_tolerance`. |
+| `implausible` | The leak's value is under a third of the healthy one, or the cooling strength's is over three times the healthy one. |
+| `too close to call` | A range reaches both sides of its limit, and the other part isn't clearly at fault. |
+
+A day with too little time has no estimate. Any other keeps its estimate and predictions if a fit
+was possible, so that a person can look at them.
+
+The ranges widen for whatever could have misled the fit, such as noise, a coarse probe, a trickle of
+warm milk, or one run or rest of the compressor that disagrees with the others. NOTES.md has those
+rules, and says what counts as a pouring. Two cases are easy to notice in a report:
+
+- A lid that's only ajar by day hardly moves the day's estimate, which rests mostly on the night. So
+  each few hours are also fitted alone. If they plainly leak more than the limit, the day isn't
+  called healthy, and the cooling's range allows for that leak. Such a day is usually too close to
+  call, with a range for the leak that reaches far above its value.
+- Some loggers write a line each minute, but read their sensors less often. Each line is still a
+  sample, so it's in a stretch, counts toward the day's times, and gets a prediction. But the fit
+  leaves out a line whose four readings are the same as the line before's. So expect about the
+  verdicts that the fresh readings would get alone, with a few more too close to call.
 
 ## Bad readings
 
@@ -125,6 +162,67 @@ minute apart, are a pouring, though two rises of 0.3 wouldn't be. Air readings o
 are likewise one leap, in the rule for a stuck air probe. A spike in power is left out of the fit
 along with a reading that's filled in from it, and the ranges allow for a coarse probe and for
 unseen pauses by the logged readings alone.
+
+## Stuck sensors
+
+A log can't always show whether a sensor stood still or the thing that it measures did, so a fixed
+rule decides for each sensor. The rules go over one local day at a time, and pass over unreadable
+samples. Readings that were filled in and lines that were repeated count like any others, unless a
+rule says otherwise. The tank's 5 degrees and the air's 0.25 allow a billionth of a degree for
+rounding, so that readings such as 3.2 and 8.2 count as 5 apart.
+
+In C, the four reasons are `chiller_Doubt_stuck_tank_probe`, `chiller_Doubt_stuck_gauge`,
+`chiller_Doubt_stuck_air_probe` and `chiller_Doubt_stuck_power_meter`.
+
+### The tank probe
+
+The probe is stuck if a flat run lasts at least 3 hours, from its first sample to its last, and
+holds at least 30 minutes of work in all.
+
+- A *flat run* is a series of consecutive samples with exactly the same tank reading. Gaps, pourings
+  and emptyings don't end it.
+- The time between two neighbors in the run is *work* if it's too short to be a gap, and at both the
+  compressor is on and the air is at least 5 degrees warmer than the tank reading.
+
+### The level gauge
+
+The gauge is stuck if it misses a large pouring. It's also stuck if, in the day's quiet stretches,
+it keeps one reading for 30 minutes and 6 steps, though it changes in four fifths of its steps
+outside such standstills, and at least 12 times. Otherwise nothing can check it, and it's believed.
+
+- Whether the gauge *misses* a pouring is judged on the whole pouring, even across a midnight. Its
+  stretches are taken together if only unreadable samples, a gap or a midnight split them, and
+  they're at most twice `settle_seconds` apart. It's missed if none of its levels differs by more
+  than half `level_tolerance`, up or down, from the last readable one before it, or else from its
+  first. So a gauge that shows a pouring hasn't missed it.
+- Whether it's *large* is judged on the day's part of it, from the pouring's last readable sample
+  before that day, or else from the sample just before the pouring if that's readable, even across a
+  gap. It's large if some logged tank reading is above the first by more than
+  `temperature_tolerance` plus what twice `level_tolerance` in milk at 38 C could bring. By the
+  first sample's readings, that's
+  `2 * level_tolerance * 4048 * max(38 - tank, 0) / (tank_heat_capacity + 4048 * liters)` degrees.
+
+### The air probe
+
+The probe is stuck if it reads exactly the same all day, or if its highest and lowest readings in
+some 6 hours in a row are at most 0.25 degrees apart. An hour of one exact reading is enough if it
+leaps to that reading or from it.
+
+- A *leap* is a change of more than 5 degrees between neighbors, or over one air reading that was
+  filled in. It takes 3 degrees more for each hour of gap in it.
+- Gaps don't count toward those hours, or start them again. Midnight starts them again, and no leap
+  crosses it.
+
+### The power meter
+
+The meter is stuck if the day has a standstill, and the reading changes in at least 6, and at least
+four fifths, of the on steps outside all standstills. Every stretch counts, whatever its activity.
+
+- An *on step* is the time between two neighbors, if it's too short to be a gap and the compressor
+  is on at both.
+- A *standstill* is a whole run of consecutive samples with exactly the same power reading, which
+  holds at least 6 on steps that total at least 30 minutes. Gaps don't end a run. The steps into and
+  out of a standstill are outside it.
 
 ## Findings
 
@@ -169,7 +267,7 @@ that's healthy, blamed on a fault, or too close to call.
 
 A day's *warm time* is the time between neighbors in its quiet stretches whose tank readings are
 both above `warm_celsius`. Its *quiet time* is the same total, whatever the readings. The defaults
-are 10 C and 8 hours. A day whose tank probe is stuck by the rule below is silent on warm milk,
+are 10 C and 8 hours. A day whose tank probe is stuck by its rule above is silent on warm milk,
 whatever its verdict. That rule needs the compressor to work, so under a dead one the probe is
 believed.
 
@@ -179,43 +277,6 @@ believed.
   between them. Silent days are passed over. Counting then starts from zero, and a return is a new
   finding.
 - `no verdict` always takes 7 days to open and 1 to clear.
-
-## A stuck tank probe
-
-A log can't always show whether the probe or the milk stood still, so one rule decides.
-
-- A *flat run* is a series of consecutive readable samples, within one local day, with exactly the
-  same tank reading. Unreadable samples are passed over. Gaps, pourings and emptyings don't end it.
-- The time between two neighbors in the run is *work* if it's too short to be a gap, and at both the
-  compressor is on and the air is at least 5 degrees warmer than the tank reading.
-- The probe is stuck if a flat run lasts at least 3 hours, first sample to last, and holds at least
-  30 minutes of work in all.
-
-Such a day is `undetermined: stuck tank probe`, which is `chiller_Doubt_stuck_tank_probe` in C. Only
-too little time on or off comes before that reason. The day keeps its estimate and predictions, if a
-fit was possible.
-
-## A stuck power meter
-
-A compressor can really hold one reading, so one rule decides here too. It goes over each local
-day's readable samples, whatever their activity.
-
-- An *on step* is the time between two neighbors, if it's too short to be a gap and the compressor
-  is on at both.
-- A *standstill* is a whole run of consecutive samples with exactly the same power reading, which
-  holds at least 6 on steps that total at least 30 minutes. Gaps don't end a run.
-- The meter is stuck if the day has a standstill, and the reading changes in at least 6, and at
-  least four fifths, of the on steps outside all standstills. The steps into and out of a standstill
-  are outside it.
-
-Such a day is `undetermined: stuck power meter`, which is `chiller_Doubt_stuck_power_meter` in C.
-Only too little time and the other three stuck sensors come before that reason. The day keeps its
-times, and its estimate and predictions if a fit was possible.
-
-## Other sensor faults
-
-A day is also undetermined if its level gauge or air probe sticks, all day or partway through.
-NOTES.md has those rules.
 
 ## Limits
 
@@ -324,8 +385,9 @@ The rest were rare in simulation.
 
 ## What's proved
 
-The rules below hold for every log and every valid setting. From the third on, they're about the
-samples after filling in. Three gaps apply throughout:
+Stet's compiler proves the rules below for every log and every valid setting, when you run
+`stet prove`. From the third on, they're about the samples after filling in. Three things are left
+out throughout:
 
 - A *pouring* or an *emptying* is one that the readings show, by the rule in NOTES.md. Milk that
   moves too little to show can still be in a fitted stretch.
@@ -334,7 +396,7 @@ samples after filling in. Three gaps apply throughout:
 - Finding a stuck level gauge is only tested. The proofs would allow a working one to be called
   stuck, or a stuck one to be missed, and its day blamed or called healthy.
 
-The rules:
+These rules are proved:
 
 - A log is refused exactly when its arrays differ in size, or its times don't rise or aren't between
   1970 and 9999. The reason that's given is true, of the sample that it names. Any other log gets a
@@ -343,37 +405,32 @@ The rules:
   reading is replaced, so a log with no lone bad reading is judged just as it was logged.
 - Each sample is in exactly one stretch. No stretch crosses a gap or a local midnight, and one ends
   only there, where the activity changes, or where the log does.
-- Unreadable samples, pourings and emptyings are the ones that NOTES.md defines. A sample is quiet
-  exactly when it's readable, has at least `min_liters`, and is more than `settle_seconds` from
-  every sample at which a pouring or an emptying shows. One that's near both may be called either.
+- Unreadable samples are the ones that are defined above, and pourings and emptyings the ones that
+  NOTES.md defines. A sample is quiet exactly when it's readable, has at least `min_liters`, and is
+  more than `settle_seconds` from every sample at which a pouring or an emptying shows. One that's
+  near both may be called either.
 - In a quiet stretch, no two levels differ by more than `level_tolerance`. Nor does the tank warm by
   more than ten times the healthy leak could explain, plus `temperature_tolerance`, from one sample
   to the next or across a tank reading that was filled in. A log that's like that throughout, and is
   readable and has enough milk, is all quiet.
-- Every day from the first sample's to the last's is reported. Its time on and time off are exactly
-  those of its own quiet stretches. If either is too short, the day is undetermined and has no
-  estimate.
+- Every day from the first sample's to the last's is reported. Its time on, time off, quiet time and
+  warm time are exactly those of its own quiet stretches. If its time on or off is too short, the
+  day is undetermined for that reason and has no estimate, and no other day is given that reason.
 - A day with enough time is fitted to its own quiet stretches and no other samples, whatever its
   verdict. So no fitted stretch crosses a pouring, an emptying, a gap or an unreadable sample.
   Whether a fit is possible, and what it comes to, are only tested.
 - Predictions are NaN outside the fitted stretches. In each fitted stretch, they start from its
   first tank reading and go on by that day's estimate. How accurate they are is only tested.
-- A day whose tank probe is stuck by the rule above is never blamed on a fault, nor called healthy.
-  It's given that reason unless its time on or off is too short, and no other day is.
-- A day whose air probe is stuck by NOTES.md's rules is never blamed on a fault, nor called healthy.
-  It's given that reason, or else too little time or a stuck tank probe or level gauge, and no other
-  day is given it.
-- A day whose power meter is stuck by the rule above is never blamed on a fault, nor called healthy.
-  It's given that reason, or else too little time or another stuck sensor, and no other day is given
-  it. That a stuck level gauge comes first is only tested.
+- A day whose tank probe, air probe or power meter is stuck by its rule is never blamed on a fault,
+  nor called healthy. It's given that reason or one that comes before it, and no other day is given
+  that reason. That a stuck level gauge comes before the air probe and the meter is only tested.
+- Each day says truly whether its tank probe is stuck, whatever its verdict.
 - A part is blamed only if the whole range of its estimate is past the limit, so never while its
   healthy figure is in that range. A day is healthy only if both ranges are wholly within theirs.
   Widening a range, with nothing else changed, never gets a part blamed or a day called healthy.
 - A part whose whole range is past its limit is always blamed, and a day with both ranges within
   their limits is always healthy. The exceptions are days with too little time, a stuck sensor, or a
   fit that's missing, poor or implausible.
-- Each day's quiet time and warm time are exactly those of its own quiet stretches, and it says
-  truly whether its tank probe is stuck, whatever its verdict.
 - The findings are exactly those that the rules above give for the report's days, with the right
   dates and numbers of days. None is missed or listed twice, and they're in order of opening. Their
   medians, and which kind comes before which, are only tested.
@@ -387,20 +444,23 @@ The settings' ranges are checked on every call.
 
 ## What's only tested
 
-- The estimates, their ranges and the predicted temperatures. They're compared with the model's
-  exact solution, with the real scatter of noisy fits, and with two simulated chillers that share no
-  code with the library.
-- What the fit leaves out within a quiet stretch: the probe's lag, spikes in power and repeated
-  lines, and that repeating a log's readings gets no sound part blamed.
-- That real faults are found and named rightly, and that trickles of warm milk, heat waves, clouds
-  and damaged samples aren't taken for faults.
-- That a tank probe that rounds to 0.5 C, a fine one that only flickers, a noisy level gauge, a
-  gauge, air probe or power meter that sticks at any hour, and any sensor that's wrong for up to an
-  hour aren't either, apart from the limits above.
-- That a leak that some hours plainly show isn't called healthy, or weak cooling.
-- That readings that were filled in aren't taken for faults, and cost few days their verdict.
-- That a working power meter isn't called stuck, even if it rounds to 100 W.
-- That a lasting fault mostly becomes a finding, and that a dead compressor shows as described.
-- That a gauge that shows a pouring isn't called stuck for it, where the pouring is split.
-- The C programs in hosts/c, which test/hosts.sh builds and runs, and that a C caller's arrays are
-  left unchanged.
+`stet test --scripts` runs the tests. They check these things, but only on the logs that they try:
+
+- The estimates, their ranges and the predicted temperatures agree with the model's exact solution,
+  with the real scatter of noisy fits, and with two simulated chillers that share no code with the
+  library.
+- Within a quiet stretch, the fit leaves out the probe's lag, spikes in power and repeated lines.
+  Repeating a log's readings gets no sound part blamed, apart from the limits above.
+- Real faults are found and named rightly, and trickles of warm milk, heat waves, clouds and damaged
+  samples aren't taken for faults.
+- Nor, apart from the limits above, is a tank probe that rounds to 0.5 C, a fine one that only
+  flickers, a noisy level gauge, a gauge, air probe or power meter that sticks at any hour, or any
+  sensor that's wrong for up to an hour.
+- A leak that some hours plainly show isn't called healthy, or weak cooling.
+- Readings that were filled in aren't taken for faults, and cost few days their verdict.
+- A stuck level gauge is found by its rule, and one that shows a pouring isn't called stuck for it,
+  even where the pouring is split.
+- A working power meter isn't called stuck, even if it rounds to 100 W.
+- A lasting fault mostly becomes a finding, and a dead compressor shows as described.
+- The C programs in hosts/c work as described, and a C caller's arrays are left unchanged.
+  test/hosts.sh builds and runs them.

@@ -1,5 +1,5 @@
 // Decides whether the air probe is stuck. Weather can really stand still for a while, so this goes
-// by the rules that NOTES.md gives.
+// by the rules that README.md gives.
 
 import ./readings { Sample, is_gap, is_in_order }
 import ./settings { Settings }

@@ -1,5 +1,5 @@
 // Decides whether the level gauge is stuck. Milk can really stay level for hours, so this goes by
-// the rules that NOTES.md gives. Unlike the other sensors' rules, they have no spec function, and
+// the rules that README.md gives. Unlike the other sensors' rules, they have no spec function, and
 // are only tested.
 
 import ./calendar { seconds_per_day }

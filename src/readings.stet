@@ -123,7 +123,7 @@ pub fn Readings.as_logged(self) -> List<Sample> fails BadLog {
   samples
 }
 
-// NOTES.md's rule for an unreadable sample. Claims use this and not `is_readable`, so that a slip
+// README.md's rule for an unreadable sample. Claims use this and not `is_readable`, so that a slip
 // in the code can't change them too.
 pub spec fn Sample.is_damaged(self) -> Bool {
   (any reading in [@tank, @air, @liters, @watts] { reading.is_nan() })
