@@ -13,6 +13,7 @@ pub fn is_stuck(samples: [Sample], all: [Stretch], own: [Stretch], settings: Set
   proved require is_in_order(samples) and tile(all, 0, samples.size)
   proved require every stretch in own { stretch.first < stretch.end <= samples.size }
 
+  if own.is_empty() { return false }
   has_missed_pouring(samples, all, own, settings) or has_stopped(samples, own)
 }
 
@@ -25,8 +26,7 @@ fn has_missed_pouring(
 ) -> Bool {
   proved require is_in_order(samples) and tile(all, 0, samples.size)
   proved require every stretch in own { stretch.first < stretch.end <= samples.size }
-
-  if own.is_empty() { return false }
+  proved require not own.is_empty()
 
   (day_first, day_end) = (own[0].first, own[own.size - 1].end)
   nearby = stretches_around(samples[day_first].time, samples, all)
@@ -148,7 +148,8 @@ const min_lively_percent = 80.0
 fn has_stopped(samples: [Sample], stretches: [Stretch]) -> Bool {
   proved require every stretch in stretches { stretch.first < stretch.end <= samples.size }
 
-  quiet = quiet_parts(samples, stretches).flat_map(part => copy part)
+  var quiet = List<Sample>()
+  for part in quiet_parts(samples, stretches) { quiet.extend(part) }
 
   // It may stick more than once, so its liveliness is judged without any of the standstills. Each
   // of the other runs has one change.
