@@ -47,7 +47,7 @@ return before its newline. If the heading, a line or an argument is wrong, the j
 and writes no predictions. It says what's wrong on standard error, and exits with status 1. If it
 can't write the predictions, it prints the days first, and then fails in the same way.
 
-Ten years of samples a minute apart take about 2 s and 470 MB.
+Ten years of samples a minute apart take a few seconds and about 470 MB.
 
 ## Call it from C
 
